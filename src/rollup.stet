@@ -1,0 +1,171 @@
+// The executor's arithmetic. It totals one substance upward through a graph of parts, and evaluates
+// each part once, however many assemblies share it.
+import big { Nat }
+
+pub type Quantity = Int where it >= 1
+pub type Milligrams = Int where it >= 0
+
+// What one piece of a part holds. Quantities multiply, so no fixed width would be enough.
+pub data Summary {
+  milligrams: Nat = Nat.zero(),
+  undeclared_pieces: Nat = Nat.zero(),
+  heaviest_path: Nat = Nat.zero(),  // The most milligrams that any one path contributes.
+}
+
+pub fn Summary.is_complete(self) -> Bool { @undeclared_pieces.is_zero() }
+
+// `component` is a position in the list of nodes.
+pub data Use { component: Size, quantity: Quantity }
+
+pub type Node =
+  | declared(Milligrams)
+  | undeclared
+  | finished(Summary)  // An earlier query worked this part out.
+  | assembly(List<Use>)
+
+// Returns how much `quantity` pieces hold, if one holds `amount`.
+pub fn times(amount: Nat, quantity: Quantity) -> Nat {
+  claim result.value() == quantity * amount.value()
+
+  amount.mul(Nat.from_u64(u64(quantity)))
+}
+
+// A way down from a part to one that has no components, with the quantity of each link on the way.
+spec data Route { quantities: List<Int>, end: Node }
+
+spec fn product(factors: [Int]) -> Int {
+  if factors.size == 0 { 1 } else { factors[0] * product(factors[1..]) }
+}
+
+spec fn extended(routes: [Route], quantity: Int) -> [Route] {
+  routes.map(route => Route { quantities: [quantity] + route.quantities, end: route.end })
+}
+
+// Lists every path down from the node at `at`, one by one, with no sharing.
+spec fn routes_from(nodes: [Node], at: Int) -> [Route] {
+  decreases (max(at, 0), 1, 0)
+
+  node = nodes.get(at) else return []
+  :assembly(uses) = node else return [Route { quantities: [], end: node }]
+  routes_through(nodes, at, uses)
+}
+
+spec fn routes_through(nodes: [Node], at: Int, uses: [Use]) -> [Route] {
+  decreases (max(at, 0), 0, uses.size)
+
+  last = uses.last() else return []
+  if last.component >= at { return [] }
+  routes_through(nodes, at, uses[..uses.size - 1])
+    + extended(routes_from(nodes, last.component), last.quantity)
+}
+
+type Measure = milligrams | undeclared_pieces
+
+spec fn measured(summary: Summary, measure: Measure) -> Int {
+  match measure {
+    :milligrams => summary.milligrams.value()
+    :undeclared_pieces => summary.undeclared_pieces.value()
+  }
+}
+
+spec fn amount_at(end: Node, measure: Measure) -> Int {
+  match end {
+    :declared(milligrams) => if measure is :milligrams { milligrams } else { 0 }
+    :undeclared => if measure is :undeclared_pieces { 1 } else { 0 }
+    :finished(summary) => measured(summary, measure)
+    :assembly(_) => 0
+  }
+}
+
+spec fn sum_over(routes: [Route], measure: Measure) -> Int {
+  routes.sum(route => product(route.quantities) * amount_at(route.end, measure))
+}
+
+spec fn is_sum_over(summary: Summary, routes: [Route]) -> Bool {
+  summary.milligrams.value() == sum_over(routes, :milligrams)
+    and summary.undeclared_pieces.value() == sum_over(routes, :undeclared_pieces)
+}
+
+proof fn extending_multiplies(routes: [Route], quantity: Int, measure: Measure) {
+  claim sum_over(extended(routes, quantity), measure) == quantity * sum_over(routes, measure)
+
+  if routes.size > 0 {
+    extending_multiplies(routes[..routes.size - 1], quantity, measure)
+  }
+}
+
+// An evaluation in progress. `summaries` has the results for the nodes that are done.
+pub type Rollup { pub readonly nodes: List<Node>, pub readonly summaries: List<Summary> }
+  claim @summaries.size <= @nodes.size
+
+  // Each total is the sum over every path, with the quantities multiplied along each.
+  claim every at in 0..@summaries.size { is_sum_over(@summaries[at], routes_from(@nodes, at)) }
+
+// Each assembly has to come after its components.
+pub fn Rollup.new(take nodes: List<Node>) -> Rollup {
+  claim result.nodes == old nodes and result.summaries.is_empty()
+
+  Rollup { nodes, summaries: [] }
+}
+
+pub fn Rollup.evaluate_next(edit self) {
+  require @summaries.size < @nodes.size
+  claim @nodes == old @nodes and @summaries.size == (old @summaries).size + 1
+
+  @summaries.push(summarize(@nodes, @summaries))
+}
+
+// Evaluates the first node that isn't `done`.
+fn summarize(nodes: [Node], done: [Summary]) -> Summary {
+  require done.size < nodes.size
+  proved require every at in 0..done.size { is_sum_over(done[at], routes_from(nodes, at)) }
+  claim is_sum_over(result, routes_from(nodes, done.size))
+
+  // Whatever the quantities, an assembly is complete only if all of its components are.
+  claim if nodes[done.size] is :undeclared { result.undeclared_pieces.value() > 0 }
+  claim if nodes[done.size] is :assembly(uses) {
+    every use in uses {
+      result.undeclared_pieces.value() >= done[use.component].undeclared_pieces.value()
+    }
+  }
+
+  match nodes[done.size] {
+    :declared(milligrams) => {
+      amount = Nat.from_u64(u64(milligrams))
+      Summary { milligrams: amount, heaviest_path: amount }
+    }
+    :undeclared => Summary { undeclared_pieces: Nat.from_u64(1) }
+    :finished(summary) => summary
+    :assembly(uses) => {
+      var total = Summary {}
+      for at, use in uses {
+        invariant is_sum_over(total, routes_through(nodes, done.size, uses[..at]))
+        invariant every earlier in uses[..at] {
+          earlier.component < done.size
+            and total.undeclared_pieces.value() >= done[earlier.component].undeclared_pieces.value()
+        }
+
+        total.add(done[use.component], use.quantity)
+        proof extending_multiplies(routes_from(nodes, use.component), use.quantity, :milligrams)
+        proof extending_multiplies(
+          routes_from(nodes, use.component),
+          use.quantity,
+          :undeclared_pieces,
+        )
+      }
+
+      total
+    }
+  }
+}
+
+fn Summary.add(edit self, component: Summary, quantity: Quantity) {
+  claim @milligrams.value() == (old @milligrams).value() + quantity * component.milligrams.value()
+  claim @undeclared_pieces.value()
+    == (old @undeclared_pieces).value() + quantity * component.undeclared_pieces.value()
+
+  @milligrams = @milligrams.add(times(component.milligrams, quantity))
+  @undeclared_pieces = @undeclared_pieces.add(times(component.undeclared_pieces, quantity))
+  path = times(component.heaviest_path, quantity)
+  if path.compare(@heaviest_path) > 0 { @heaviest_path = path }
+}
