@@ -1,0 +1,186 @@
+// An ordered key-value store in a folder: a log-structured merge tree. Each commit writes one new
+// run, and takes effect when the manifest, which lists the runs, is replaced.
+import bytes { Bytes }
+import crc
+import file_changes
+import file_trees
+import io
+import ./merge
+import ./runs { Damaged, Row, Run }
+
+const manifest_name = "manifest"
+const run_prefix = "run-"
+
+// `byte_count` is the size of the keys and values, which decides when runs are merged.
+data RunEntry { number: Size, byte_count: Size, index: runs.Extent }
+
+// The runs go from oldest to newest. No number that a manifest has listed is used again.
+data Manifest { next_run: Size = 0, facts: List<RunEntry> = [] }
+Manifest is Bytes { is_saved = true }
+
+pub type FolderProblem = no_store | has_other_files
+
+// Readers share the store, and a writer has it alone, from when it's opened until it's dropped.
+pub type Access = reading | writing
+
+pub type Store { folder: Path, lock: io.Lock, access: Access, manifest: Manifest, facts: List<Run> }
+
+// Makes an empty store. If there's one already, it keeps its data.
+pub fn create(folder: Path) {
+  io.make_folders(folder)
+  _lock = io.lock("{folder}/")
+  manifest = read_manifest(folder) catch FolderProblem(_) {
+    // This also keeps a store that has lost its manifest from being taken for an empty one.
+    if not io.list_names(folder).all(name => file_trees.is_unfinished(name)) {
+      fail FolderProblem.has_other_files
+    }
+
+    Manifest {}
+  }
+
+  save_manifest(folder, manifest)
+}
+
+pub fn open(folder: Path, access: Access) -> Store {
+  lock = io.lock("{folder}/", shared: access is :reading) catch io.Error { reason: :missing, .. } {
+    fail FolderProblem.no_store
+  }
+
+  manifest = read_manifest(folder)
+  facts = manifest.facts.map(entry => open_run(folder, entry))
+  Store { folder, lock, access, manifest, facts }
+}
+
+fn run_name(number: Size) -> Text { "{run_prefix}{number}" }
+
+fn open_run(folder: Path, entry: RunEntry) -> Run {
+  runs.open("{folder}/{run_name(entry.number)}", entry.index)
+}
+
+// The file is a checksum, and then the manifest.
+fn read_manifest(folder: Path) -> Manifest {
+  file = io.open("{folder}/{manifest_name}") catch io.Error { reason: :missing, .. } {
+    fail FolderProblem.no_store
+  }
+
+  contents = file.read_all()
+  if contents.size < 4 or contents.le32(0) != crc.crc32c(0, contents[4..]) {
+    fail Damaged { file: file.name }
+  }
+
+  bytes.try_decode<Manifest>(contents[4..]) else fail Damaged { file: file.name }
+}
+
+fn save_manifest(folder: Path, manifest: Manifest) {
+  encoded = bytes.encode(manifest)
+  io.save("{folder}/{manifest_name}", concat([crc.crc32c(0, encoded).le_bytes(), encoded]))
+}
+
+pub fn Store.get(edit self, key: Str) -> List<u8>? {
+  for at in reverse 0..@facts.size {
+    if @facts[at].get(key) is some(row) { return row.value }
+  }
+
+  none
+}
+
+// Visits each key that has the prefix, in order, without the prefix and with its value.
+pub fn Store.scan<E>(self, prefix: Str, visit: fn(Str, [u8]) fails E) {
+  merge.each_row(@facts, [], prefix, row => {
+    if row.value is some(value) { visit(row.key.trim_prefix(prefix), value) }
+  })
+}
+
+// Roughly how many rows a scan would read.
+pub fn Store.estimate_rows(self, prefix: Str) -> Int {
+  @facts.sum(run => run.estimate_rows(prefix))
+}
+
+// New values by key, where none removes the key.
+pub type Batch = Map<Text, List<u8>?>
+
+// Stores all of the batch or none of it. It's durable once this returns.
+pub fn Store.commit(edit self, take batch: Batch) {
+  rows = sorted_rows(batch)
+  @commit_merged(rows, runs_to_keep(@manifest.facts, rows.sum(row => row.byte_count())))
+}
+
+// Merges all the runs into one, which reads and checks every row.
+pub fn Store.compact(edit self) { @commit_merged([], 0) }
+
+fn sorted_rows(take batch: Batch) -> List<Row> {
+  var rows = List<Row>()
+  for key, value in take batch { rows.push(Row { key, value }) }
+  rows.sort_by(row => row.key[..])
+  rows
+}
+
+// A new run takes in the newest runs until the next is over twice its size. So there are only
+// logarithmically many, and a row is rewritten logarithmically often.
+fn runs_to_keep(entries: [RunEntry], new_bytes: Int) -> Size {
+  var kept = entries.size, merged_bytes = new_bytes
+  while kept > 0 and entries[kept - 1].byte_count / 2 <= merged_bytes {
+    kept -= 1
+    merged_bytes += entries[kept].byte_count
+  }
+
+  kept
+}
+
+// Replaces all but the oldest `kept` runs with one that has their rows and the new ones.
+fn Store.commit_merged(edit self, take rows: List<Row>, kept: Size) {
+  require @access is :writing
+
+  // A crash can't leave a manifest that lists a run that's unwritten or gone.
+  claim before save_manifest(_, _) { write_run returned _ }
+  claim before remove_unlisted(_, listed) { save_manifest(manifest: listed) returned _ }
+  claim if succeeds { save_manifest returned _ }
+
+  // If the save below fails, its manifest may be in place all the same, so the number is spent.
+  number = @manifest.next_run
+  @manifest.next_run += 1
+
+  entry = write_run(@folder, number, @facts[kept..], rows, is_oldest: kept == 0)
+  run = open_run(@folder, entry)
+  manifest = Manifest { ..@manifest, facts: @manifest.facts[..kept] + [entry] }
+  save_manifest(@folder, manifest)
+
+  @manifest = manifest
+  @facts.truncate(kept)
+  @facts.push(run)
+  remove_unlisted(@folder, manifest) catch e {
+    Log.line("rollup: an unused file is left until the next change: {e}")
+  }
+}
+
+fn write_run(
+  folder: Path,
+  number: Size,
+  sources: [Run],
+  take rows: List<Row>,
+  is_oldest: Bool,
+) -> RunEntry {
+  var byte_count = 0
+  index = runs.write("{folder}/{run_name(number)}", add => {
+    merge.each_row(sources, replace(edit rows, []), "", row => {
+      // In the oldest run, a removal has nothing left to hide.
+      if row.value is not none or not is_oldest {
+        byte_count += row.byte_count()
+        add(row)
+      }
+    })
+  })
+
+  RunEntry { number, byte_count, index }
+}
+
+// Removes the runs that have been merged, and whatever a crash left behind.
+fn remove_unlisted(folder: Path, manifest: Manifest) {
+  _ = file_changes.remove_temps(folder)
+  for name in io.list_names(folder) {
+    number = name.strip_prefix(run_prefix)?.to_int() else continue
+    if not manifest.facts.any(entry => entry.number == number) {
+      io.remove("{folder}/{name}", durable: false)
+    }
+  }
+}

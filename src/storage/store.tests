@@ -1,0 +1,101 @@
+import system { FakeDisk }
+
+with Fs, Disk, FileInfo, FileControl = FakeDisk.new()
+
+type Digit = Int where 0 <= it < 4
+
+// A value can be over a block long, so that runs have several blocks and very different sizes.
+table ValueSize | bytes: Size {
+  empty         | 0
+  short         | 9
+  long          | 5000
+}
+
+type Step = commit(List<(Digit, Digit, ValueSize?)>) | compact | reopen
+
+fn scanned(store: Store, prefix: Str) -> List<(Text, List<u8>)> {
+  var found = List<(Text, List<u8>)>()
+  store.scan(prefix, (key, value) => found.push((key, value)))
+  found
+}
+
+// Takes the steps in the store and in the model, up to the next :reopen.
+fn take_steps(steps: [Step], edit model: Map<Text, List<u8>>, edit version: u8) {
+  var store = open("db", :writing)
+  for step in steps {
+    if step is :compact { store.compact() }
+    :commit(changes) = step else continue
+    var batch = Batch()
+    for (group, item, size) in changes {
+      version +%= 1
+      key = "{group}/{item}"
+      value = size.map(chosen => List.filled(chosen.bytes, version))
+      batch[key] = value
+      if value is some(stored) { model[key] = stored } else { _ = model.swap_remove(key) }
+    }
+
+    store.commit(batch)
+    expect_same(edit store, model)
+  }
+
+  expect_same(edit store, model)
+}
+
+fn expect_same(edit store: Store, model: Map<Text, List<u8>>) {
+  for group in 0..4 {
+    var expected = List<(Text, List<u8>)>()
+    for item in 0..4 {
+      expect store.get("{group}/{item}") == model.get("{group}/{item}")
+      if model.get("{group}/{item}") is some(value) { expected.push(("{item}", value)) }
+    }
+
+    expect scanned(store, "{group}/") == expected
+  }
+}
+
+test "the store agrees with a map" (steps: List<Step>) {
+  create("db")
+  var model = Map<Text, List<u8>>(), version: u8 = 0
+  for session in steps.split_where(step => step is :reopen) {
+    take_steps(session, edit model, edit version)
+  }
+
+  take_steps([], edit model, edit version)
+}
+
+fn put(key: Str) {
+  var store = open("db", :writing), batch = Batch()
+  batch[key] = copy "value".bytes
+  store.commit(batch)
+}
+
+test "many commits leave few files" {
+  create("db")
+  for n in 0..100 { put("{n}") }
+  expect io.list_names("db").size <= 8 and scanned(open("db", :reading), "").size == 100
+}
+
+test "creating a store never loses data" {
+  expect open("db", :reading) fails FolderProblem.no_store
+  create("db")
+  put("a")
+  create("db")
+  expect scanned(open("db", :reading), "").size == 1
+
+  io.remove("db/manifest")
+  expect create("db") fails FolderProblem.has_other_files
+}
+
+test "a change to any byte of the manifest, or a cut there, is noticed" {
+  create("db")
+  put("a")
+  whole = io.read("db/manifest")
+  for at in 0..whole.size {
+    var flipped = copy whole
+    flipped[at] ^= 1
+    for contents in [flipped, copy whole[..at]] {
+      Fs.files["db/manifest"] = contents
+      expect open("db", :reading) fails Damaged { file: "db/manifest" }
+    }
+  }
+}
