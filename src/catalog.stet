@@ -5,8 +5,8 @@ import ./rollup { Milligrams }
 import ./storage/store { Store }
 
 // The name of a part or a substance.
-pub type Name = Text where is_name(it),
-  "can't be empty, have a control character, or start or end with a space"
+pub type Name = Text
+  where is_name(it), "can't be empty, have a control character, or start or end with a space"
 
 fn is_name(text: Str) -> Bool {
   not text.is_empty() and text == text.trim() and not text.chars.any(c => c.is_unsafe_to_print())
@@ -41,7 +41,9 @@ fn content_prefix(substance: Str) -> Text { "content\t{substance}\t" }  // Conte
 pub fn rows_for(name: Str, part: Part, users: Links) -> Map<Text, List<u8>> {
   var rows = Map<Text, List<u8>>()
   if part is not :undeclared { rows[part_prefix + name] = bytes.encode(part) }
-  if not users.is_empty() { rows[users_prefix + name] = bytes.encode(Users { assemblies: users }) }
+  if not users.is_empty() {
+    rows[users_prefix + name] = bytes.encode(Users { assemblies: users })
+  }
 
   if part is :declared(declaration) {
     for substance, milligrams in declaration {
@@ -110,4 +112,11 @@ fn names_on(store: Store, prefix: Str, day: Day) -> List<Text> {
   })
 
   names
+}
+
+pub data UnknownPart { name: Text }
+
+// A mistyped name shouldn't get an answer.
+pub fn check_known(edit store: Store, name: Str) {
+  if not has(edit store, name) { fail UnknownPart { name } }
 }

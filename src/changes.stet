@@ -32,7 +32,10 @@ pub fn apply(edit store: Store, changes: [Change]) -> Bool {
   var draft = Draft {}
   for change in changes { draft.make(edit store, change) }
   if cycles.find(draft.links_above_new_ones(edit store)) is some(cycle) {
-    fail Refusal.cycle(cycle)
+    // The ring is easier to follow if it starts at an assembly that the user named.
+    start = cycle.parts.find_where(part => draft.extended.has(part))
+      else panic("the stored links have no cycle")
+    fail Refusal.cycle(cycles.Cycle { ..cycle, parts: cycle.parts[start..] + cycle.parts[..start] })
   }
 
   batch = draft.batch()

@@ -15,7 +15,12 @@ fn Cursor.refill(edit self, run: Run, prefix: Str) {
 
 // Visits the newest row for each key that has the prefix, even if it's a removal. `sources` go from
 // oldest to newest, and the sorted rows in `newest` are newer than them all.
-pub fn each_row<E>(sources: [Run], take newest: List<Row>, prefix: Str, visit: fn(take Row) fails E) {
+pub fn each_row<E>(
+  sources: [Run],
+  take newest: List<Row>,
+  prefix: Str,
+  visit: fn(take Row) fails E,
+) {
   var cursors = sources.map(run => {
     (next_block, end_block) = run.blocks_under(prefix)
     Cursor { rows: [], next_block, end_block }
