@@ -6,6 +6,8 @@ import time
 import ./catalog { Declaration, Name }
 import ./changes { Change, LinkChange }
 import ./dates { Period }
+import ./planner
+import ./query
 import ./report
 import ./rollup { Milligrams, Quantity }
 import ./storage/runs
@@ -23,6 +25,7 @@ type Command =
   | declare(part: Name, contents: Contents)  // give all of a part's contents, as SUBSTANCE=MG
   | withdraw(part: Name)  // remove a declaration
   | show(part: Name)  // print what's stored about a part
+  | total(substance: Name, vehicles: List<Name>, TotalOptions)  // total a substance
   | compact  // merge the store's files, checking every row
 
 data Dates {
@@ -31,6 +34,12 @@ data Dates {
 }
 
 Dates is cli.Cli { from as "--from DATE", through as "--through DATE" }
+
+data TotalOptions {
+  on: time.Date?,  // the date of the parts lists, if it isn't today in UTC
+}
+
+TotalOptions is cli.Cli { on as "--on DATE" }
 
 type Contents = List<Text> where it.size > 0
 
@@ -68,6 +77,17 @@ fn show(folder: Path, name: Str) -> Text {
   report.of_part(name, catalog.part(edit opened, name), catalog.users(edit opened, name))
 }
 
+fn total(folder: Path, substance: Str, vehicles: [Name], options: TotalOptions) -> Text {
+  date = options.on else time.date(Clock.now())
+  question = query.Question {
+    scope: planner.Scope { substance, day: date.day_number() },
+    vehicles: vehicles.map(vehicle => Text(vehicle)),
+  }
+
+  var opened = store.open(folder, :reading)
+  report.of_answer(question.scope, query.answer(edit opened, question))
+}
+
 fn compact(folder: Path) {
   var opened = store.open(folder, :writing)
   opened.compact()
@@ -88,6 +108,7 @@ fn run(folder: Path, command: Command) -> Text {
     :declare(part, contents) => change(folder, [:declare(part, parse_declaration(contents))])
     :withdraw(part) => change(folder, [:withdraw(part)])
     :show(part) => return show(folder, part)
+    :total(substance, vehicles, options) => return total(folder, substance, vehicles, options)
     :compact => compact(folder)
   }
 

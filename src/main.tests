@@ -45,6 +45,22 @@ test "a link's quantity changes for just the dates that are given" with scenario
   })
 }
 
+test "a total is a lower bound until every part is declared" with scenarios {
+  with_car(() => {
+    expect succeed("db total lead car --on 2027-01-07") == """
+      lead on 2027-01-07
+      car: at least 102 mg, INCOMPLETE
+
+      """
+    _ = succeed("db declare seal lead=5")
+    expect succeed("db total lead --on 2027-01-07") == """
+      lead on 2027-01-07
+      car: 122 mg, complete
+
+      """
+  })
+}
+
 test "a cycle is refused, unless its links never share a day" with scenarios {
   with_car(() => {
     expect run_command("db link seal car 1 --from 2030-05-01")
@@ -57,6 +73,7 @@ test "a cycle is refused, unless its links never share a day" with scenarios {
 
 test "each mistake has its message and exit code" with scenarios {
   with_car(() => {
+    expect run_command("db total lead cat") == failure(1, "there's no part named cat")
     expect run_command("db show cat") == failure(1, "there's no part named cat")
     expect run_command("db declare door lead=1")
       == failure(1, "door has a parts list, so it can't be declared")

@@ -1,5 +1,23 @@
 // The text that the commands print.
 import ./catalog { Links, Part }
+import ./dates
+import ./planner { Scope }
+import ./query { Answer, VehicleTotal }
+
+pub fn of_answer(scope: Scope, answer: Answer) -> Text {
+  var text = "{scope.substance} on {dates.day_text(scope.day)}\n"
+  if answer.totals.is_empty() { text.add("there are no vehicles on this date\n") }
+  for total in answer.totals { add_total(edit text, total) }
+  text
+}
+
+fn add_total(edit text: Text, total: VehicleTotal) {
+  if total.is_complete {
+    text.add("{total.vehicle}: {total.milligrams} mg, complete\n")
+  } else {
+    text.add("{total.vehicle}: at least {total.milligrams} mg, INCOMPLETE\n")
+  }
+}
 
 // Describes what's stored about a part, for all dates.
 pub fn of_part(name: Str, part: Part, users: Links) -> Text {

@@ -1,0 +1,80 @@
+// The spec, written out slowly and plainly. It keeps a quantity for each pair of parts on each day,
+// and follows every path separately. It calls nothing of the program's.
+
+pub const part_count = 6
+pub const day_count = 3
+
+pub type PartId = Int where 0 <= it < part_count
+pub type DayId = Int where 0 <= it < day_count
+pub type Amount = Int where 0 <= it <= 3
+pub type Substance = lead | zinc
+
+// A link with a quantity of 0 ends the use.
+pub type Edit =
+  | link(assembly: PartId, component: PartId, quantity: Amount, first: DayId, last: DayId)
+  | declare(part: PartId, substance: Substance, milligrams: Amount)
+  | withdraw(part: PartId)
+
+pub data Model {
+  quantities: Map<(PartId, PartId, DayId), Amount> = Map(),
+  declarations: Map<PartId, (Substance, Amount)> = Map(),
+}
+
+// `pieces` is the product of the quantities. `milligrams` is none if the last part is undeclared.
+pub data Path { parts: List<PartId>, pieces: Int, milligrams: Int? }
+
+pub fn name_of(part: PartId) -> Text { "p{part}" }
+
+// Returns none if the edit has to be refused.
+pub fn Model.after(self, wanted: Edit) -> Model? {
+  var next = copy self
+  match wanted {
+    :link(assembly, component, quantity, first, last) => {
+      for day in min(first, last)..=max(first, last) {
+        _ = next.quantities.swap_remove((assembly, component, day))
+        if quantity > 0 { next.quantities[(assembly, component, day)] = quantity }
+      }
+    }
+    :declare(part, substance, milligrams) => next.declarations[part] = (substance, milligrams)
+    :withdraw(part) => _ = next.declarations.swap_remove(part)
+  }
+
+  for (assembly, _, day), _ in next.quantities {
+    if next.declarations.has(assembly) or next.contains(assembly, assembly, day, part_count) {
+      return none
+    }
+  }
+
+  next
+}
+
+fn Model.contains(self, assembly: PartId, part: PartId, day: DayId, depth: Int) -> Bool {
+  depth > 0 and @quantities.keys().any(((above, below, on)) => {
+    above == assembly and on == day and (below == part or @contains(below, part, day, depth - 1))
+  })
+}
+
+pub fn Model.has(self, part: PartId) -> Bool {
+  @declarations.has(part) or @quantities.keys().any(link => link.0 == part or link.1 == part)
+}
+
+pub fn Model.is_vehicle(self, part: PartId, day: DayId) -> Bool {
+  links = @quantities.keys().filter(link => link.2 == day)
+  links.any(link => link.0 == part) and not links.any(link => link.1 == part)
+}
+
+pub fn Model.paths(self, part: PartId, substance: Substance, day: DayId) -> List<Path> {
+  var found = List<Path>()
+  for (assembly, component, on), quantity in @quantities {
+    if assembly != part or on != day { continue }
+    for below in @paths(component, substance, day) {
+      milligrams = below.milligrams.map(amount => amount * quantity)
+      found.push(Path { parts: [part] + below.parts, pieces: below.pieces * quantity, milligrams })
+    }
+  }
+
+  if not found.is_empty() { return found }
+  milligrams =
+    @declarations.get(part).map(given => if given.0 == substance { Int(given.1) } else { 0 })
+  [Path { parts: [part], pieces: 1, milligrams }]
+}

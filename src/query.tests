@@ -1,0 +1,118 @@
+import random
+import system { FakeDisk }
+import ./changes { Change }
+import ./dates { Period }
+import ./model { DayId, Edit, Model, PartId, Substance, name_of }
+import ./rollup { Quantity }
+import ./samples { lead, link, store_with }
+
+with Fs, Disk, FileInfo, FileControl = FakeDisk.new()
+
+const lead_today = Scope { substance: "lead", day: 0 }
+
+fn change_for(wanted: Edit) -> Change {
+  match wanted {
+    :link(assembly, component, quantity, first, last) => {
+      period = Period { first: min(first, last), last: max(first, last) }
+      link(name_of(assembly), name_of(component), Quantity.of(quantity), period)
+    }
+    :declare(part, substance, milligrams) => {
+      :declare(name_of(part), Map.of_pairs([(substance.name, milligrams)]))
+    }
+    :withdraw(part) => :withdraw(name_of(part))
+  }
+}
+
+fn edit_both(edit db: Store, edit expected: Model, wanted: Edit) {
+  if expected.after(wanted) is some(next) {
+    _ = changes.apply(edit db, [change_for(wanted)])
+    expected = next
+  } else {
+    expect changes.apply(edit db, [change_for(wanted)]) fails changes.Refusal(_)
+  }
+}
+
+// Asks about one part, or with none about all the vehicles.
+data Ask { part: PartId?, substance: Substance, day: DayId }
+
+fn ask_both(edit db: Store, expected: Model, ask: Ask) {
+  question = Question {
+    scope: Scope { substance: ask.substance.name, day: ask.day },
+    vehicles: if ask.part is some(part) { [name_of(part)] } else { [] },
+  }
+
+  if ask.part is some(part) and not expected.has(part) {
+    expect answer(edit db, question) fails catalog.UnknownPart { .. }
+    return
+  }
+
+  parts = List.filled_by(model.part_count, part => PartId(part)).filter(part => {
+    if ask.part is some(named) { part == named } else { expected.is_vehicle(part, ask.day) }
+  })
+
+  totals = answer(edit db, question).totals
+  expect totals.map(total => total.vehicle) == parts.map(name_of)
+  for at, part in parts {
+    check_total(totals[at], expected.paths(part, ask.substance, ask.day))
+  }
+}
+
+fn check_total(total: VehicleTotal, paths: [model.Path]) {
+  expect total.milligrams.decimal() == "{paths.sum(path => path.milligrams else 0)}"
+  expect total.is_complete == paths.all(path => path.milligrams is not none)
+}
+
+type Step = edit_data(Edit) | ask(Ask)
+
+fn compare_with_model(steps: [Step]) {
+  var db = store_with([]), expected = Model {}
+  for step in steps {
+    match step {
+      :edit_data(wanted) => edit_both(edit db, edit expected, wanted)
+      :ask(ask) => ask_both(edit db, expected, ask)
+    }
+  }
+}
+
+test "any edits and questions agree with the model" (steps: List<Step>) {
+  compare_with_model(steps)
+}
+
+// Generated steps seldom build much. These mostly link downward and declare the lowest parts, so
+// that assemblies are deep and shared, and ask several questions between edits.
+fn likely_steps(seed: u64) -> List<Step> {
+  var rng = random.new(seed), steps = List<Step>()
+  for round in 0..25 {
+    (a, b) = (rng.below(model.part_count), rng.below(model.part_count))
+    (first, last) = (rng.below(model.day_count), rng.below(model.day_count))
+    substance: Substance = if rng.below(4) == 0 { :zinc } else { :lead }
+    steps.push(:edit_data(match rng.below(10) {
+      0 => :withdraw(a)
+      1 => :link(a, b, rng.below(4), first, last)
+      2..=4 => :declare(3 + rng.below(3), substance, rng.below(4))
+      else => :link(min(a, b), max(a, b), rng.below(4), 0, max(first, last))
+    }))
+
+    if round % 5 < 4 { continue }
+    for _ in 0..8 {
+      part = PartId.of(rng.below(model.part_count + 3))
+      asked: Substance = if rng.below(4) == 0 { :zinc } else { :lead }
+      steps.push(:ask(Ask { part, substance: asked, day: rng.below(2) }))
+    }
+  }
+
+  steps
+}
+
+test "deep and shared assemblies agree with the model" (seed: u64) {
+  compare_with_model(likely_steps(seed))
+}
+
+test "an assembly whose parts list has run out isn't clean" {
+  var db = store_with([
+    link("car", "door", 4),
+    link("door", "bolt", 1, Period { last: -1 }),
+    lead("bolt", 1),
+  ])
+  expect not answer(edit db, Question { scope: lead_today }).totals[0].is_complete
+}
