@@ -102,6 +102,11 @@ pub fn undeclared_parts(store: Store, day: Day) -> List<Text> {
   names_on(store, missing_prefix, day)
 }
 
+// Roughly how many rows `parts_containing` and `undeclared_parts` would read together.
+pub fn estimate_sources(store: Store, substance: Str) -> Int {
+  store.estimate_rows(content_prefix(substance)) + store.estimate_rows(missing_prefix)
+}
+
 // Returns the assemblies that have components on a day, and that no other uses on it.
 pub fn vehicles(store: Store, day: Day) -> List<Text> { names_on(store, vehicle_prefix, day) }
 

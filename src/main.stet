@@ -36,10 +36,12 @@ data Dates {
 Dates is cli.Cli { from as "--from DATE", through as "--through DATE" }
 
 data TotalOptions {
-  on: time.Date?,  // the date of the parts lists, if it isn't today in UTC
+  on: time.Date?,            // the date of the parts lists, if it isn't today in UTC
+  plan: planner.Direction?,  // work in this direction, and not the cheaper one
+  explain: Bool,             // say how the answer was worked out
 }
 
-TotalOptions is cli.Cli { on as "--on DATE" }
+TotalOptions is cli.Cli { on as "--on DATE", plan as "--plan" }
 
 type Contents = List<Text> where it.size > 0
 
@@ -82,10 +84,13 @@ fn total(folder: Path, substance: Str, vehicles: [Name], options: TotalOptions) 
   question = query.Question {
     scope: planner.Scope { substance, day: date.day_number() },
     vehicles: vehicles.map(vehicle => Text(vehicle)),
+    direction: options.plan,
   }
 
   var opened = store.open(folder, :reading)
-  report.of_answer(question.scope, query.answer(edit opened, question))
+  answer = query.answer(edit opened, question)
+  text = report.of_answer(question.scope, answer)
+  if options.explain { text + report.of_work(answer.work) } else { text }
 }
 
 fn compact(folder: Path) {

@@ -1,4 +1,5 @@
-// Finds the parts that decide a query's answer.
+// Finds the parts that decide a query's answer, by working down from the vehicles or up from the
+// substance.
 import ./catalog
 import ./dates { Day }
 import ./rollup { Node, Quantity, Use }
@@ -8,36 +9,103 @@ import ./subgraph { Subgraph }
 // What a total is a total of.
 pub data Scope { substance: Text, day: Day }
 
+pub type Direction = down | up
+
+pub data Plan { direction: Direction, parts: Subgraph }
+
 // Returns the parts at the other end of the links that are in effect on a day.
 pub fn in_effect(links: catalog.Links, day: Day) -> List<(Text, Quantity)> {
   links.filter_map((name, schedule) => (name, try schedule.quantity_on(day)))
 }
 
-// Returns every part in the vehicles.
-pub fn plan(edit store: Store, scope: Scope, vehicles: [Text]) -> Subgraph {
-  var parts = Subgraph(), next = 0
-  for vehicle in vehicles { _ = parts.reach(vehicle) }
-  while next < parts.names.size {
-    part = catalog.part(edit store, parts.names[next])
-    parts.nodes[next] = node_for(part, scope, edit parts)
-    next += 1
-  }
+// The plan has each vehicle, and each part of theirs that isn't clean.
+//
+// One rare part can be in every assembly, so counts of rows don't tell which direction is cheaper.
+// Unless one is `forced`, both walks are tried: the one that has read less takes the next step, and
+// the first to finish is the plan. That reads about twice as much as the better one would alone.
+pub fn plan(edit store: Store, scope: Scope, vehicles: [Text], forced: Direction? = none) -> Plan {
+  var down = Walk {}, up = Walk { cost: catalog.estimate_sources(store, scope.substance) }
+  for vehicle in vehicles { _ = down.parts.reach(vehicle) }
 
-  parts
+  var has_up_started = false
+  loop {
+    direction: Direction = forced else if down.cost <= up.cost { :down } else { :up }
+    match direction {
+      :down if down.is_done() => return Plan { direction, parts: down.parts }
+      :down => down.step_down(edit store, scope)
+      :up if not has_up_started => {
+        up.start_up(store, scope)
+        has_up_started = true
+      }
+      :up if up.is_done() => {
+        up.add_unreached(edit store, scope, vehicles)
+        return Plan { direction, parts: up.parts }
+      }
+      :up => up.step_up(edit store, scope)
+    }
+  }
 }
 
-fn node_for(part: catalog.Part, scope: Scope, edit parts: Subgraph) -> Node {
+// The parts before `next` have been visited. `cost` counts the rows and links that were read.
+type Walk { parts: Subgraph = Subgraph(), next: Size = 0, cost: Int = 0 }
+
+fn Walk.is_done(self) -> Bool { @next == @parts.names.size }
+
+fn Walk.step_down(edit self, edit store: Store, scope: Scope) {
+  part = catalog.part(edit store, @parts.names[@next])
+  @cost += 1 + if part is :assembly(links) { links.size } else { 0 }
+  @parts.nodes[@next] = node_for(part, scope, components => {
+    components.map(((name, quantity)) => Use { component: @parts.reach(name), quantity })
+  })
+
+  @next += 1
+}
+
+fn node_for(part: catalog.Part, scope: Scope, uses: fn([(Text, Quantity)]) -> List<Use>) -> Node {
   match part {
     :undeclared => :undeclared
     :declared(declaration) => :declared(declaration.get(scope.substance) else 0)
     :assembly(links) => {
       // A parts list that has nothing for the day says nothing about what's in the part.
       components = in_effect(links, scope.day)
-      if components.is_empty() { return :undeclared }
-      :assembly(components.map(((name, quantity)) => Use {
-        component: parts.reach(name),
-        quantity,
-      }))
+      if components.is_empty() { :undeclared } else { :assembly(uses(components)) }
     }
+  }
+}
+
+// An undeclared part may hold any substance, so the walk up starts from those too. Whatever it
+// doesn't reach is then known to be clean.
+fn Walk.start_up(edit self, store: Store, scope: Scope) {
+  for (name, milligrams) in catalog.parts_containing(store, scope.substance) {
+    number = @parts.reach(name)
+    @parts.nodes[number] = :declared(milligrams)
+  }
+
+  for name in catalog.undeclared_parts(store, scope.day) { _ = @parts.reach(name) }
+}
+
+fn Walk.step_up(edit self, edit store: Store, scope: Scope) {
+  users = catalog.users(edit store, @parts.names[@next])
+  @cost += 1 + users.size
+  for (name, quantity) in in_effect(users, scope.day) {
+    number = @parts.reach(name)
+    use = Use { component: @next, quantity }
+    if edit @parts.nodes[number] is :assembly(uses) {
+      uses.push(use)
+    } else {
+      @parts.nodes[number] = :assembly([use])
+    }
+  }
+
+  @next += 1
+}
+
+// Adds the vehicles that the walk up didn't reach. Their components are all clean, but a part that
+// was asked about by name may itself be undeclared on a day when nothing uses it.
+fn Walk.add_unreached(edit self, edit store: Store, scope: Scope, vehicles: [Text]) {
+  for vehicle in vehicles {
+    if @parts.has(vehicle) { continue }
+    number = @parts.reach(vehicle)
+    @parts.nodes[number] = node_for(catalog.part(edit store, vehicle), scope, _ => [])
   }
 }

@@ -2,15 +2,19 @@
 import big { Nat }
 import ./catalog
 import ./executor
-import ./planner { Scope }
+import ./planner { Direction, Scope }
 import ./storage/store { Store }
 
-// With no vehicles named, it's about all that there are on the day.
-pub data Question { scope: Scope, vehicles: List<Text> = [] }
+// With no vehicles named, it's about all that there are on the day. With no direction, the
+// planner chooses.
+pub data Question { scope: Scope, vehicles: List<Text> = [], direction: Direction? = none }
 
 pub data VehicleTotal { vehicle: Text, milligrams: Nat, is_complete: Bool }
 
-pub data Answer { totals: List<VehicleTotal> }
+// How an answer was worked out.
+pub data Work { direction: Direction, evaluated: Size, levels: Size }
+
+pub data Answer { totals: List<VehicleTotal>, work: Work }
 
 pub fn answer(edit store: Store, question: Question) -> Answer {
   for vehicle in question.vehicles { catalog.check_known(edit store, vehicle) }
@@ -20,11 +24,14 @@ pub fn answer(edit store: Store, question: Question) -> Answer {
     question.vehicles
   }
 
-  summaries = executor.execute(planner.plan(edit store, question.scope, vehicles).into_levels())
+  plan = planner.plan(edit store, question.scope, vehicles, question.direction)
+  levels = plan.parts.into_levels()
+  work = Work { direction: plan.direction, evaluated: levels.nodes.size, levels: levels.ends.size }
+  summaries = executor.execute(levels)
   totals = vehicles.map(vehicle => {
     summary = summaries.get(vehicle) else panic("a plan has each vehicle")
     VehicleTotal { vehicle, milligrams: summary.milligrams, is_complete: summary.is_complete() }
   })
 
-  Answer { totals }
+  Answer { totals, work }
 }

@@ -33,12 +33,13 @@ fn edit_both(edit db: Store, edit expected: Model, wanted: Edit) {
 }
 
 // Asks about one part, or with none about all the vehicles.
-data Ask { part: PartId?, substance: Substance, day: DayId }
+data Ask { part: PartId?, substance: Substance, day: DayId, direction: Direction? }
 
 fn ask_both(edit db: Store, expected: Model, ask: Ask) {
   question = Question {
     scope: Scope { substance: ask.substance.name, day: ask.day },
     vehicles: if ask.part is some(part) { [name_of(part)] } else { [] },
+    direction: ask.direction,
   }
 
   if ask.part is some(part) and not expected.has(part) {
@@ -97,7 +98,8 @@ fn likely_steps(seed: u64) -> List<Step> {
     for _ in 0..8 {
       part = PartId.of(rng.below(model.part_count + 3))
       asked: Substance = if rng.below(4) == 0 { :zinc } else { :lead }
-      steps.push(:ask(Ask { part, substance: asked, day: rng.below(2) }))
+      direction = Direction.all.get(rng.below(3))
+      steps.push(:ask(Ask { part, substance: asked, day: rng.below(2), direction }))
     }
   }
 
@@ -114,5 +116,29 @@ test "an assembly whose parts list has run out isn't clean" {
     link("door", "bolt", 1, Period { last: -1 }),
     lead("bolt", 1),
   ])
-  expect not answer(edit db, Question { scope: lead_today }).totals[0].is_complete
+  for name in ["car", "door"] {
+    question = Question { scope: lead_today, vehicles: [name], direction: each(Direction.all) }
+    expect not answer(edit db, question).totals[0].is_complete
+  }
+}
+
+// The truck has 1,000 parts with lead, and a switch with mercury. The cart has one of those parts.
+fn fleet() -> List<Change> {
+  var all: List<Change> = [link("cart", "part0", 1), link("truck", "switch", 2)]
+  all.push(:declare("switch", Map.of_pairs([("mercury", 9)])))
+  for n in 0..1000 {
+    all.extend([link("truck", "part{n}", 1), lead("part{n}", 1)])
+  }
+
+  all
+}
+
+test "the planner goes up from a rare substance, and down from a small vehicle" {
+  var db = store_with(fleet())
+  rare = answer(edit db, Question { scope: Scope { substance: "mercury", day: 0 } })
+  expect rare.work == Work { direction: :up, evaluated: 3, levels: 2 }
+  expect rare.totals.map(total => total.milligrams.decimal()) == ["0", "18"]
+
+  common = answer(edit db, Question { scope: lead_today, vehicles: ["cart"] })
+  expect common.work == Work { direction: :down, evaluated: 2, levels: 2 }
 }

@@ -2,7 +2,7 @@
 import ./catalog { Links, Part }
 import ./dates
 import ./planner { Scope }
-import ./query { Answer, VehicleTotal }
+import ./query { Answer, VehicleTotal, Work }
 
 pub fn of_answer(scope: Scope, answer: Answer) -> Text {
   var text = "{scope.substance} on {dates.day_text(scope.day)}\n"
@@ -17,6 +17,12 @@ fn add_total(edit text: Text, total: VehicleTotal) {
   } else {
     text.add("{total.vehicle}: at least {total.milligrams} mg, INCOMPLETE\n")
   }
+}
+
+pub fn of_work(work: Work) -> Text {
+  parts = work.evaluated.with_noun("part", "parts")
+  levels = work.levels.with_noun("level", "levels")
+  "plan: worked {work.direction.name}, and evaluated {parts} in {levels}\n"
 }
 
 // Describes what's stored about a part, for all dates.

@@ -11,6 +11,8 @@ pub type Subgraph {
 
 pub fn Subgraph.new() -> Subgraph { Subgraph { numbers: Map(), names: [], nodes: [] } }
 
+pub fn Subgraph.has(self, name: Str) -> Bool { @numbers.has(name) }
+
 // Returns a part's number. A new part is undeclared until more is known, so that it can't be taken
 // for a clean one.
 pub fn Subgraph.reach(edit self, name: Str) -> Size {
