@@ -37,6 +37,7 @@ Dates is cli.Cli { from as "--from DATE", through as "--through DATE" }
 
 data TotalOptions {
   on: time.Date?,            // the date of the parts lists, if it isn't today in UTC
+  paths: Size = 5,           // how many of each vehicle's heaviest paths to list
   plan: planner.Direction?,  // work in this direction, and not the cheaper one
   explain: Bool,             // say how the answer was worked out
 }
@@ -85,6 +86,7 @@ fn total(folder: Path, substance: Str, vehicles: [Name], options: TotalOptions) 
     scope: planner.Scope { substance, day: date.day_number() },
     vehicles: vehicles.map(vehicle => Text(vehicle)),
     direction: options.plan,
+    path_count: options.paths,
   }
 
   var opened = store.open(folder, :reading)

@@ -50,12 +50,16 @@ test "a total is a lower bound until every part is declared" with scenarios {
     expect succeed("db total lead car --on 2027-01-07") == """
       lead on 2027-01-07
       car: at least 102 mg, INCOMPLETE
+        72 mg: car > 4 x door > 6 x bolt
+        30 mg: car > 10 x bolt
+        undeclared: 4 x seal
 
       """
     _ = succeed("db declare seal lead=5")
-    expect succeed("db total lead --on 2027-01-07") == """
+    expect succeed("db total lead --on 2027-01-07 --paths 1") == """
       lead on 2027-01-07
       car: 122 mg, complete
+        72 mg: car > 4 x door > 6 x bolt
 
       """
   })

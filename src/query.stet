@@ -2,14 +2,26 @@
 import big { Nat }
 import ./catalog
 import ./executor
+import ./explain { Contribution, Explainer, Missing }
 import ./planner { Direction, Scope }
 import ./storage/store { Store }
 
 // With no vehicles named, it's about all that there are on the day. With no direction, the
 // planner chooses.
-pub data Question { scope: Scope, vehicles: List<Text> = [], direction: Direction? = none }
+pub data Question {
+  scope: Scope,
+  vehicles: List<Text> = [],
+  direction: Direction? = none,
+  path_count: Size = 0,
+}
 
-pub data VehicleTotal { vehicle: Text, milligrams: Nat, is_complete: Bool }
+// If anything is `missing`, the total is only a lower bound.
+pub data VehicleTotal {
+  vehicle: Text,
+  milligrams: Nat,
+  paths: List<Contribution>,
+  missing: List<Missing>,
+}
 
 // How an answer was worked out.
 pub data Work { direction: Direction, evaluated: Size, levels: Size }
@@ -27,10 +39,14 @@ pub fn answer(edit store: Store, question: Question) -> Answer {
   plan = planner.plan(edit store, question.scope, vehicles, question.direction)
   levels = plan.parts.into_levels()
   work = Work { direction: plan.direction, evaluated: levels.nodes.size, levels: levels.ends.size }
-  summaries = executor.execute(levels)
+  var explainer = Explainer(question.scope, executor.execute(levels))
   totals = vehicles.map(vehicle => {
-    summary = summaries.get(vehicle) else panic("a plan has each vehicle")
-    VehicleTotal { vehicle, milligrams: summary.milligrams, is_complete: summary.is_complete() }
+    VehicleTotal {
+      vehicle,
+      milligrams: explainer.summary(vehicle).milligrams,
+      paths: explainer.heaviest_paths(edit store, vehicle, question.path_count),
+      missing: explainer.missing(edit store, vehicle),
+    }
   })
 
   Answer { totals, work }

@@ -33,13 +33,14 @@ fn edit_both(edit db: Store, edit expected: Model, wanted: Edit) {
 }
 
 // Asks about one part, or with none about all the vehicles.
-data Ask { part: PartId?, substance: Substance, day: DayId, direction: Direction? }
+data Ask { part: PartId?, substance: Substance, day: DayId, direction: Direction?, path_count: u8 }
 
 fn ask_both(edit db: Store, expected: Model, ask: Ask) {
   question = Question {
     scope: Scope { substance: ask.substance.name, day: ask.day },
     vehicles: if ask.part is some(part) { [name_of(part)] } else { [] },
     direction: ask.direction,
+    path_count: ask.path_count,
   }
 
   if ask.part is some(part) and not expected.has(part) {
@@ -54,13 +55,39 @@ fn ask_both(edit db: Store, expected: Model, ask: Ask) {
   totals = answer(edit db, question).totals
   expect totals.map(total => total.vehicle) == parts.map(name_of)
   for at, part in parts {
-    check_total(totals[at], expected.paths(part, ask.substance, ask.day))
+    paths = expected.paths(part, ask.substance, ask.day)
+    check_total(totals[at], paths)
+    check_paths(totals[at], paths, ask.path_count)
   }
 }
 
 fn check_total(total: VehicleTotal, paths: [model.Path]) {
   expect total.milligrams.decimal() == "{paths.sum(path => path.milligrams else 0)}"
-  expect total.is_complete == paths.all(path => path.milligrams is not none)
+
+  var missing = List<Text>()
+  for part in 0..model.part_count {
+    ending_here = paths.filter(path => path.milligrams is none and path.parts.last() == part)
+    pieces = ending_here.sum(path => path.pieces)
+    if pieces > 0 { missing.push("{pieces} {name_of(part)}") }
+  }
+
+  expect total.missing.map(each => "{each.pieces} {each.part}") == missing
+}
+
+// The spec doesn't say which of several equal paths to list.
+fn check_paths(total: VehicleTotal, paths: [model.Path], count: Size) {
+  weights = paths.filter_map(path => path.milligrams).filter(weight => weight > 0)
+  heaviest = weights.sorted().reversed().first_items(count).map(weight => "{weight}")
+  expect total.paths.map(path => "{path.milligrams}") == heaviest
+
+  for listed in total.paths {
+    expect total.paths.count(other => other == listed) == 1
+    names = [total.vehicle] + listed.steps.map(step => step.part)
+    real = paths.first_where(path => path.parts.map(name_of) == names) else panic("no such path")
+    var pieces = 1
+    for step in listed.steps { pieces *= step.quantity }
+    expect pieces == real.pieces and listed.milligrams.decimal().to_int() == real.milligrams
+  }
 }
 
 type Step = edit_data(Edit) | ask(Ask)
@@ -99,7 +126,13 @@ fn likely_steps(seed: u64) -> List<Step> {
       part = PartId.of(rng.below(model.part_count + 3))
       asked: Substance = if rng.below(4) == 0 { :zinc } else { :lead }
       direction = Direction.all.get(rng.below(3))
-      steps.push(:ask(Ask { part, substance: asked, day: rng.below(2), direction }))
+      steps.push(:ask(Ask {
+        part,
+        substance: asked,
+        day: rng.below(2),
+        direction,
+        path_count: u8(rng.below(6)),
+      }))
     }
   }
 
@@ -118,7 +151,8 @@ test "an assembly whose parts list has run out isn't clean" {
   ])
   for name in ["car", "door"] {
     question = Question { scope: lead_today, vehicles: [name], direction: each(Direction.all) }
-    expect not answer(edit db, question).totals[0].is_complete
+    missing = answer(edit db, question).totals[0].missing
+    expect missing.map(each => (each.part, each.is_assembly)) == [("door", true)]
   }
 }
 
@@ -141,4 +175,20 @@ test "the planner goes up from a rare substance, and down from a small vehicle" 
 
   common = answer(edit db, Question { scope: lead_today, vehicles: ["cart"] })
   expect common.work == Work { direction: :down, evaluated: 2, levels: 2 }
+}
+
+test "2^80 paths that tie are listed at once, and the same way in both directions" {
+  var ladder: List<Change> = [link("rung80", "bolt", 1), link("rung80", "seal", 1), lead("bolt", 1)]
+  for n in 0..80 {
+    for side in ["left{n}", "right{n}"] {
+      ladder.extend([link("rung{n}", side, 1), link(side, "rung{n + 1}", 1)])
+    }
+  }
+
+  var db = store_with(ladder)
+  question = Question { scope: lead_today, path_count: 3, direction: :down }
+  [total] = answer(edit db, question).totals else panic("there is one vehicle")
+  expect total.milligrams.decimal() == "1208925819614629174706176"
+  expect total.missing.map(each => each.pieces) == [total.milligrams] and total.paths.size == 3
+  expect answer(edit db, Question { ..question, direction: :up }).totals == [total]
 }

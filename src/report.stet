@@ -12,10 +12,21 @@ pub fn of_answer(scope: Scope, answer: Answer) -> Text {
 }
 
 fn add_total(edit text: Text, total: VehicleTotal) {
-  if total.is_complete {
+  if total.missing.is_empty() {
     text.add("{total.vehicle}: {total.milligrams} mg, complete\n")
   } else {
     text.add("{total.vehicle}: at least {total.milligrams} mg, INCOMPLETE\n")
+  }
+
+  for path in total.paths {
+    text.add("  {path.milligrams} mg: {total.vehicle}")
+    for step in path.steps { text.add(" > {step.quantity} x {step.part}") }
+    text.add("\n")
+  }
+
+  for missing in total.missing {
+    reason = if missing.is_assembly { "no parts list on this date" } else { "undeclared" }
+    text.add("  {reason}: {missing.pieces} x {missing.part}\n")
   }
 }
 

@@ -1,0 +1,153 @@
+// Goes back down from a vehicle whose total is known, to say where the total comes from and which
+// declarations it lacks. The summaries show which components are worth entering.
+import big { Nat }
+import ./catalog
+import ./planner { Scope }
+import ./rollup { Quantity, Summary, Use, times }
+import ./storage/store { Store }
+import ./subgraph { Subgraph }
+
+pub data Step { part: Text, quantity: Quantity }
+
+// The steps lead from the vehicle, which isn't among them, down to a basic part.
+pub data Contribution { steps: List<Step>, milligrams: Nat }
+
+// `pieces` is how many the whole vehicle has. An assembly counts as undeclared on a day when its
+// parts list has nothing.
+pub data Missing { part: Text, pieces: Nat, is_assembly: Bool }
+
+data Branch { step: Step, summary: Summary }
+
+// A part's components that aren't clean, in order of name.
+data Expansion { is_assembly: Bool, branches: List<Branch> }
+
+// Vehicles share the `expansions`, so that a part is read once.
+pub type Explainer {
+  scope: Scope,
+  summaries: Map<Text, Summary>,
+  expansions: Map<Text, Expansion> = Map(),
+}
+
+// `summaries` has to have the vehicles, and each part of theirs that isn't clean.
+pub fn Explainer.new(take scope: Scope, take summaries: Map<Text, Summary>) -> Explainer {
+  Explainer { scope, summaries }
+}
+
+pub fn Explainer.summary(self, vehicle: Str) -> Summary {
+  @summaries.get(vehicle) else panic("a plan has each vehicle")
+}
+
+fn Explainer.expand(edit self, edit store: Store, name: Str) {
+  if @expansions.has(name) { return }
+  part = catalog.part(edit store, name)
+  var branches = List<Branch>()
+  if part is :assembly(links) {
+    for (component, quantity) in planner.in_effect(links, @scope.day) {
+      summary = @summaries.get(component) else continue
+      if summary.is_complete() and summary.milligrams.is_zero() { continue }
+      branches.push(Branch { step: Step { part: component, quantity }, summary })
+    }
+  }
+
+  branches.sort_by(branch => branch.step.part[..])
+  @expansions[name] = Expansion { is_assembly: part is :assembly(_), branches }
+}
+
+fn Explainer.expansion(self, name: Str) -> read Expansion {
+  @expansions.get(name) else panic("a part is expanded before it's entered")
+}
+
+// A path from the vehicle as far as `step`. `parent` is the position of the path without that step.
+data Prefix { parent: Size?, step: Step, pieces: Nat }
+
+// `best` is what the heaviest path that starts with this prefix contributes.
+data Candidate { best: Nat, prefix: Size }
+
+// Among equals, the newest comes first, so that the search finishes one path before it starts the
+// next, however many of them tie.
+fn is_better(a: Candidate, b: Candidate) -> Bool {
+  order = a.best.compare(b.best)
+  order > 0 or (order == 0 and a.prefix > b.prefix)
+}
+
+// Returns up to `count` paths, heaviest first. Each part's heaviest path is known exactly, so the
+// search enters only the parts that are on the paths that it returns.
+pub fn Explainer.heaviest_paths(
+  edit self,
+  edit store: Store,
+  vehicle: Str,
+  count: Size,
+) -> List<Contribution> {
+  root = Prefix { parent: none, step: Step { part: vehicle, quantity: 1 }, pieces: Nat.from_u64(1) }
+  var prefixes: List<Prefix> = [root], candidates = Heap<Candidate>(), found = List<Contribution>()
+  heaviest = @summary(vehicle).heaviest_path
+  if not heaviest.is_zero() {
+    candidates.push(Candidate { best: heaviest, prefix: 0 }, is_better)
+  }
+
+  while found.size < count and candidates.pop(is_better) is some(candidate) {
+    prefix = prefixes[candidate.prefix]
+    @expand(edit store, prefix.step.part)
+    expansion = @expansion(prefix.step.part)
+    if not expansion.is_assembly {
+      steps = steps_of(prefixes, candidate.prefix)
+      found.push(Contribution { steps, milligrams: candidate.best })
+    }
+
+    for _, branch in reverse expansion.branches {
+      if branch.summary.milligrams.is_zero() { continue }
+      pieces = times(prefix.pieces, branch.step.quantity)
+      best = pieces.mul(branch.summary.heaviest_path)
+      candidates.push(Candidate { best, prefix: prefixes.size }, is_better)
+      prefixes.push(Prefix { parent: candidate.prefix, step: branch.step, pieces })
+    }
+  }
+
+  found
+}
+
+fn steps_of(prefixes: [Prefix], last: Size) -> List<Step> {
+  var steps = List<Step>(), at = last
+  while prefixes[at].parent is some(parent) {
+    steps.push(prefixes[at].step)
+    at = parent
+  }
+
+  steps.reversed()
+}
+
+// Returns every undeclared part in the vehicle, in order of name.
+pub fn Explainer.missing(edit self, edit store: Store, vehicle: Str) -> List<Missing> {
+  summary = @summary(vehicle)
+  if summary.is_complete() { return [] }
+
+  levels = @incomplete_parts(edit store, vehicle).into_levels()
+  var missing = List<Missing>(), all_pieces = Nat.zero()
+  for at, pieces in rollup.piece_counts(levels.nodes) {
+    if levels.nodes[at] is not :undeclared { continue }
+    part = levels.names[at]
+    missing.push(Missing { part, pieces, is_assembly: @expansion(part).is_assembly })
+    all_pieces = all_pieces.add(pieces)
+  }
+
+  if all_pieces != summary.undeclared_pieces { panic("counting down agrees with totaling up") }
+  missing.sort_by(each => each.part[..])
+  missing
+}
+
+fn Explainer.incomplete_parts(edit self, edit store: Store, vehicle: Str) -> Subgraph {
+  var parts = Subgraph(), next = parts.reach(vehicle)
+  while next < parts.names.size {
+    @expand(edit store, parts.names[next])
+    var uses = List<Use>()
+    for branch in @expansion(parts.names[next]).branches {
+      if branch.summary.is_complete() { continue }
+      uses.push(Use { component: parts.reach(branch.step.part), quantity: branch.step.quantity })
+    }
+
+    if not uses.is_empty() { parts.nodes[next] = :assembly(uses) }
+    next += 1
+  }
+
+  parts
+}
