@@ -1,5 +1,8 @@
 // An ordered key-value store in a folder: a log-structured merge tree. Each commit writes one new
 // run, and takes effect when the manifest, which lists the runs, is replaced.
+//
+// It has two layers of rows: the facts, and rows that were derived from them. The manifest that
+// brings in new facts lists no derived rows, so those can't be stale, even after a crash.
 import bytes { Bytes }
 import crc
 import file_changes
@@ -15,15 +18,43 @@ const run_prefix = "run-"
 data RunEntry { number: Size, byte_count: Size, index: runs.Extent }
 
 // The runs go from oldest to newest. No number that a manifest has listed is used again.
-data Manifest { next_run: Size = 0, facts: List<RunEntry> = [] }
+data Manifest { next_run: Size = 0, facts: List<RunEntry> = [], derived: List<RunEntry> = [] }
 Manifest is Bytes { is_saved = true }
+
+type Layer = facts | derived
+
+fn Manifest.entries(self, layer: Layer) -> [RunEntry] {
+  match layer {
+    :facts => @facts
+    :derived => @derived
+  }
+}
+
+fn Manifest.replacing(self, layer: Layer, take entries: List<RunEntry>) -> Manifest {
+  // Derived rows never outlive the facts that they came from.
+  claim result.facts == @facts or result.derived.is_empty()
+
+  match layer {
+    :facts => Manifest { ..self, facts: entries, derived: [] }
+    :derived => Manifest { ..self, derived: entries }
+  }
+}
 
 pub type FolderProblem = no_store | has_other_files
 
 // Readers share the store, and a writer has it alone, from when it's opened until it's dropped.
 pub type Access = reading | writing
 
-pub type Store { folder: Path, lock: io.Lock, access: Access, manifest: Manifest, facts: List<Run> }
+// `derived` is opened when it's first needed, so that damage to it can't stand in the way of a
+// commit, which discards it.
+pub type Store {
+  folder: Path,
+  lock: io.Lock,
+  pub readonly access: Access,
+  manifest: Manifest,
+  facts: List<Run>,
+  derived: List<Run>? = none,
+}
 
 // Makes an empty store. If there's one already, it keeps its data.
 pub fn create(folder: Path) {
@@ -76,15 +107,35 @@ fn save_manifest(folder: Path, manifest: Manifest) {
   io.save("{folder}/{manifest_name}", concat([crc.crc32c(0, encoded).le_bytes(), encoded]))
 }
 
-pub fn Store.get(edit self, key: Str) -> List<u8>? {
-  for at in reverse 0..@facts.size {
-    if @facts[at].get(key) is some(row) { return row.value }
+fn Store.open_derived(edit self) {
+  if @derived is none {
+    @derived = @manifest.derived.map(entry => open_run(@folder, entry))
+  }
+}
+
+fn Store.runs(self, layer: Layer) -> edit List<Run> {
+  match layer {
+    :facts => @facts
+    :derived => @derived else panic("the derived runs have been opened")
+  }
+}
+
+pub fn Store.get(edit self, key: Str) -> List<u8>? { newest_value(edit @facts, key) }
+
+pub fn Store.get_derived(edit self, key: Str) -> List<u8>? {
+  @open_derived()
+  newest_value(edit @runs(:derived), key)
+}
+
+fn newest_value(edit sources: [Run], key: Str) -> List<u8>? {
+  for at in reverse 0..sources.size {
+    if sources[at].get(key) is some(row) { return row.value }
   }
 
   none
 }
 
-// Visits each key that has the prefix, in order, without the prefix and with its value.
+// Visits each fact whose key has the prefix, in order, without the prefix and with its value.
 pub fn Store.scan<E>(self, prefix: Str, visit: fn(Str, [u8]) fails E) {
   merge.each_row(@facts, [], prefix, row => {
     if row.value is some(value) { visit(row.key.trim_prefix(prefix), value) }
@@ -99,14 +150,24 @@ pub fn Store.estimate_rows(self, prefix: Str) -> Int {
 // New values by key, where none removes the key.
 pub type Batch = Map<Text, List<u8>?>
 
-// Stores all of the batch or none of it. It's durable once this returns.
-pub fn Store.commit(edit self, take batch: Batch) {
-  rows = sorted_rows(batch)
-  @commit_merged(rows, runs_to_keep(@manifest.facts, rows.sum(row => row.byte_count())))
+// Stores all of the batch or none of it, and discards the derived rows. It's durable once this
+// returns.
+pub fn Store.commit(edit self, take batch: Batch) { @add_to(:facts, batch) }
+
+// Stores rows that last until the next commit.
+pub fn Store.add_derived(edit self, take batch: Batch) {
+  @open_derived()
+  @add_to(:derived, batch)
 }
 
-// Merges all the runs into one, which reads and checks every row.
-pub fn Store.compact(edit self) { @commit_merged([], 0) }
+// Merges all the facts into one run, which reads and checks each, and discards the derived rows.
+pub fn Store.compact(edit self) { @commit_merged(:facts, [], 0) }
+
+fn Store.add_to(edit self, layer: Layer, take batch: Batch) {
+  rows = sorted_rows(batch)
+  kept = runs_to_keep(@manifest.entries(layer), rows.sum(row => row.byte_count()))
+  @commit_merged(layer, rows, kept)
+}
 
 fn sorted_rows(take batch: Batch) -> List<Row> {
   var rows = List<Row>()
@@ -127,8 +188,8 @@ fn runs_to_keep(entries: [RunEntry], new_bytes: Int) -> Size {
   kept
 }
 
-// Replaces all but the oldest `kept` runs with one that has their rows and the new ones.
-fn Store.commit_merged(edit self, take rows: List<Row>, kept: Size) {
+// Replaces all but a layer's oldest `kept` runs with one that has their rows and the new ones.
+fn Store.commit_merged(edit self, layer: Layer, take rows: List<Row>, kept: Size) {
   require @access is :writing
 
   // A crash can't leave a manifest that lists a run that's unwritten or gone.
@@ -140,14 +201,15 @@ fn Store.commit_merged(edit self, take rows: List<Row>, kept: Size) {
   number = @manifest.next_run
   @manifest.next_run += 1
 
-  entry = write_run(@folder, number, @facts[kept..], rows, is_oldest: kept == 0)
+  entry = write_run(@folder, number, @runs(layer)[kept..], rows, is_oldest: kept == 0)
   run = open_run(@folder, entry)
-  manifest = Manifest { ..@manifest, facts: @manifest.facts[..kept] + [entry] }
+  manifest = @manifest.replacing(layer, @manifest.entries(layer)[..kept] + [entry])
   save_manifest(@folder, manifest)
 
   @manifest = manifest
-  @facts.truncate(kept)
-  @facts.push(run)
+  @runs(layer).truncate(kept)
+  @runs(layer).push(run)
+  if layer is :facts { @derived = none }
   remove_unlisted(@folder, manifest) catch e {
     Log.line("rollup: an unused file is left until the next change: {e}")
   }
@@ -177,9 +239,10 @@ fn write_run(
 // Removes the runs that have been merged, and whatever a crash left behind.
 fn remove_unlisted(folder: Path, manifest: Manifest) {
   _ = file_changes.remove_temps(folder)
+  listed = manifest.facts + manifest.derived
   for name in io.list_names(folder) {
     number = name.strip_prefix(run_prefix)?.to_int() else continue
-    if not manifest.facts.any(entry => entry.number == number) {
+    if not listed.any(entry => entry.number == number) {
       io.remove("{folder}/{name}", durable: false)
     }
   }

@@ -64,15 +64,57 @@ test "the store agrees with a map" (steps: List<Step>) {
 }
 
 fn put(key: Str) {
-  var store = open("db", :writing), batch = Batch()
-  batch[key] = copy "value".bytes
-  store.commit(batch)
+  var store = open("db", :writing)
+  store.commit(batch_of(key))
 }
 
 test "many commits leave few files" {
   create("db")
   for n in 0..100 { put("{n}") }
   expect io.list_names("db").size <= 8 and scanned(open("db", :reading), "").size == 100
+}
+
+fn batch_of(key: Str) -> Batch {
+  var batch = Batch()
+  batch[key] = copy "value".bytes
+  batch
+}
+
+fn derive(key: Str) {
+  var store = open("db", :writing)
+  store.add_derived(batch_of(key))
+}
+
+fn has_derived(key: Str) -> Bool {
+  var store = open("db", :reading)
+  store.get_derived(key) is not none
+}
+
+test "derived rows last until the next commit" {
+  create("db")
+  put("fact")
+  for key in ["a", "b"] { derive(key) }
+  expect has_derived("a") and has_derived("b") and not has_derived("fact")
+
+  put("fact")
+  expect not has_derived("a")
+
+  var store = open("db", :writing)
+  store.add_derived(batch_of("c"))
+  expect store.get_derived("c") is not none and store.get("c") is none
+  store.commit(Batch())
+  expect store.get_derived("c") is none
+}
+
+test "compacting clears away damaged derived rows" {
+  create("db")
+  derive("a")
+  Fs.files["db/run-0"] = []
+  expect has_derived("a") fails Damaged { file: "db/run-0" }
+
+  var store = open("db", :writing)
+  store.compact()
+  expect store.get_derived("a") is none and not io.exists("db/run-0")
 }
 
 test "creating a store never loses data" {
