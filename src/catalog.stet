@@ -21,6 +21,9 @@ pub type Declaration = Map<Text, Milligrams>
 pub type Part = undeclared | declared(Declaration) | assembly(Links)
 Part is Bytes { is_saved = true }
 
+// What a total is a total of.
+pub data Scope { substance: Text, day: Day }
+
 data Users { assemblies: Links }
 Users is Bytes { is_saved = true }
 

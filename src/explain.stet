@@ -1,9 +1,10 @@
 // Goes back down from a vehicle whose total is known, to say where the total comes from and which
 // declarations it lacks. The summaries show which components are worth entering.
 import big { Nat }
-import ./catalog
-import ./planner { Scope }
+import ./catalog { Scope }
+import ./planner
 import ./rollup { Quantity, Summary, Use, times }
+import ./saved_levels
 import ./storage/store { Store }
 import ./subgraph { Subgraph }
 
@@ -28,7 +29,7 @@ pub type Explainer {
   expansions: Map<Text, Expansion> = Map(),
 }
 
-// `summaries` has to have the vehicles, and each part of theirs that isn't clean.
+// `summaries` has to have the vehicles, and each part of theirs that's neither clean nor saved.
 pub fn Explainer.new(take scope: Scope, take summaries: Map<Text, Summary>) -> Explainer {
   Explainer { scope, summaries }
 }
@@ -37,13 +38,19 @@ pub fn Explainer.summary(self, vehicle: Str) -> Summary {
   @summaries.get(vehicle) else panic("a plan has each vehicle")
 }
 
+// A component of a finished assembly that has no summary was left out because it's clean.
+fn Explainer.component_summary(self, edit store: Store, name: Str) -> Summary {
+  if @summaries.get(name) is some(summary) { return summary }
+  saved_levels.get(edit store, @scope, name) else Summary {}
+}
+
 fn Explainer.expand(edit self, edit store: Store, name: Str) {
   if @expansions.has(name) { return }
   part = catalog.part(edit store, name)
   var branches = List<Branch>()
   if part is :assembly(links) {
     for (component, quantity) in planner.in_effect(links, @scope.day) {
-      summary = @summaries.get(component) else continue
+      summary = @component_summary(edit store, component)
       if summary.is_complete() and summary.milligrams.is_zero() { continue }
       branches.push(Branch { step: Step { part: component, quantity }, summary })
     }

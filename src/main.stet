@@ -39,6 +39,7 @@ data TotalOptions {
   on: time.Date?,            // the date of the parts lists, if it isn't today in UTC
   paths: Size = 5,           // how many of each vehicle's heaviest paths to list
   plan: planner.Direction?,  // work in this direction, and not the cheaper one
+  no_save: Bool,             // save no levels, and let other such queries run meanwhile
   explain: Bool,             // say how the answer was worked out
 }
 
@@ -83,13 +84,13 @@ fn show(folder: Path, name: Str) -> Text {
 fn total(folder: Path, substance: Str, vehicles: [Name], options: TotalOptions) -> Text {
   date = options.on else time.date(Clock.now())
   question = query.Question {
-    scope: planner.Scope { substance, day: date.day_number() },
+    scope: catalog.Scope { substance, day: date.day_number() },
     vehicles: vehicles.map(vehicle => Text(vehicle)),
     direction: options.plan,
     path_count: options.paths,
   }
 
-  var opened = store.open(folder, :reading)
+  var opened = store.open(folder, if options.no_save { :reading } else { :writing })
   answer = query.answer(edit opened, question)
   text = report.of_answer(question.scope, answer)
   if options.explain { text + report.of_work(answer.work) } else { text }

@@ -65,6 +65,17 @@ test "a total is a lower bound until every part is declared" with scenarios {
   })
 }
 
+test "finished levels are saved for the next query, unless --no-save is given" with scenarios {
+  with_car(() => {
+    query = "db total lead car --on 2027-01-07 --plan down --explain"
+    for flag in ["--no-save", ""] {
+      expect succeed("{query} {flag}").ends_with("evaluated 4 parts in 3 levels, and reused 0\n")
+    }
+
+    expect succeed(query).ends_with("evaluated 0 parts in 1 level, and reused 1\n")
+  })
+}
+
 test "a cycle is refused, unless its links never share a day" with scenarios {
   with_car(() => {
     expect run_command("db link seal car 1 --from 2030-05-01")
@@ -103,7 +114,12 @@ test "each mistake has its message and exit code" with scenarios {
 }
 
 // Between them, these read every kind of row.
-const reads: List<Text> = ["db show door", "db show bolt", "db show seal"]
+const reads: List<Text> = [
+  "db show door",
+  "db show bolt",
+  "db show seal",
+  "db total lead --on 2027-01-07 --no-save",
+]
 
 table Sample | arguments: Str {
   link_down  | "db link seal clip 2"
@@ -112,10 +128,15 @@ table Sample | arguments: Str {
   declare    | "db declare seal lead=5"
   compact    | "db compact"
   show       | "db show seal"
+  total      | "db total lead --on 2027-01-07"
 }
 
 test "whatever fails, a command is done whole or not at all" with scenarios {
-  with_car(() => check_all_or_nothing(each(Sample.all).arguments, reads: reads))
+  set_time_limit(120s)
+  with_car(() => {
+    _ = succeed("db total lead door --on 2027-01-07")  // A change has to discard these levels.
+    check_all_or_nothing(each(Sample.all).arguments, reads: reads)
+  })
 }
 
 test "two commands at once act as if one ran after the other" (first: Sample, second: Sample)

@@ -1,13 +1,11 @@
 // Finds the parts that decide a query's answer, by working down from the vehicles or up from the
 // substance.
-import ./catalog
+import ./catalog { Scope }
 import ./dates { Day }
 import ./rollup { Node, Quantity, Use }
+import ./saved_levels
 import ./storage/store { Store }
 import ./subgraph { Subgraph }
-
-// What a total is a total of.
-pub data Scope { substance: Text, day: Day }
 
 pub type Direction = down | up
 
@@ -18,7 +16,7 @@ pub fn in_effect(links: catalog.Links, day: Day) -> List<(Text, Quantity)> {
   links.filter_map((name, schedule) => (name, try schedule.quantity_on(day)))
 }
 
-// The plan has each vehicle, and each part of theirs that isn't clean.
+// The plan has each vehicle, and each part of theirs that's neither clean nor below a saved one.
 //
 // One rare part can be in every assembly, so counts of rows don't tell which direction is cheaper.
 // Unless one is `forced`, both walks are tried: the one that has read less takes the next step, and
@@ -51,13 +49,23 @@ type Walk { parts: Subgraph = Subgraph(), next: Size = 0, cost: Int = 0 }
 
 fn Walk.is_done(self) -> Bool { @next == @parts.names.size }
 
-fn Walk.step_down(edit self, edit store: Store, scope: Scope) {
-  part = catalog.part(edit store, @parts.names[@next])
-  @cost += 1 + if part is :assembly(links) { links.size } else { 0 }
-  @parts.nodes[@next] = node_for(part, scope, components => {
-    components.map(((name, quantity)) => Use { component: @parts.reach(name), quantity })
-  })
+// Returns false if no earlier query finished this part.
+fn Walk.use_saved(edit self, edit store: Store, scope: Scope, number: Size) -> Bool {
+  summary = saved_levels.get(edit store, scope, @parts.names[number]) else return false
+  @parts.nodes[number] = :finished(summary)
+  true
+}
 
+fn Walk.step_down(edit self, edit store: Store, scope: Scope) {
+  if not @use_saved(edit store, scope, @next) {
+    part = catalog.part(edit store, @parts.names[@next])
+    if part is :assembly(links) { @cost += links.size }
+    @parts.nodes[@next] = node_for(part, scope, components => {
+      components.map(((name, quantity)) => Use { component: @parts.reach(name), quantity })
+    })
+  }
+
+  @cost += 1
   @next += 1
 }
 
@@ -85,6 +93,7 @@ fn Walk.start_up(edit self, store: Store, scope: Scope) {
 }
 
 fn Walk.step_up(edit self, edit store: Store, scope: Scope) {
+  _ = @use_saved(edit store, scope, @next)
   users = catalog.users(edit store, @parts.names[@next])
   @cost += 1 + users.size
   for (name, quantity) in in_effect(users, scope.day) {
@@ -92,7 +101,7 @@ fn Walk.step_up(edit self, edit store: Store, scope: Scope) {
     use = Use { component: @next, quantity }
     if edit @parts.nodes[number] is :assembly(uses) {
       uses.push(use)
-    } else {
+    } else if @parts.nodes[number] is not :finished(_) {
       @parts.nodes[number] = :assembly([use])
     }
   }
@@ -106,6 +115,7 @@ fn Walk.add_unreached(edit self, edit store: Store, scope: Scope, vehicles: [Tex
   for vehicle in vehicles {
     if @parts.has(vehicle) { continue }
     number = @parts.reach(vehicle)
+    if @use_saved(edit store, scope, number) { continue }
     @parts.nodes[number] = node_for(catalog.part(edit store, vehicle), scope, _ => [])
   }
 }

@@ -1,9 +1,9 @@
 // Answers how much of a substance is in each vehicle.
 import big { Nat }
-import ./catalog
+import ./catalog { Scope }
 import ./executor
 import ./explain { Contribution, Explainer, Missing }
-import ./planner { Direction, Scope }
+import ./planner { Direction }
 import ./storage/store { Store }
 
 // With no vehicles named, it's about all that there are on the day. With no direction, the
@@ -23,8 +23,8 @@ pub data VehicleTotal {
   missing: List<Missing>,
 }
 
-// How an answer was worked out.
-pub data Work { direction: Direction, evaluated: Size, levels: Size }
+// How an answer was worked out. `reused` counts the parts that came from saved levels.
+pub data Work { direction: Direction, evaluated: Size, reused: Size, levels: Size }
 
 pub data Answer { totals: List<VehicleTotal>, work: Work }
 
@@ -38,8 +38,15 @@ pub fn answer(edit store: Store, question: Question) -> Answer {
 
   plan = planner.plan(edit store, question.scope, vehicles, question.direction)
   levels = plan.parts.into_levels()
-  work = Work { direction: plan.direction, evaluated: levels.nodes.size, levels: levels.ends.size }
-  var explainer = Explainer(question.scope, executor.execute(levels))
+  reused = levels.nodes.count(node => node is :finished(_))
+  work = Work {
+    direction: plan.direction,
+    evaluated: levels.nodes.size - reused,
+    reused,
+    levels: levels.ends.size,
+  }
+
+  var explainer = Explainer(question.scope, executor.execute(edit store, question.scope, levels))
   totals = vehicles.map(vehicle => {
     VehicleTotal {
       vehicle,

@@ -170,11 +170,11 @@ fn fleet() -> List<Change> {
 test "the planner goes up from a rare substance, and down from a small vehicle" {
   var db = store_with(fleet())
   rare = answer(edit db, Question { scope: Scope { substance: "mercury", day: 0 } })
-  expect rare.work == Work { direction: :up, evaluated: 3, levels: 2 }
+  expect rare.work == Work { direction: :up, evaluated: 3, reused: 0, levels: 2 }
   expect rare.totals.map(total => total.milligrams.decimal()) == ["0", "18"]
 
   common = answer(edit db, Question { scope: lead_today, vehicles: ["cart"] })
-  expect common.work == Work { direction: :down, evaluated: 2, levels: 2 }
+  expect common.work == Work { direction: :down, evaluated: 2, reused: 0, levels: 2 }
 }
 
 test "2^80 paths that tie are listed at once, and the same way in both directions" {
@@ -190,5 +190,6 @@ test "2^80 paths that tie are listed at once, and the same way in both direction
   [total] = answer(edit db, question).totals else panic("there is one vehicle")
   expect total.milligrams.decimal() == "1208925819614629174706176"
   expect total.missing.map(each => each.pieces) == [total.milligrams] and total.paths.size == 3
+  db.compact()  // This discards the saved levels.
   expect answer(edit db, Question { ..question, direction: :up }).totals == [total]
 }

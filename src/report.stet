@@ -1,7 +1,6 @@
 // The text that the commands print.
-import ./catalog { Links, Part }
+import ./catalog { Links, Part, Scope }
 import ./dates
-import ./planner { Scope }
 import ./query { Answer, VehicleTotal, Work }
 
 pub fn of_answer(scope: Scope, answer: Answer) -> Text {
@@ -33,7 +32,7 @@ fn add_total(edit text: Text, total: VehicleTotal) {
 pub fn of_work(work: Work) -> Text {
   parts = work.evaluated.with_noun("part", "parts")
   levels = work.levels.with_noun("level", "levels")
-  "plan: worked {work.direction.name}, and evaluated {parts} in {levels}\n"
+  "plan: worked {work.direction.name}, evaluated {parts} in {levels}, and reused {work.reused}\n"
 }
 
 // Describes what's stored about a part, for all dates.

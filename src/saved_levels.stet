@@ -1,0 +1,33 @@
+// The summaries of parts that earlier queries finished. They last until the data next changes.
+//
+// Levels are saved from the bottom up. So if a part is saved, each of its components is either
+// saved or clean.
+import big { Nat }
+import bytes { Bytes }
+import ./catalog { Scope }
+import ./rollup { Summary }
+import ./storage/store { Batch, Store }
+
+// The numbers are in binary, which unlike decimal is quick to write however long they are.
+data SavedSummary { milligrams: List<u8>, undeclared_pieces: List<u8>, heaviest_path: List<u8> }
+SavedSummary is Bytes { is_saved = true }
+
+fn key(scope: Scope, part: Str) -> Text { "{scope.substance}\t{scope.day}\t{part}" }
+
+pub fn add(edit batch: Batch, scope: Scope, part: Str, summary: Summary) {
+  batch[key(scope, part)] = bytes.encode(SavedSummary {
+    milligrams: summary.milligrams.bytes(),
+    undeclared_pieces: summary.undeclared_pieces.bytes(),
+    heaviest_path: summary.heaviest_path.bytes(),
+  })
+}
+
+pub fn get(edit store: Store, scope: Scope, part: Str) -> Summary? {
+  saved = bytes.try_decode<SavedSummary>(try store.get_derived(key(scope, part)))
+    else panic("a row that passed its checksum is one that add made")
+  Summary {
+    milligrams: Nat.from_bytes(saved.milligrams),
+    undeclared_pieces: Nat.from_bytes(saved.undeclared_pieces),
+    heaviest_path: Nat.from_bytes(saved.heaviest_path),
+  }
+}
