@@ -5,6 +5,7 @@ import system
 import time
 import ./catalog { Declaration, Name }
 import ./changes { Change, LinkChange }
+import ./csv_input
 import ./dates { Period }
 import ./planner
 import ./query
@@ -24,6 +25,7 @@ type Command =
   | unlink(assembly: Name, component: Name, Dates)  // stop using a component
   | declare(part: Name, contents: Contents)  // give all of a part's contents, as SUBSTANCE=MG
   | withdraw(part: Name)  // remove a declaration
+  | load(Files)  // read links and declarations from CSV files, as one change
   | show(part: Name)  // print what's stored about a part
   | total(substance: Name, vehicles: List<Name>, TotalOptions)  // total a substance
   | compact  // merge the store's files, checking every row
@@ -34,6 +36,13 @@ data Dates {
 }
 
 Dates is cli.Cli { from as "--from DATE", through as "--through DATE" }
+
+data Files {
+  links: cli.File?,         // with the columns assembly, component, quantity, from and through
+  declarations: cli.File?,  // with the columns part, substance and milligrams
+} where links is not none or declarations is not none, "give --links, --declarations or both"
+
+Files is cli.Cli
 
 data TotalOptions {
   on: time.Date?,            // the date of the parts lists, if it isn't today in UTC
@@ -68,6 +77,23 @@ fn parse_declaration(contents: [Text]) -> Declaration {
   }
 
   declaration
+}
+
+fn read_changes(file: Path, parse: fn(Str) -> List<Change> fails csv_input.BadRow) -> List<Change> {
+  text = io.read_text(file) catch e { fail BadArgument { message: e.unquoted() } }
+  parse(text) catch row {
+    fail BadArgument { message: "{file}, line {row.line}: {row.message}" }
+  }
+}
+
+fn Files.read(self) -> List<Change> {
+  var wanted = List<Change>()
+  if @links is some(file) { wanted.append(read_changes(file.path(), csv_input.links)) }
+  if @declarations is some(file) {
+    wanted.append(read_changes(file.path(), csv_input.declarations))
+  }
+
+  wanted
 }
 
 fn change(folder: Path, wanted: [Change]) {
@@ -115,6 +141,7 @@ fn run(folder: Path, command: Command) -> Text {
     }
     :declare(part, contents) => change(folder, [:declare(part, parse_declaration(contents))])
     :withdraw(part) => change(folder, [:withdraw(part)])
+    :load(files) => change(folder, files.read())
     :show(part) => return show(folder, part)
     :total(substance, vehicles, options) => return total(folder, substance, vehicles, options)
     :compact => compact(folder)

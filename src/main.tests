@@ -1,5 +1,7 @@
 // These tests run the real main on a simulated machine.
-import server/scenarios { CommandResult, check_all_or_nothing, check_concurrent, run_command }
+import server/scenarios {
+  CommandResult, check_all_or_nothing, check_concurrent, run_command, write_file,
+}
 
 fn succeed(arguments: Str) -> Text {
   outcome = run_command(arguments)
@@ -24,6 +26,8 @@ fn with_car(scene: fn()) {
       _ = succeed("db {command}")
     }
 
+    write_file("links", "assembly,component,quantity,from,through\nseal,clip,2,,\ncar,bolt,0,,\n")
+    write_file("declarations", "part,substance,milligrams\nclip,lead,1\n")
     scene()
   })
 }
@@ -73,6 +77,22 @@ test "finished levels are saved for the next query, unless --no-save is given" w
     }
 
     expect succeed(query).ends_with("evaluated 0 parts in 1 level, and reused 1\n")
+  })
+}
+
+test "both files are loaded, or nothing is" with scenarios {
+  with_car(() => {
+    before = succeed("db total lead --on 2027-01-07")
+    write_file("bad", "part,substance,milligrams\nclip,lead,-1\n")
+    expect run_command("db load --links links --declarations bad")
+      == failure(2, "bad, line 2: milligrams must be at least 0")
+    write_file("bad", "part,substance,milligrams\nseal,lead,1\n")
+    expect run_command("db load --links links --declarations bad")
+      == failure(1, "seal has a parts list, so it can't be declared")
+    expect succeed("db total lead --on 2027-01-07") == before
+
+    _ = succeed("db load --links links --declarations declarations")
+    expect succeed("db total lead --on 2027-01-07").contains("car: 80 mg, complete")
   })
 }
 
@@ -126,6 +146,7 @@ table Sample | arguments: Str {
   link_up    | "db link clip door 1"
   unlink     | "db unlink door bolt --from 2027-01-01"
   declare    | "db declare seal lead=5"
+  load       | "db load --links links --declarations declarations"
   compact    | "db compact"
   show       | "db show seal"
   total      | "db total lead --on 2027-01-07"

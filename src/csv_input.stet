@@ -1,0 +1,89 @@
+// Reads links and declarations from CSV.
+import csv
+import time
+import ./catalog { Declaration, Name }
+import ./changes { Change, LinkChange }
+import ./dates { Period }
+import ./rollup { Milligrams, Quantity }
+
+pub data BadRow { line: Int, message: Text }
+
+// A quantity of 0 ends the use, and an empty date is open.
+data LinkRow {
+  assembly: Name,
+  component: Name,
+  quantity: Count,
+  from: time.Date?,
+  through: time.Date?,
+}
+
+type Count = Int where it >= 0
+
+data DeclarationRow { part: Name, substance: Name, milligrams: Milligrams }
+
+LinkRow is csv.Csv
+DeclarationRow is csv.Csv
+
+pub fn links(text: Str) -> List<Change> {
+  var found = List<Change>(), periods = Map<(Text, Text), List<Period>>()
+  each_row<LinkRow>(text, (row, line) => {
+    period = Period.between(row.from, row.through)
+      else fail BadRow { line, message: "through is before from" }
+
+    // Such rows might be meant to add up, and letting the later one win would then count too
+    // little.
+    edit earlier = periods.get_or_insert((row.assembly, row.component), [])
+    if earlier.any(other => other.overlaps(period)) {
+      message = "an earlier row has {row.component} in {row.assembly} on some of the same days"
+      fail BadRow { line, message }
+    }
+
+    earlier.push(period)
+    found.push(:link(LinkChange {
+      assembly: row.assembly,
+      component: row.component,
+      period,
+      quantity: Quantity.of(row.quantity),
+    }))
+  })
+
+  found
+}
+
+// A part's rows together are its whole declaration, wherever they are in the file.
+pub fn declarations(text: Str) -> List<Change> {
+  var by_part = Map<Text, Declaration>()
+  each_row<DeclarationRow>(text, (row, line) => {
+    edit declaration = by_part.get_or_insert(row.part, Declaration())
+    if declaration.has(row.substance) {
+      fail BadRow { line, message: "an earlier row has {row.substance} in {row.part}" }
+    }
+
+    declaration[row.substance] = row.milligrams
+  })
+
+  by_part.map((part, declaration) => Change.declare(part, declaration))
+}
+
+// Passes each row on with its line number. Every column has to be there, since a misspelled date
+// column would otherwise put its links in effect forever.
+fn each_row<T: csv.Csv + Owned>(text: Str, visit: fn(T, Int) fails BadRow) {
+  var reader = csv.named_reader(text, ',') catch e { fail malformed(e) }
+  for column in csv.column_names<T>() {
+    if not reader.names.has(column) {
+      fail BadRow { line: 1, message: "there's no column named {column}" }
+    }
+  }
+
+  while (reader.next() catch e { fail malformed(e) }) {
+    row = reader.decode<T>() catch e {
+      fail BadRow { line: e.line, message: "{e.column} {e.message}" }
+    }
+
+    visit(row, reader.line)
+  }
+}
+
+fn malformed(error: csv.ParseError) -> BadRow {
+  BadRow { line: error.line, message: "{error.kind.message()}" }
+}

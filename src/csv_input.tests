@@ -1,0 +1,47 @@
+import ./samples { lead, link }
+
+const link_header = "assembly,component,quantity,from,through\n"
+const declaration_header = "part,substance,milligrams\n"
+
+test "links have open or closed dates, and a quantity of 0 ends one" {
+  expect links(
+    link_header + "car,\"door, left\",1,,\ncar,bolt,4,,1970-01-01\ncar,bolt,0,1970-01-02,\n"
+  )
+    == [
+      link("car", "door, left", 1),
+      link("car", "bolt", 4, Period { last: 0 }),
+      link("car", "bolt", none, Period { first: 1 }),
+    ]
+}
+
+test "a part's rows make one declaration" {
+  expect declarations(declaration_header + "bolt,lead,3\npin,lead,0\nbolt,zinc,4\n")
+    == [:declare("bolt", Map.of_pairs([("lead", 3), ("zinc", 4)])), lead("pin", 0)]
+}
+
+test "a bad link is refused with its line" {
+  row = each(
+    "a,b,1,1970-01-05,",
+    "a,c,-1,,",
+    "a,c,,,",
+    "a,,1,,",
+    "a,c,1",
+    "a,c,1,1970-02-30,",
+    "a,c,1,1970-01-02,1970-01-01",
+  )
+  expect links(link_header + "a,b,1,,1970-01-05\n{row}\n") fails BadRow { line: 3, .. }
+}
+
+test "a blank or repeated amount is refused, and not taken for 0" {
+  row = each("pin,lead,", "pin,,", "pin,lead,0.4", "bolt,lead,3")
+  expect declarations(declaration_header + "bolt,lead,3\n{row}\n") fails BadRow { line: 3, .. }
+}
+
+test "a missing column is refused" {
+  expect links("assembly,component,quantity,from,until\n") fails BadRow {
+    line: 1,
+    message: "there's no column named through",
+  }
+
+  expect declarations("") fails BadRow { line: 1, .. }
+}
