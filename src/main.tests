@@ -96,6 +96,20 @@ test "both files are loaded, or nothing is" with scenarios {
   })
 }
 
+test "a mistyped substance doesn't pass unremarked for an absent one" with scenarios {
+  with_car(() => {
+    _ = succeed("db declare seal zinc=1")
+    expect succeed("db total Lead --on 2027-01-07") == """
+      Lead on 2027-01-07
+      note: no part is declared to contain Lead, so check its spelling
+      car: 0 mg, complete
+
+      """
+    expect succeed("db total lead seal --on 2027-01-07")
+      == "lead on 2027-01-07\nseal: 0 mg, complete\n"
+  })
+}
+
 test "a cycle is refused, unless its links never share a day" with scenarios {
   with_car(() => {
     expect run_command("db link seal car 1 --from 2030-05-01")

@@ -26,7 +26,8 @@ pub data VehicleTotal {
 // How an answer was worked out. `reused` counts the parts that came from saved levels.
 pub data Work { direction: Direction, evaluated: Size, reused: Size, levels: Size }
 
-pub data Answer { totals: List<VehicleTotal>, work: Work }
+// A substance that no part is declared to contain may have been mistyped.
+pub data Answer { totals: List<VehicleTotal>, is_substance_known: Bool, work: Work }
 
 pub fn answer(edit store: Store, question: Question) -> Answer {
   for vehicle in question.vehicles { catalog.check_known(edit store, vehicle) }
@@ -56,5 +57,7 @@ pub fn answer(edit store: Store, question: Question) -> Answer {
     }
   })
 
-  Answer { totals, work }
+  is_substance_known = totals.any(total => not total.milligrams.is_zero())
+    or not catalog.parts_containing(store, question.scope.substance).is_empty()
+  Answer { totals, is_substance_known, work }
 }

@@ -5,6 +5,10 @@ import ./query { Answer, VehicleTotal, Work }
 
 pub fn of_answer(scope: Scope, answer: Answer) -> Text {
   var text = "{scope.substance} on {dates.day_text(scope.day)}\n"
+  if not answer.is_substance_known {
+    text.add("note: no part is declared to contain {scope.substance}, so check its spelling\n")
+  }
+
   if answer.totals.is_empty() { text.add("there are no vehicles on this date\n") }
   for total in answer.totals { add_total(edit text, total) }
   text
