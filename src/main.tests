@@ -1,6 +1,6 @@
 // These tests run the real main on a simulated machine.
 import server/scenarios {
-  CommandResult, check_all_or_nothing, check_concurrent, run_command, write_file,
+  CommandResult, check_all_or_nothing, check_concurrent, read_file_bytes, run_command, write_file,
 }
 
 fn succeed(arguments: Str) -> Text {
@@ -147,6 +147,23 @@ test "each mistake has its message and exit code" with scenarios {
   })
 }
 
+test "a damaged file gives an error or the right answer" (file: u8, position: u16, flip: u8)
+    with scenarios {
+  with_car(() => {
+    query = "db total lead --on 2027-01-07"
+    right = CommandResult { stdout: succeed(query) }
+    candidates = ["db/manifest"] + List.filled_by(10, number => "db/run-{number}")
+    names = candidates.filter(name => read_file_bytes(name) is not none)
+    name = names[Int(file) % names.size]
+
+    var contents = read_file_bytes(name) else panic("the file is there")
+    at = Int(position) % contents.size
+    if flip == 0 { contents.truncate(at) } else { contents[at] ^= flip }
+    write_file(name, contents)
+    expect [right, failure(3, "{name} is damaged")].has(run_command(query))
+  })
+}
+
 // Between them, these read every kind of row.
 const reads: List<Text> = [
   "db show door",
@@ -171,6 +188,12 @@ test "whatever fails, a command is done whole or not at all" with scenarios {
   with_car(() => {
     _ = succeed("db total lead door --on 2027-01-07")  // A change has to discard these levels.
     check_all_or_nothing(each(Sample.all).arguments, reads: reads)
+  })
+}
+
+test "a store whose making was cut short can be made again" with scenarios {
+  scenarios.run(main, autostart: false, () => {
+    check_all_or_nothing("db init", reads: ["db total lead --on 2027-01-07 --no-save"])
   })
 }
 
