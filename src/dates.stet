@@ -73,9 +73,18 @@ pub fn Schedule.quantity_on(self, day: Day) -> Quantity? {
 
 pub fn Schedule.periods(self) -> List<Period> { @spans.map(span => span.period) }
 
+spec fn gives(spans: [Span], day: Day, quantity: Quantity) -> Bool {
+  any span in spans { span.period.has(day) and span.quantity == quantity }
+}
+
 // Sets the quantity for each day of `period`, and leaves the other days alone. With none, the
 // component isn't used on those days.
 pub fn Schedule.set(edit self, period: Period, quantity: Quantity?) {
+  claim every day: Day, used: Quantity {
+    gives(@spans, day, used)
+      == if period.has(day) { quantity == used } else { gives(old @spans, day, used) }
+  }
+
   var spans = @spans.filter_map(span => span.before(period.first))
   if quantity is some(used) { spans.push(Span { period, quantity: used }) }
   @spans = spans + @spans.filter_map(span => span.after(period.last))

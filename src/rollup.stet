@@ -12,7 +12,11 @@ pub data Summary {
   heaviest_path: Nat = Nat.zero(),  // The most milligrams that any one path contributes.
 }
 
-pub fn Summary.is_complete(self) -> Bool { @undeclared_pieces.is_zero() }
+pub fn Summary.is_complete(self) -> Bool {
+  claim result == (@undeclared_pieces.value() == 0)
+
+  @undeclared_pieces.is_zero()
+}
 
 // `component` is a position in the list of nodes.
 pub data Use { component: Size, quantity: Quantity }
