@@ -23,3 +23,25 @@
 6. A damaged file gives an error, and never a wrong answer.
 
 ## Other rules
+- An assembly with no components on a date counts as undeclared on it, and is listed as having "no
+  parts list on this date". One that loses its last link is an undeclared part again.
+- A part exists while it has a declaration or a link. Asking about any other name is an error.
+- Names are compared exactly, including their case. One can't be empty, have a control character, or
+  start or end with a space.
+- A total for a substance that no part is declared to contain comes with a note, as it may be a typo.
+- One quantity or declared amount can be up to 2^63 - 1. Totals have no limit.
+- A later `link` replaces the quantity on its days, and doesn't add to it.
+- In a CSV file, two rows for the same link on the same day are refused, and so are two for the same
+  part and substance. Every column has to be there, and other columns are ignored.
+- In a CSV file, an empty date is open, a quantity of 0 ends the link for its days, and an empty amount
+  is refused. A part's rows together replace its declaration. Links are applied before declarations,
+  and cycles are judged on the result of the whole load.
+- A change that alters nothing succeeds, and says so on standard error.
+- A change that exits with 3 may still have been stored whole. It's safe to run it again.
+- Paths that contribute 0 mg aren't listed. Paths that tie come in an order that depends only on the
+  data. Missing declarations are all listed, by name, with their number of pieces in the vehicle.
+- Levels are saved whenever the finished ones have 10,000 unsaved parts, and at the end. Any change
+  discards them all, and so does `compact`, which is the cure if one of their files is damaged.
+- If levels can't be saved, as on a full disk, the query warns and still answers.
+- Commands on one store wait their turn. Only `show` and `total --no-save` run alongside each other.
+- `init` keeps the data of an existing store, and refuses a folder that has other files in it.
