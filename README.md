@@ -25,7 +25,7 @@ Build it with `stet build`, which writes tmp/main. Here that's called `rollup`.
     lead on 2025-06-01
     car: 30 mg, complete
       30 mg: car > 10 x bolt
-    plan: worked down, evaluated 4 parts in 3 levels, and reused 0
+    plan: worked up, evaluated 2 parts in 2 levels, and reused 0
 
 | `rollup STORE …` | What it does |
 |-|-|
@@ -62,7 +62,7 @@ Proved, for every input:
   incomplete if any of its components is. A saved part is taken at its saved value.
 - The search for cycles misses none among the links that it's given, on any day, and a change is only
   committed after that search has found none. This rests on a ranking of the parts that's checked on
-  every call.
+  every call. Gathering the links to search is only tested.
 - Setting a quantity for some dates gives it on just those days, and leaves the others alone.
 - A commit writes its new file before it saves the manifest, and clears away old files only afterward.
   The step that puts new facts in a manifest drops its saved levels.
