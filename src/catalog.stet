@@ -42,6 +42,15 @@ fn content_prefix(substance: Str) -> Text { "content\t{substance}\t" }  // Conte
 
 // Returns all the rows for a part. The indexes come from here alone, so they can't drift from it.
 pub fn rows_for(name: Str, part: Part, users: Links) -> Map<Text, List<u8>> {
+  // The walk up can start from every substance that the part is declared to contain.
+  claim if part is :declared(declaration) {
+    every substance, milligrams in declaration {
+      if milligrams > 0 {
+        result.get(content_prefix(substance) + name) == bytes.encode(Content { milligrams })
+      }
+    }
+  }
+
   var rows = Map<Text, List<u8>>()
   if part is not :undeclared { rows[part_prefix + name] = bytes.encode(part) }
   if not users.is_empty() {

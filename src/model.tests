@@ -7,17 +7,20 @@ pub const day_count = 3
 pub type PartId = Int where 0 <= it < part_count
 pub type DayId = Int where 0 <= it < day_count
 pub type Amount = Int where 0 <= it <= 3
-pub type Substance = lead | zinc
+pub type Substance = lead | zinc | tin
+
+// A declaration, in the order in which the supplier gave it. A substance's last amount counts.
+pub type Contents = List<(Substance, Amount)>
 
 // A link with a quantity of 0 ends the use.
 pub type Edit =
   | link(assembly: PartId, component: PartId, quantity: Amount, first: DayId, last: DayId)
-  | declare(part: PartId, substance: Substance, milligrams: Amount)
+  | declare(part: PartId, contents: Contents)
   | withdraw(part: PartId)
 
 pub data Model {
   quantities: Map<(PartId, PartId, DayId), Amount> = Map(),
-  declarations: Map<PartId, (Substance, Amount)> = Map(),
+  declarations: Map<PartId, Map<Substance, Amount>> = Map(),
 }
 
 // `pieces` is the product of the quantities. `milligrams` is none if the last part is undeclared.
@@ -35,7 +38,7 @@ pub fn Model.after(self, wanted: Edit) -> Model? {
         if quantity > 0 { next.quantities[(assembly, component, day)] = quantity }
       }
     }
-    :declare(part, substance, milligrams) => next.declarations[part] = (substance, milligrams)
+    :declare(part, contents) => next.declarations[part] = Map.of_pairs(contents)
     :withdraw(part) => _ = next.declarations.swap_remove(part)
   }
 
@@ -74,7 +77,6 @@ pub fn Model.paths(self, part: PartId, substance: Substance, day: DayId) -> List
   }
 
   if not found.is_empty() { return found }
-  milligrams =
-    @declarations.get(part).map(given => if given.0 == substance { Int(given.1) } else { 0 })
+  milligrams = @declarations.get(part).map(given => Int(given.get(substance) else 0))
   [Path { parts: [part], pieces: 1, milligrams }]
 }

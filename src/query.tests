@@ -16,8 +16,10 @@ fn change_for(wanted: Edit) -> Change {
       period = Period { first: min(first, last), last: max(first, last) }
       link(name_of(assembly), name_of(component), Quantity.of(quantity), period)
     }
-    :declare(part, substance, milligrams) => {
-      :declare(name_of(part), Map.of_pairs([(substance.name, milligrams)]))
+    :declare(part, contents) => {
+      var declaration = catalog.Declaration()
+      for (substance, milligrams) in contents { declaration[substance.name] = milligrams }
+      :declare(name_of(part), declaration)
     }
     :withdraw(part) => :withdraw(name_of(part))
   }
@@ -106,6 +108,14 @@ test "any edits and questions agree with the model" (steps: List<Step>) {
   compare_with_model(steps)
 }
 
+// One to three substances in any order, where any of the amounts may be 0.
+fn likely_contents(edit rng: random.Rng) -> model.Contents {
+  var substances = copy Substance.all[..], contents = model.Contents()
+  rng.shuffle(edit substances)
+  for substance in substances[..1 + rng.below(3)] { contents.push((substance, rng.below(4))) }
+  contents
+}
+
 // Generated steps seldom build much. These mostly link downward and declare the lowest parts, so
 // that assemblies are deep and shared, and ask several questions between edits.
 fn likely_steps(seed: u64) -> List<Step> {
@@ -113,11 +123,10 @@ fn likely_steps(seed: u64) -> List<Step> {
   for round in 0..25 {
     (a, b) = (rng.below(model.part_count), rng.below(model.part_count))
     (first, last) = (rng.below(model.day_count), rng.below(model.day_count))
-    substance: Substance = if rng.below(4) == 0 { :zinc } else { :lead }
     steps.push(:edit_data(match rng.below(10) {
       0 => :withdraw(a)
       1 => :link(a, b, rng.below(4), first, last)
-      2..=4 => :declare(3 + rng.below(3), substance, rng.below(4))
+      2..=4 => :declare(3 + rng.below(3), likely_contents(edit rng))
       else => :link(min(a, b), max(a, b), rng.below(4), 0, max(first, last))
     }))
 
@@ -141,6 +150,13 @@ fn likely_steps(seed: u64) -> List<Step> {
 
 test "deep and shared assemblies agree with the model" (seed: u64) {
   compare_with_model(likely_steps(seed))
+}
+
+test "a substance that's declared after a 0 is found in both directions" {
+  var db =
+    store_with([link("car", "bolt", 4), :declare("bolt", Map.of_pairs([("zinc", 0), ("lead", 3)]))])
+  question = Question { scope: lead_today, direction: each(Direction.all) }
+  expect answer(edit db, question).totals.map(total => total.milligrams.decimal()) == ["12"]
 }
 
 test "an assembly whose parts list has run out isn't clean" {
