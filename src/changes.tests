@@ -1,5 +1,7 @@
+import random
 import system { FakeDisk }
-import ./samples { lead, link, store_with }
+import ./model { Edit, Model, PartId, Substance, all_parts, name_of }
+import ./samples { change_for, lead, likely_contents, link, store_with }
 
 with Fs, Disk, FileInfo, FileControl = FakeDisk.new()
 
@@ -8,6 +10,13 @@ test "a link that closes a ring is refused, with the rest of its batch" {
   expect apply(edit db, [lead("bolt", 1), link("hinge", "car", 1)]) fails Refusal.cycle(_)
   expect apply(edit db, [link("seat", "seat", 1)]) fails Refusal.cycle(_)
   expect not catalog.has(edit db, "bolt") and catalog.part(edit db, "hinge") is :undeclared
+}
+
+test "a ring that a load's later rows make is refused" {
+  var db = store_with([link("door", "hinge", 2)])
+  expect apply(edit db, [link("van", "seat", 1), link("hinge", "door", 1)]) fails Refusal.cycle(
+    cycles.Cycle { parts: ["hinge", "door"], .. }
+  )
 }
 
 test "one batch can turn a link around, in either order" {
@@ -40,4 +49,101 @@ test "a new declaration replaces the whole of the old one" {
   expect not apply(edit db, [lead("bolt", 2)])
   expect apply(edit db, [:declare("bolt", Map.of_pairs([("lead oxide", 3)]))])
   expect catalog.parts_containing(db, "lead").is_empty()
+}
+
+fn load_both(edit db: Store, edit expected: Model, load: [Edit]) {
+  wanted = load.map(change_for)
+  match expected.after(load) {
+    :stored(next) => {
+      _ = apply(edit db, wanted)
+      expected = next
+    }
+    :is_declared(part) => expect refusal_of(edit db, wanted) == :is_declared(name_of(part))
+    :is_assembly(part) => expect refusal_of(edit db, wanted) == :is_assembly(name_of(part))
+    :cycle(refused, day) => {
+      :cycle(cycle) = refusal_of(edit db, wanted) else panic("the load makes a cycle")
+      expect cycle.day == day and not cycle.parts.is_empty()
+
+      links = refused.quantities.keys().map(((a, b, on)) => (name_of(a), name_of(b), Int(on)))
+      for at, part in cycle.parts {
+        expect links.has((part, cycle.parts[(at + 1) % cycle.parts.size], day))
+      }
+    }
+  }
+
+  for part in all_parts() { expect_same_part(edit db, expected, part) }
+  expect_same_indexes(db, expected)
+}
+
+fn refusal_of(edit db: Store, wanted: [Change]) -> Refusal? {
+  _ = apply(edit db, wanted) catch Refusal(refusal) { return refusal }
+  none
+}
+
+// Each link is stored twice: with its assembly, and with its component.
+fn expect_same_part(edit db: Store, expected: Model, part: PartId) {
+  stored = catalog.part(edit db, name_of(part))
+  users = catalog.users(edit db, name_of(part))
+  components = if stored is :assembly(links) { links } else { Links() }
+  expect catalog.has(edit db, name_of(part)) == expected.has(part)
+  expect (stored is :declared(_)) == expected.declarations.has(part)
+  for other in all_parts() {
+    for day in 0..model.day_count {
+      expect (components.get(name_of(other))?.quantity_on(day) else 0)
+        == (expected.quantities.get((part, other, day)) else 0)
+      expect (users.get(name_of(other))?.quantity_on(day) else 0)
+        == (expected.quantities.get((other, part, day)) else 0)
+    }
+  }
+}
+
+fn expect_same_indexes(db: Store, expected: Model) {
+  for day in 0..model.day_count {
+    vehicles = all_parts().filter(part => expected.is_vehicle(part, day))
+    missing = all_parts().filter(part => expected.is_missing(part, day))
+    expect catalog.vehicles(db, day) == vehicles.map(name_of)
+    expect catalog.undeclared_parts(db, day) == missing.map(name_of)
+  }
+
+  for substance in Substance.all {
+    var sources = List<(Text, Int)>()
+    for part in all_parts() {
+      milligrams = expected.declarations.get(part)?.get(substance) else 0
+      if milligrams > 0 { sources.push((name_of(part), milligrams)) }
+    }
+
+    expect catalog.parts_containing(db, substance.name).map(((name, mg)) => (name, Int(mg)))
+      == sources
+  }
+}
+
+fn compare_with_model(loads: [List<Edit>]) {
+  var db = store_with([]), expected = Model {}
+  for load in loads { load_both(edit db, edit expected, load) }
+}
+
+test "any loads agree with the model" (loads: List<List<Edit>>) { compare_with_model(loads) }
+
+// A long generated load is nearly always refused. These are short, and are mostly links between
+// different parts, so that a ring is often made of stored links and of any of a load's rows.
+fn likely_load(edit rng: random.Rng) -> List<Edit> {
+  var load = List<Edit>()
+  for _ in 0..=rng.below(4) {
+    a = rng.below(model.part_count)
+    b = (a + 1 + rng.below(model.part_count - 1)) % model.part_count
+    load.push(match rng.below(10) {
+      0 => :withdraw(a)
+      1 => :declare(a, likely_contents(edit rng))
+      2..=3 => :link(a, b, 0, 0, model.day_count - 1)
+      else => :link(a, b, rng.below(4), rng.below(model.day_count), rng.below(model.day_count))
+    })
+  }
+
+  load
+}
+
+test "loads that often make rings agree with the model" (seed: u64) {
+  var rng = random.new(seed), loads = List<List<Edit>>()
+  for _ in 0..15 { loads.push(likely_load(edit rng)) }
+  compare_with_model(loads)
 }

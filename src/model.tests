@@ -26,29 +26,40 @@ pub data Model {
 // `pieces` is the product of the quantities. `milligrams` is none if the last part is undeclared.
 pub data Path { parts: List<PartId>, pieces: Int, milligrams: Int? }
 
+pub fn all_parts() -> List<PartId> { List.filled_by(part_count, part => PartId(part)) }
+
 pub fn name_of(part: PartId) -> Text { "p{part}" }
 
-// Returns none if the edit has to be refused.
-pub fn Model.after(self, wanted: Edit) -> Model? {
+// A cycle comes with the data that the load would have left, and the first day that has one.
+pub type Outcome = stored(Model) | is_declared(PartId) | is_assembly(PartId) | cycle(Model, DayId)
+
+// The edits are one load. They're made in order, and cycles are judged on what they leave.
+pub fn Model.after(self, load: [Edit]) -> Outcome {
   var next = copy self
-  match wanted {
-    :link(assembly, component, quantity, first, last) => {
-      for day in min(first, last)..=max(first, last) {
-        _ = next.quantities.swap_remove((assembly, component, day))
-        if quantity > 0 { next.quantities[(assembly, component, day)] = quantity }
+  for wanted in load {
+    match wanted {
+      :link(assembly, component, quantity, first, last) => {
+        if quantity > 0 and next.declarations.has(assembly) { return :is_declared(assembly) }
+        for day in min(first, last)..=max(first, last) {
+          _ = next.quantities.swap_remove((assembly, component, day))
+          if quantity > 0 { next.quantities[(assembly, component, day)] = quantity }
+        }
       }
-    }
-    :declare(part, contents) => next.declarations[part] = Map.of_pairs(contents)
-    :withdraw(part) => _ = next.declarations.swap_remove(part)
-  }
-
-  for (assembly, _, day), _ in next.quantities {
-    if next.declarations.has(assembly) or next.contains(assembly, assembly, day, part_count) {
-      return none
+      :declare(part, contents) => {
+        if next.quantities.keys().any(link => link.0 == part) { return :is_assembly(part) }
+        next.declarations[part] = Map.of_pairs(contents)
+      }
+      :withdraw(part) => _ = next.declarations.swap_remove(part)
     }
   }
 
-  next
+  for day in 0..day_count {
+    for part in 0..part_count {
+      if next.contains(part, part, day, part_count) { return :cycle(next, day) }
+    }
+  }
+
+  :stored(next)
 }
 
 fn Model.contains(self, assembly: PartId, part: PartId, day: DayId, depth: Int) -> Bool {
@@ -64,6 +75,14 @@ pub fn Model.has(self, part: PartId) -> Bool {
 pub fn Model.is_vehicle(self, part: PartId, day: DayId) -> Bool {
   links = @quantities.keys().filter(link => link.2 == day)
   links.any(link => link.0 == part) and not links.any(link => link.1 == part)
+}
+
+// Whether the part is used on the day, with nothing to say what's in it.
+pub fn Model.is_missing(self, part: PartId, day: DayId) -> Bool {
+  links = @quantities.keys().filter(link => link.2 == day)
+  links.any(link => link.1 == part)
+    and not links.any(link => link.0 == part)
+    and not @declarations.has(part)
 }
 
 pub fn Model.paths(self, part: PartId, substance: Substance, day: DayId) -> List<Path> {

@@ -3,34 +3,19 @@ import system { FakeDisk }
 import ./changes { Change }
 import ./dates { Period }
 import ./model { DayId, Edit, Model, PartId, Substance, name_of }
-import ./rollup { Quantity }
-import ./samples { lead, link, store_with }
+import ./samples { change_for, lead, likely_contents, link, store_with }
 
 with Fs, Disk, FileInfo, FileControl = FakeDisk.new()
 
 const lead_today = Scope { substance: "lead", day: 0 }
 
-fn change_for(wanted: Edit) -> Change {
-  match wanted {
-    :link(assembly, component, quantity, first, last) => {
-      period = Period { first: min(first, last), last: max(first, last) }
-      link(name_of(assembly), name_of(component), Quantity.of(quantity), period)
-    }
-    :declare(part, contents) => {
-      var declaration = catalog.Declaration()
-      for (substance, milligrams) in contents { declaration[substance.name] = milligrams }
-      :declare(name_of(part), declaration)
-    }
-    :withdraw(part) => :withdraw(name_of(part))
-  }
-}
-
-fn edit_both(edit db: Store, edit expected: Model, wanted: Edit) {
-  if expected.after(wanted) is some(next) {
-    _ = changes.apply(edit db, [change_for(wanted)])
+// changes.tests compares the reasons for a refusal, and the rows that are stored.
+fn load_both(edit db: Store, edit expected: Model, load: [Edit]) {
+  if expected.after(load) is :stored(next) {
+    _ = changes.apply(edit db, load.map(change_for))
     expected = next
   } else {
-    expect changes.apply(edit db, [change_for(wanted)]) fails changes.Refusal(_)
+    expect changes.apply(edit db, load.map(change_for)) fails changes.Refusal(_)
   }
 }
 
@@ -50,7 +35,7 @@ fn ask_both(edit db: Store, expected: Model, ask: Ask) {
     return
   }
 
-  parts = List.filled_by(model.part_count, part => PartId(part)).filter(part => {
+  parts = model.all_parts().filter(part => {
     if ask.part is some(named) { part == named } else { expected.is_vehicle(part, ask.day) }
   })
 
@@ -92,13 +77,13 @@ fn check_paths(total: VehicleTotal, paths: [model.Path], count: Size) {
   }
 }
 
-type Step = edit_data(Edit) | ask(Ask)
+type Step = load(List<Edit>) | ask(Ask)
 
 fn compare_with_model(steps: [Step]) {
   var db = store_with([]), expected = Model {}
   for step in steps {
     match step {
-      :edit_data(wanted) => edit_both(edit db, edit expected, wanted)
+      :load(load) => load_both(edit db, edit expected, load)
       :ask(ask) => ask_both(edit db, expected, ask)
     }
   }
@@ -108,14 +93,6 @@ test "any edits and questions agree with the model" (steps: List<Step>) {
   compare_with_model(steps)
 }
 
-// One to three substances in any order, where any of the amounts may be 0.
-fn likely_contents(edit rng: random.Rng) -> model.Contents {
-  var substances = copy Substance.all[..], contents = model.Contents()
-  rng.shuffle(edit substances)
-  for substance in substances[..1 + rng.below(3)] { contents.push((substance, rng.below(4))) }
-  contents
-}
-
 // Generated steps seldom build much. These mostly link downward and declare the lowest parts, so
 // that assemblies are deep and shared, and ask several questions between edits.
 fn likely_steps(seed: u64) -> List<Step> {
@@ -123,13 +100,14 @@ fn likely_steps(seed: u64) -> List<Step> {
   for round in 0..25 {
     (a, b) = (rng.below(model.part_count), rng.below(model.part_count))
     (first, last) = (rng.below(model.day_count), rng.below(model.day_count))
-    steps.push(:edit_data(match rng.below(10) {
+    wanted: Edit = match rng.below(10) {
       0 => :withdraw(a)
       1 => :link(a, b, rng.below(4), first, last)
       2..=4 => :declare(3 + rng.below(3), likely_contents(edit rng))
       else => :link(min(a, b), max(a, b), rng.below(4), 0, max(first, last))
-    }))
+    }
 
+    steps.push(:load([wanted]))
     if round % 5 < 4 { continue }
     for _ in 0..8 {
       part = PartId.of(rng.below(model.part_count + 3))

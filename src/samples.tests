@@ -1,8 +1,11 @@
 // Short ways to write changes, for the tests of several modules.
+import random
 import ./changes { Change, LinkChange }
 import ./dates { Period }
+import ./model { Edit, Substance, name_of }
 import ./rollup { Milligrams, Quantity }
 import ./storage/store { Store }
+import ./catalog
 
 pub fn link(
   assembly: Str,
@@ -15,6 +18,29 @@ pub fn link(
 
 pub fn lead(part: Str, milligrams: Milligrams) -> Change {
   :declare(part, Map.of_pairs([("lead", milligrams)]))
+}
+
+pub fn change_for(wanted: Edit) -> Change {
+  match wanted {
+    :link(assembly, component, quantity, first, last) => {
+      period = Period { first: min(first, last), last: max(first, last) }
+      link(name_of(assembly), name_of(component), Quantity.of(quantity), period)
+    }
+    :declare(part, contents) => {
+      var declaration = catalog.Declaration()
+      for (substance, milligrams) in contents { declaration[substance.name] = milligrams }
+      :declare(name_of(part), declaration)
+    }
+    :withdraw(part) => :withdraw(name_of(part))
+  }
+}
+
+// One to three substances in any order, where any of the amounts may be 0.
+pub fn likely_contents(edit rng: random.Rng) -> model.Contents {
+  var substances = copy Substance.all[..], contents = model.Contents()
+  rng.shuffle(edit substances)
+  for substance in substances[..1 + rng.below(3)] { contents.push((substance, rng.below(4))) }
+  contents
 }
 
 pub fn store_with(initial: [Change]) -> Store {
