@@ -38,7 +38,7 @@ pub fn apply(edit store: Store, changes: [Change]) -> Bool {
     fail Refusal.cycle(cycles.Cycle { ..cycle, parts: cycle.parts[start..] + cycle.parts[..start] })
   }
 
-  batch = draft.batch()
+  batch = draft.batch(edit store)
   is_different = not batch.is_empty()
 
   // Even an empty batch is committed. A run that was killed may have made these same changes
@@ -47,18 +47,19 @@ pub fn apply(edit store: Store, changes: [Change]) -> Bool {
   is_different
 }
 
-// A part as the changes leave it, and the rows that the store has for it.
-type Entry { part: Part, users: Links, stored_rows: Map<Text, List<u8>> }
+// All that's known of a part.
+type Entry { part: Part, users: Links }
 
-// `extended` has the assemblies that were given a link.
+fn stored_entry(edit store: Store, name: Str) -> Entry {
+  Entry { part: catalog.part(edit store, name), users: catalog.users(edit store, name) }
+}
+
+// `entries` has the parts as the changes leave them. `extended` has the assemblies that were given
+// a link.
 type Draft { entries: Map<Text, Entry> = Map(), extended: Set<Text> = Set() }
 
 fn Draft.load(edit self, edit store: Store, name: Str) {
-  if @entries.has(name) { return }
-  part = catalog.part(edit store, name)
-  users = catalog.users(edit store, name)
-  stored_rows = catalog.rows_for(name, part, users)
-  @entries[name] = Entry { part, users, stored_rows }
+  if not @entries.has(name) { @entries[name] = stored_entry(edit store, name) }
 }
 
 fn Draft.entry(self, name: Str) -> edit Entry {
@@ -122,16 +123,21 @@ fn Draft.links_above_new_ones(self, edit store: Store) -> List<cycles.Link> {
 }
 
 // Returns the rows that differ from the stored ones.
-fn Draft.batch(self) -> Batch {
+fn Draft.batch(self, edit store: Store) -> Batch {
   var batch = Batch()
   for name, entry in @entries {
+    // Equal maps in another order would have different bytes.
+    stored = stored_entry(edit store, name)
+    if entry == stored { continue }
+
+    stored_rows = catalog.rows_for(name, stored.part, stored.users)
     rows = catalog.rows_for(name, entry.part, entry.users)
-    for key, _ in entry.stored_rows {
+    for key, _ in stored_rows {
       if not rows.has(key) { batch[key] = none }
     }
 
     for key, value in take rows {
-      if entry.stored_rows.get(key) != value { batch[key] = value }
+      if stored_rows.get(key) != value { batch[key] = value }
     }
   }
 

@@ -51,11 +51,20 @@ test "a new declaration replaces the whole of the old one" {
   expect catalog.parts_containing(db, "lead").is_empty()
 }
 
+test "saying again what's stored alters nothing, in whatever order or pieces" {
+  var db = store_with([
+    link("door", "bolt", 4),
+    :declare("bolt", Map.of_pairs([("lead", 1), ("zinc", 2)])),
+  ])
+  expect not apply(edit db, [link("door", "bolt", 4, Period { first: 5, last: 9 })])
+  expect not apply(edit db, [:declare("bolt", Map.of_pairs([("zinc", 2), ("lead", 1)]))])
+}
+
 fn load_both(edit db: Store, edit expected: Model, load: [Edit]) {
   wanted = load.map(change_for)
   match expected.after(load) {
     :stored(next) => {
-      _ = apply(edit db, wanted)
+      expect apply(edit db, wanted) == (next != expected)
       expected = next
     }
     :is_declared(part) => expect refusal_of(edit db, wanted) == :is_declared(name_of(part))

@@ -64,10 +64,13 @@ pub fn subtract(periods: [Period], holes: [Period]) -> List<Period> {
 pub data Span { period: Period, quantity: Quantity }
 
 // How many of one component an assembly uses on each day. The spans are in order, and don't
-// overlap.
+// overlap. `set` joins those that touch and have one quantity, so the same days give equal spans.
 pub data Schedule { spans: List<Span> = [] }
 
 pub fn Schedule.quantity_on(self, day: Day) -> Quantity? {
+  claim if result is some(quantity) { gives(@spans, day, quantity) }
+  claim (result is none) == not @spans.any(span => span.period.has(day))
+
   @spans.first_where(span => span.period.has(day))?.quantity
 }
 
@@ -86,8 +89,36 @@ pub fn Schedule.set(edit self, period: Period, quantity: Quantity?) {
   }
 
   var spans = @spans.filter_map(span => span.before(period.first))
-  if quantity is some(used) { spans.push(Span { period, quantity: used }) }
-  @spans = spans + @spans.filter_map(span => span.after(period.last))
+  if quantity is some(used) { push_joined(edit spans, Span { period, quantity: used }) }
+
+  later = @spans.filter_map(span => span.after(period.last))
+  spec earlier = spans
+  for at, span in later {
+    invariant every day: Day, used: Quantity {
+      gives(spans, day, used) == (gives(earlier, day, used) or gives(later[..at], day, used))
+    }
+
+    push_joined(edit spans, span)
+  }
+
+  @spans = spans
+}
+
+// Adds a span, or lengthens the last one if this carries on from it.
+fn push_joined(edit spans: List<Span>, span: Span) {
+  claim every day: Day, used: Quantity {
+    gives(spans, day, used)
+      == (gives(old spans, day, used) or (span.period.has(day) and span.quantity == used))
+  }
+
+  if spans.last() is some(last)
+      and last.quantity == span.quantity
+      and last.period.last + 1 == span.period.first {
+    period = Period { first: last.period.first, last: span.period.last }
+    spans[spans.size - 1] = Span { ..span, period }
+  } else {
+    spans.push(span)
+  }
 }
 
 fn Span.before(self, day: Day) -> Span? {
