@@ -1,6 +1,7 @@
 // These tests run the real main on a simulated machine.
 import server/scenarios {
-  CommandResult, check_all_or_nothing, check_concurrent, read_file_bytes, run_command, write_file,
+  CommandResult, check_all_or_nothing, check_concurrent, move_clock, read_file_bytes, run_command,
+  write_file,
 }
 
 fn succeed(arguments: Str) -> Text {
@@ -66,6 +67,18 @@ test "a total is a lower bound until every part is declared" with scenarios {
         72 mg: car > 4 x door > 6 x bolt
 
       """
+  })
+}
+
+// The simulated clock starts on 2027-03-01, just after 09:00 UTC.
+test "without --on, a total is for today, and follows the clock past midnight" with scenarios {
+  with_car(() => {
+    _ = succeed("db declare seal lead=0")
+    _ = succeed("db link car door 2 --from 2027-03-02")
+    move_clock(14h + 50m)
+    expect succeed("db total lead --paths 0") == "lead on 2027-03-01\ncar: 102 mg, complete\n"
+    move_clock(10m)
+    expect succeed("db total lead --paths 0") == "lead on 2027-03-02\ncar: 66 mg, complete\n"
   })
 }
 

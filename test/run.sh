@@ -23,6 +23,13 @@ expect_exit 0 "$PROGRAM" db link car door 4
 expect_exit 0 "$PROGRAM" db show door
 expect_text out 'used by car x4 always'
 
+# At any hour, one of these zones is on another date than UTC. Midnight may pass during the query.
+for zone in EAST-14 WEST+12; do
+  before=$(date -u +%F)
+  expect_exit 0 env TZ=$zone "$PROGRAM" db total lead
+  grep -qxF "lead on $before" out || expect_text out "lead on $(date -u +%F)"
+done
+
 expect_exit 1 "$PROGRAM" db link door car 1
 expect_text err 'would contain itself'
 
