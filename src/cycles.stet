@@ -8,41 +8,69 @@ pub data Link { assembly: Text, component: Text, period: Period }
 // On `day`, each part uses the next, and the last uses the first.
 pub data Cycle { day: Day, parts: List<Text> }
 
-spec fn is_chain(chain: [Link]) -> Bool {
-  every at in 1..chain.size { chain[at - 1].component == chain[at].assembly }
+// The part that the one at `at` uses.
+pub spec fn Cycle.after(self, at: Int) -> Str {
+  @parts.get(if at + 1 == @parts.size { 0 } else { at + 1 }) else ""
 }
 
-// Following these links leads back to the start.
-spec fn is_ring(ring: [Link]) -> Bool {
-  ring.size > 0 and is_chain(ring) and ring[ring.size - 1].component == ring[0].assembly
+pub spec fn is_linked(links: [Link], assembly: Str, component: Str, day: Int) -> Bool {
+  any link in links {
+    link.assembly == assembly and link.component == component and link.period.has(day)
+  }
 }
 
-spec fn is_ring_on(ring: [Link], day: Int, links: [Link]) -> Bool {
-  is_ring(ring) and every link in ring { links.has(link) and link.period.has(day) }
+pub spec fn Cycle.is_in(self, links: [Link]) -> Bool {
+  @parts.size > 0 and every at, part in @parts { is_linked(links, part, @after(at), @day) }
 }
 
 // Returns a cycle on the earliest day that has one.
 pub fn find(links: [Link]) -> Cycle? {
   // No cycle is missed, on any day.
-  claim every ring: [Link], day: Day {
-    if is_ring_on(ring, day, links) { result is not none }
+  claim every cycle: Cycle {
+    if cycle.is_in(links) { result is some(found) and found.day <= cycle.day }
   }
+
+  // A cycle that's reported is real. The library's answer is checked on every call.
+  claim if result is some(found) { found.is_in(links) }
 
   day = try first_cyclic_day(links, Period {})
   (names, uses) = numbered(links.filter(link => link.period.has(day)))
-  _ = uses.reverse_toposort() catch cycle {
+  _ = uses.reverse_toposort() catch ring {
     parts = names.keys()
-    return Cycle { day, parts: cycle.nodes.map(node => parts[node]) }
+    found = Cycle { day, parts: ring.nodes.map(node => parts[node]) }
+    if not is_real(found, links) { panic("the ring that was found is made of the links") }
+    return found
   }
 
   panic("the day that was found has a cycle")
 }
 
+fn is_real(cycle: Cycle, links: [Link]) -> Bool {
+  claim if result { cycle.is_in(links) }
+
+  var pairs = Set<(Text, Text)>()
+  for link in links {
+    invariant every pair in pairs { is_linked(links, pair.0, pair.1, cycle.day) }
+
+    if link.period.has(cycle.day) { pairs.add((link.assembly, link.component)) }
+  }
+
+  for at, part in cycle.parts {
+    invariant every i in 0..at { is_linked(links, cycle.parts[i], cycle.after(i), cycle.day) }
+
+    next = if at + 1 == cycle.parts.size { 0 } else { at + 1 }
+    if not pairs.has((part, cycle.parts[next])) { return false }
+  }
+
+  not cycle.parts.is_empty()
+}
+
 // Most data has no ring even if dates are ignored, and takes one pass. Otherwise, the links that
 // lie on rings are tried in each half of the window.
 fn first_cyclic_day(links: [Link], window: Period) -> Day? {
-  claim every ring: [Link], day: Day {
-    if window.has(day) and is_ring_on(ring, day, links) { result is not none }
+  claim if result is some(day) { window.has(day) }
+  claim every cycle: Cycle {
+    if window.has(cycle.day) and cycle.is_in(links) { result is some(day) and day <= cycle.day }
   }
 
   suspects = on_rings(links.filter(link => link.period.overlaps(window)))
@@ -56,8 +84,8 @@ fn first_cyclic_day(links: [Link], window: Period) -> Day? {
 
 // Returns the links that lie on a ring, whatever their dates.
 fn on_rings(links: [Link]) -> List<Link> {
-  claim every ring: [Link], day: Day {
-    if is_ring_on(ring, day, links) { is_ring_on(ring, day, result) }
+  claim every cycle: Cycle {
+    if cycle.is_in(links) { cycle.is_in(result) }
   }
 
   // Around a ring, ranks that never rise can't fall either. So this check is all that has to be
@@ -67,14 +95,12 @@ fn on_rings(links: [Link]) -> List<Link> {
     panic("no component ranks above its assembly")
   }
 
-  prove every ring: [Link], day: Day {
-    if is_ring_on(ring, day, links) {
-      every link in ring {
-        rank_of(ranks, link.assembly) == rank_of(ranks, link.component)
-      }
+  prove every cycle: Cycle {
+    if cycle.is_in(links) {
+      every at, part in cycle.parts { rank_of(ranks, part) == rank_of(ranks, cycle.after(at)) }
     }
   } by {
-    ring_is_level(ring, ranks)
+    ring_is_level(cycle, ranks)
   }
 
   links.filter(link => rank_of(ranks, link.assembly) == rank_of(ranks, link.component))
@@ -83,34 +109,26 @@ fn on_rings(links: [Link]) -> List<Link> {
 // The argument above holds for any ranking, so a part that has no rank needs no special care.
 fn rank_of(ranks: Map<Text, Int>, part: Str) -> Int { ranks.get(part) else 0 }
 
-proof fn ring_is_level(ring: [Link], ranks: Map<Text, Int>) {
-  require is_ring(ring)
-  require every link in ring {
-    rank_of(ranks, link.assembly) >= rank_of(ranks, link.component)
-  }
+proof fn ring_is_level(cycle: Cycle, ranks: Map<Text, Int>) {
+  require every at, part in cycle.parts { rank_of(ranks, part) >= rank_of(ranks, cycle.after(at)) }
 
-  claim every link in ring {
-    rank_of(ranks, link.assembly) == rank_of(ranks, link.component)
-  }
+  claim every at, part in cycle.parts { rank_of(ranks, part) == rank_of(ranks, cycle.after(at)) }
 
-  prove every at in 0..ring.size {
-    rank_of(ranks, ring[at].assembly) == rank_of(ranks, ring[at].component)
+  prove every at, part in cycle.parts {
+    rank_of(ranks, part) == rank_of(ranks, cycle.parts[0])
   } by {
-    chain_descends(ring, ranks, 0, at)
-    chain_descends(ring, ranks, at, ring.size - 1)
+    ring_descends(cycle, ranks, 0, at)
+    ring_descends(cycle, ranks, at, cycle.parts.size - 1)
   }
 }
 
-proof fn chain_descends(chain: [Link], ranks: Map<Text, Int>, from: Int, to: Int) {
-  require is_chain(chain), 0 <= from <= to < chain.size
-  require every link in chain {
-    rank_of(ranks, link.assembly) >= rank_of(ranks, link.component)
-  }
+proof fn ring_descends(cycle: Cycle, ranks: Map<Text, Int>, from: Int, to: Int) {
+  require 0 <= from <= to < cycle.parts.size
+  require every at, part in cycle.parts { rank_of(ranks, part) >= rank_of(ranks, cycle.after(at)) }
 
-  claim rank_of(ranks, chain[from].assembly) >= rank_of(ranks, chain[to].assembly)
-  claim rank_of(ranks, chain[from].component) >= rank_of(ranks, chain[to].component)
+  claim rank_of(ranks, cycle.parts[from]) >= rank_of(ranks, cycle.parts[to])
 
-  if from < to { chain_descends(chain, ranks, from, to - 1) }
+  if from < to { ring_descends(cycle, ranks, from, to - 1) }
 }
 
 // An assembly ranks above its components, unless they also contain it.

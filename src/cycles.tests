@@ -12,6 +12,15 @@ test "a ring is a cycle only if all of its links share a day" {
   expect find([link("a", "b", 0, 5), link("b", "c", 3, 9), link("c", "a", 6, 9)]) is none
 }
 
+test "the check of a cycle wants each link, on the cycle's day" {
+  links = [link("a", "b", 0, 5), link("b", "c", 0, 5), link("c", "a", 5, 9)]
+  expect is_real(Cycle { day: 5, parts: ["b", "c", "a"] }, links)
+  expect not is_real(Cycle { day: 4, parts: ["a", "b", "c"] }, links)
+  expect not is_real(Cycle { day: 5, parts: ["c", "b", "a"] }, links)
+  expect not is_real(Cycle { day: 5, parts: ["a", "b"] }, links)
+  expect not is_real(Cycle { day: 5, parts: [] }, links)
+}
+
 type Small = Int where 0 <= it < 5
 
 fn reaches(links: [Link], day: Day, from: Str, to: Str, steps: Int) -> Bool {
