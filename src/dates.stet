@@ -69,12 +69,16 @@ pub data Schedule { spans: List<Span> = [] }
 
 pub fn Schedule.quantity_on(self, day: Day) -> Quantity? {
   claim if result is some(quantity) { gives(@spans, day, quantity) }
-  claim (result is none) == not @spans.any(span => span.period.has(day))
+  claim (result is not none) == @covers(day)
 
   @spans.first_where(span => span.period.has(day))?.quantity
 }
 
 pub fn Schedule.periods(self) -> List<Period> { @spans.map(span => span.period) }
+
+pub spec fn Schedule.covers(self, day: Day) -> Bool {
+  any quantity: Quantity { gives(@spans, day, quantity) }
+}
 
 spec fn gives(spans: [Span], day: Day, quantity: Quantity) -> Bool {
   any span in spans { span.period.has(day) and span.quantity == quantity }
