@@ -75,6 +75,11 @@ pub fn apply(edit store: Store, changes: [Change]) -> Bool {
     }
   }
 
+  // Changes are only refused for a cycle that they really would leave.
+  claim every stored: [Link] {
+    if fails Refusal.cycle(cycle) and store_holds(stored) { is_cycle_after(stored, changes, cycle) }
+  }
+
   var draft = Draft {}
   for at, change in changes {
     invariant every stored: [Link] {
@@ -88,7 +93,7 @@ pub fn apply(edit store: Store, changes: [Change]) -> Bool {
     // The ring is easier to follow if it starts at an assembly that the user named.
     start = cycle.parts.find_where(part => draft.extended.has(part))
       else panic("the stored links have no cycle")
-    fail Refusal.cycle(Cycle { ..cycle, parts: cycle.parts[start..] + cycle.parts[..start] })
+    fail Refusal.cycle(cycle.starting_at(start))
   }
 
   batch = draft.batch(edit store)
@@ -158,6 +163,7 @@ fn Draft.entry(self, name: Str) -> edit Entry {
 }
 
 fn Draft.make(edit self, edit store: Store, change: Change) {
+  claim never fails Refusal.cycle(_)
   claim every name in old @extended { @extended.has(name) }
   claim if succeeds and change is :link(link) and link.quantity is not none {
     @extended.has(link.assembly)
@@ -232,6 +238,12 @@ fn Draft.links_above_new_ones(self, edit store: Store) -> List<Link> {
     }
   }
 
+  claim every stored: [Link], assembly: Text, component: Text, day: Day {
+    if succeeds and store_holds(stored) and is_linked(result, assembly, component, day) {
+      @has_link(stored, assembly, component, day)
+    }
+  }
+
   var links = List<Link>(), seen = @extended, pending = @extended.keys()
   while pending.pop() is some(component) {
     invariant every name in @extended { seen.has(name) }
@@ -241,6 +253,12 @@ fn Draft.links_above_new_ones(self, edit store: Store) -> List<Link> {
           and not pending.has(done)
           and @has_link(stored, assembly, done, day) {
         seen.has(assembly) and is_linked(links, assembly, done, day)
+      }
+    }
+
+    invariant every stored: [Link], assembly: Text, done: Text, day: Day {
+      if store_holds(stored) and is_linked(links, assembly, done, day) {
+        @has_link(stored, assembly, done, day)
       }
     }
 

@@ -23,6 +23,22 @@ pub spec fn Cycle.is_in(self, links: [Link]) -> Bool {
   @parts.size > 0 and every at, part in @parts { is_linked(links, part, @after(at), @day) }
 }
 
+// Returns the same ring, with the part at `start` first.
+pub fn Cycle.starting_at(self, start: Size) -> Cycle {
+  require start < @parts.size
+  claim every links: [Link] {
+    if @is_in(links) { result.is_in(links) }
+  }
+
+  turned = Cycle { ..self, parts: @parts[start..] + @parts[..start] }
+  prove every at, part in turned.parts {
+    from = if at + start < @parts.size { at + start } else { at + start - @parts.size }
+    part == @parts[from] and turned.after(at) == @after(from)
+  }
+
+  turned
+}
+
 // Returns a cycle on the earliest day that has one.
 pub fn find(links: [Link]) -> Cycle? {
   // No cycle is missed, on any day.
