@@ -35,18 +35,19 @@ pub fn times(amount: Nat, quantity: Quantity) -> Nat {
 }
 
 // A way down from a part to one that has no components, with the quantity of each link on the way.
-spec data Route { quantities: List<Int>, end: Node }
+pub spec data Route { quantities: List<Int>, end: Node }
 
 spec fn product(factors: [Int]) -> Int {
   if factors.size == 0 { 1 } else { factors[0] * product(factors[1..]) }
 }
 
-spec fn extended(routes: [Route], quantity: Int) -> [Route] {
+pub spec fn extended(routes: [Route], quantity: Int) -> [Route] {
   routes.map(route => Route { quantities: [quantity] + route.quantities, end: route.end })
 }
 
-// Lists every path down from the node at `at`, one by one, with no sharing.
-spec fn routes_from(nodes: [Node], at: Int) -> [Route] {
+// Lists every path down from the node at `at`, one by one, with no sharing. Each assembly has to
+// come after its components.
+pub spec fn routes_from(nodes: [Node], at: Int) -> [Route] {
   decreases (max(at, 0), 1, 0)
 
   node = nodes.get(at) else return []
@@ -54,7 +55,7 @@ spec fn routes_from(nodes: [Node], at: Int) -> [Route] {
   routes_through(nodes, at, uses)
 }
 
-spec fn routes_through(nodes: [Node], at: Int, uses: [Use]) -> [Route] {
+pub spec fn routes_through(nodes: [Node], at: Int, uses: [Use]) -> [Route] {
   decreases (max(at, 0), 0, uses.size)
 
   last = uses.last() else return []
