@@ -2,10 +2,10 @@
 // query that's interrupted or repeated carries on from there.
 import io
 import ./catalog { Scope }
-import ./rollup { Rollup, Summary }
+import ./rollup { Rollup, Summary, is_sum_over, routes_from }
 import ./saved_levels
 import ./storage/store { Batch, Store }
-import ./subgraph { Levels }
+import ./subgraph { Levels, are_distinct }
 
 // A save takes several syncs, so small levels are saved together once they have this many parts.
 const parts_per_save = 10_000
@@ -17,10 +17,27 @@ pub fn execute(
   take levels: Levels,
   min_save: Size = parts_per_save,
 ) -> Map<Text, Summary> {
+  proved require levels.names.size == levels.nodes.size and are_distinct(levels.names)
+
+  // Each name gets the sum over the paths from its own node, and no other name gets anything.
+  claim if succeeds {
+    every at, name in old levels.names {
+      result.get(name) is some(summary) and is_sum_over(summary, routes_from(old levels.nodes, at))
+    }
+  }
+
+  claim if succeeds {
+    every name, _ in result { (old levels.names).has(name) }
+  }
+
   Levels { names, nodes, ends } = take levels
   var rollup = Rollup(nodes), unsaved = Batch(), is_saving = store.access is :writing
   for end in ends {
+    invariant rollup.nodes == old levels.nodes
+
     for at in rollup.summaries.size..end {
+      invariant rollup.nodes == old levels.nodes
+
       rollup.evaluate_next()
 
       // A clean basic part is as quick to read again as its summary would be.
@@ -36,7 +53,16 @@ pub fn execute(
   }
 
   var summaries = Map<Text, Summary>()
-  for at, name in take names { summaries[name] = rollup.summaries[at] }
+  for at, name in take names {
+    invariant every key, _ in summaries { (old levels.names).has(key) }
+    invariant at <= rollup.summaries.size
+    invariant every done in 0..at {
+      summaries.get((old levels.names)[done]) == rollup.summaries[done]
+    }
+
+    summaries[name] = rollup.summaries[at]
+  }
+
   summaries
 }
 

@@ -25,7 +25,7 @@ data Expansion { is_assembly: Bool, branches: List<Branch> }
 // Vehicles share the `expansions`, so that a part is read once.
 pub type Explainer {
   scope: Scope,
-  summaries: Map<Text, Summary>,
+  pub readonly summaries: Map<Text, Summary>,
   expansions: Map<Text, Expansion> = Map(),
 }
 

@@ -4,7 +4,9 @@ import ./catalog { Scope }
 import ./executor
 import ./explain { Contribution, Explainer, Missing }
 import ./planner { Direction }
+import ./rollup { sum_over }
 import ./storage/store { Store }
+import ./subgraph { Subgraph }
 
 // With no vehicles named, it's about all that there are on the day. With no direction, the
 // planner chooses.
@@ -15,10 +17,11 @@ pub data Question {
   path_count: Size = 0,
 }
 
-// If anything is `missing`, the total is only a lower bound.
+// If it has undeclared pieces, the total is only a lower bound, and `missing` says what they are.
 pub data VehicleTotal {
   vehicle: Text,
   milligrams: Nat,
+  undeclared_pieces: Nat,
   paths: List<Contribution>,
   missing: List<Missing>,
 }
@@ -29,7 +32,29 @@ pub data Work { direction: Direction, evaluated: Size, reused: Size, levels: Siz
 // A substance that no part is declared to contain may have been mistyped.
 pub data Answer { totals: List<VehicleTotal>, is_substance_known: Bool, work: Work }
 
+// The plan has the vehicle, and its numbers are the sums over every path down from it there.
+spec fn VehicleTotal.is_right_for(self, parts: Subgraph) -> Bool {
+  parts.names.has(@vehicle) and every number, name in parts.names {
+    if name == @vehicle {
+      @milligrams.value() == sum_over(parts.routes(number), :milligrams)
+        and @undeclared_pieces.value() == sum_over(parts.routes(number), :undeclared_pieces)
+    }
+  }
+}
+
 pub fn answer(edit store: Store, question: Question) -> Answer {
+  // Each total is the sum over every path in the plan.
+  claim if succeeds {
+    any planner.plan(_, scope, _, _) returned plan {
+      scope == question.scope and every total in result.totals { total.is_right_for(plan.parts) }
+    }
+  }
+
+  // Each vehicle that was named gets its total.
+  claim if succeeds and not question.vehicles.is_empty() {
+    result.totals.map(total => total.vehicle) == question.vehicles
+  }
+
   for vehicle in question.vehicles { catalog.check_known(edit store, vehicle) }
   vehicles = if question.vehicles.is_empty() {
     catalog.vehicles(store, question.scope.day)
@@ -48,14 +73,27 @@ pub fn answer(edit store: Store, question: Question) -> Answer {
   }
 
   var explainer = Explainer(question.scope, executor.execute(edit store, question.scope, levels))
-  totals = vehicles.map(vehicle => {
-    VehicleTotal {
+  spec summaries = explainer.summaries
+  var totals = List<VehicleTotal>()
+  for at, vehicle in vehicles {
+    invariant identical(explainer.summaries, summaries)
+    invariant totals.size == at
+    invariant every i, total in totals {
+      total.vehicle == vehicles[i]
+        and summaries.get(total.vehicle) is some(summary)
+        and total.milligrams == summary.milligrams
+        and total.undeclared_pieces == summary.undeclared_pieces
+    }
+
+    summary = explainer.summary(vehicle)
+    totals.push(VehicleTotal {
       vehicle,
-      milligrams: explainer.summary(vehicle).milligrams,
+      milligrams: summary.milligrams,
+      undeclared_pieces: summary.undeclared_pieces,
       paths: explainer.heaviest_paths(edit store, vehicle, question.path_count),
       missing: explainer.missing(edit store, vehicle),
-    }
-  })
+    })
+  }
 
   is_substance_known = totals.any(total => not total.milligrams.is_zero())
     or not catalog.parts_containing(store, question.scope.substance).is_empty()

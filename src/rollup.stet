@@ -64,7 +64,7 @@ pub spec fn routes_through(nodes: [Node], at: Int, uses: [Use]) -> [Route] {
     + extended(routes_from(nodes, last.component), last.quantity)
 }
 
-type Measure = milligrams | undeclared_pieces
+pub type Measure = milligrams | undeclared_pieces
 
 spec fn measured(summary: Summary, measure: Measure) -> Int {
   match measure {
@@ -82,11 +82,11 @@ spec fn amount_at(end: Node, measure: Measure) -> Int {
   }
 }
 
-spec fn sum_over(routes: [Route], measure: Measure) -> Int {
+pub spec fn sum_over(routes: [Route], measure: Measure) -> Int {
   routes.sum(route => product(route.quantities) * amount_at(route.end, measure))
 }
 
-spec fn is_sum_over(summary: Summary, routes: [Route]) -> Bool {
+pub spec fn is_sum_over(summary: Summary, routes: [Route]) -> Bool {
   summary.milligrams.value() == sum_over(routes, :milligrams)
     and summary.undeclared_pieces.value() == sum_over(routes, :undeclared_pieces)
 }

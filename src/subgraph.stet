@@ -65,6 +65,8 @@ pub fn Subgraph.into_levels(take self) -> Levels {
   require @nodes.size == @names.size
   claim result.names.size == result.nodes.size and are_distinct(result.names)
 
+  claim every name in result.names { (old @names).has(name) }
+
   // Each part keeps its name, and has just the paths that it had.
   claim every number, name in old @names {
     any at in 0..result.names.size {
