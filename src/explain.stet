@@ -125,12 +125,20 @@ fn steps_of(prefixes: [Prefix], last: Size) -> List<Step> {
 
 // Returns every undeclared part in the vehicle, in order of name.
 pub fn Explainer.missing(edit self, edit store: Store, vehicle: Str) -> List<Missing> {
+  // The list accounts for each undeclared piece. That's checked on every call.
+  claim if succeeds and (old @summaries).get(vehicle) is some(summary) {
+    result.sum(each => each.pieces.value()) == summary.undeclared_pieces.value()
+      and result.is_empty() == summary.is_complete()
+  }
+
   summary = @summary(vehicle)
   if summary.is_complete() { return [] }
 
   levels = @incomplete_parts(edit store, vehicle).into_levels()
   var missing = List<Missing>(), all_pieces = Nat.zero()
   for at, pieces in rollup.piece_counts(levels.nodes) {
+    invariant all_pieces.value() == missing.sum(each => each.pieces.value())
+
     if levels.nodes[at] is not :undeclared { continue }
     part = levels.names[at]
     missing.push(Missing { part, pieces, is_assembly: @expansion(part).is_assembly })

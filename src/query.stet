@@ -4,7 +4,7 @@ import ./catalog { Scope }
 import ./executor
 import ./explain { Contribution, Explainer, Missing }
 import ./planner { Direction }
-import ./rollup { sum_over }
+import ./rollup { sum_over, unknowns_are_counted }
 import ./storage/store { Store }
 import ./subgraph { Subgraph }
 
@@ -26,6 +26,12 @@ pub data VehicleTotal {
   missing: List<Missing>,
 }
 
+pub fn VehicleTotal.is_complete(self) -> Bool {
+  claim result == (@undeclared_pieces.value() == 0)
+
+  @undeclared_pieces.is_zero()
+}
+
 // How an answer was worked out. `reused` counts the parts that came from saved levels.
 pub data Work { direction: Direction, evaluated: Size, reused: Size, levels: Size }
 
@@ -42,12 +48,32 @@ spec fn VehicleTotal.is_right_for(self, parts: Subgraph) -> Bool {
   }
 }
 
+spec fn VehicleTotal.shows_unknowns_of(self, parts: Subgraph) -> Bool {
+  every number, name in parts.names {
+    if name == @vehicle {
+      @is_complete() == not parts.routes(number).any(route => route.ends_in_unknown())
+    }
+  }
+}
+
 pub fn answer(edit store: Store, question: Question) -> Answer {
   // Each total is the sum over every path in the plan.
   claim if succeeds {
     any planner.plan(_, scope, _, _) returned plan {
       scope == question.scope and every total in result.totals { total.is_right_for(plan.parts) }
     }
+  }
+
+  // A vehicle is complete just when no path in the plan leads from it to an undeclared part.
+  claim if succeeds {
+    any planner.plan(_, _, _, _) returned plan {
+      every total in result.totals { total.shows_unknowns_of(plan.parts) }
+    }
+  }
+
+  // An incomplete total comes with a list of what's missing, and a complete one doesn't.
+  claim if succeeds {
+    every total in result.totals { total.missing.is_empty() == total.is_complete() }
   }
 
   // Each vehicle that was named gets its total.
@@ -63,6 +89,13 @@ pub fn answer(edit store: Store, question: Question) -> Answer {
   }
 
   plan = planner.plan(edit store, question.scope, vehicles, question.direction)
+  prove every number in 0..plan.parts.names.size {
+    (sum_over(plan.parts.routes(number), :undeclared_pieces) > 0)
+      == plan.parts.routes(number).any(route => route.ends_in_unknown())
+  } by {
+    unknowns_are_counted(plan.parts.routes(number))
+  }
+
   levels = plan.parts.into_levels()
   reused = levels.nodes.count(node => node is :finished(_))
   work = Work {
@@ -78,6 +111,7 @@ pub fn answer(edit store: Store, question: Question) -> Answer {
   for at, vehicle in vehicles {
     invariant identical(explainer.summaries, summaries)
     invariant totals.size == at
+    invariant every total in totals { total.missing.is_empty() == total.is_complete() }
     invariant every i, total in totals {
       total.vehicle == vehicles[i]
         and summaries.get(total.vehicle) is some(summary)

@@ -51,9 +51,13 @@ fn ask_both(edit db: Store, expected: Model, ask: Ask) {
 fn check_total(total: VehicleTotal, paths: [model.Path]) {
   expect total.milligrams.decimal() == "{paths.sum(path => path.milligrams else 0)}"
 
+  unknown = paths.filter(path => path.milligrams is none)
+  expect total.is_complete() == unknown.is_empty()
+  expect total.undeclared_pieces.decimal() == "{unknown.sum(path => path.pieces)}"
+
   var missing = List<Text>()
   for part in 0..model.part_count {
-    ending_here = paths.filter(path => path.milligrams is none and path.parts.last() == part)
+    ending_here = unknown.filter(path => path.parts.last() == part)
     pieces = ending_here.sum(path => path.pieces)
     if pieces > 0 { missing.push("{pieces} {name_of(part)}") }
   }

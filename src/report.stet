@@ -4,6 +4,8 @@ import ./dates
 import ./query { Answer, VehicleTotal, Work }
 
 pub fn of_answer(scope: Scope, answer: Answer) -> Text {
+  claim every total in answer.totals { result.contains(headline(total)) }
+
   var text = "{scope.substance} on {dates.day_text(scope.day)}\n"
   if not answer.is_substance_known {
     text.add("note: no part is declared to contain {scope.substance}, so check its spelling\n")
@@ -14,13 +16,22 @@ pub fn of_answer(scope: Scope, answer: Answer) -> Text {
   text
 }
 
-fn add_total(edit text: Text, total: VehicleTotal) {
-  if total.missing.is_empty() {
-    text.add("{total.vehicle}: {total.milligrams} mg, complete\n")
-  } else {
-    text.add("{total.vehicle}: at least {total.milligrams} mg, INCOMPLETE\n")
-  }
+fn headline(total: VehicleTotal) -> Text {
+  // Whatever a vehicle is named, it's called complete just when it has no undeclared piece.
+  claim result.ends_with(", complete\n") == (total.undeclared_pieces.value() == 0)
+  claim result.ends_with(", INCOMPLETE\n") == (total.undeclared_pieces.value() > 0)
 
+  if total.is_complete() {
+    "{total.vehicle}: {total.milligrams} mg, complete\n"
+  } else {
+    "{total.vehicle}: at least {total.milligrams} mg, INCOMPLETE\n"
+  }
+}
+
+fn add_total(edit text: Text, total: VehicleTotal) {
+  claim appears_at(text, headline(total), (old text).size) and text.starts_with(old text)
+
+  text.add(headline(total))
   for path in total.paths {
     text.add("  {path.milligrams} mg: {total.vehicle}")
     for step in path.steps { text.add(" > {step.quantity} x {step.part}") }

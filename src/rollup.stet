@@ -42,6 +42,8 @@ spec fn product(factors: [Int]) -> Int {
 }
 
 pub spec fn extended(routes: [Route], quantity: Int) -> [Route] {
+  claim if has_pieces(routes) and quantity >= 1 { has_pieces(result) }
+
   routes.map(route => Route { quantities: [quantity] + route.quantities, end: route.end })
 }
 
@@ -89,6 +91,24 @@ pub spec fn sum_over(routes: [Route], measure: Measure) -> Int {
 pub spec fn is_sum_over(summary: Summary, routes: [Route]) -> Bool {
   summary.milligrams.value() == sum_over(routes, :milligrams)
     and summary.undeclared_pieces.value() == sum_over(routes, :undeclared_pieces)
+}
+
+// The path ends at an undeclared part, or at one that an earlier query found to have such a part.
+pub spec fn Route.ends_in_unknown(self) -> Bool {
+  @end is :undeclared or (@end is :finished(summary) and summary.undeclared_pieces.value() > 0)
+}
+
+pub spec fn has_pieces(routes: [Route]) -> Bool {
+  every route in routes { product(route.quantities) >= 1 }
+}
+
+// Nothing cancels an undeclared part out, and nothing else counts as one.
+pub proof fn unknowns_are_counted(routes: [Route]) {
+  require has_pieces(routes)
+  claim sum_over(routes, :undeclared_pieces) >= 0
+  claim (sum_over(routes, :undeclared_pieces) > 0) == routes.any(route => route.ends_in_unknown())
+
+  if routes.size > 0 { unknowns_are_counted(routes[..routes.size - 1]) }
 }
 
 proof fn extending_multiplies(routes: [Route], quantity: Int, measure: Measure) {

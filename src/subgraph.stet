@@ -2,7 +2,7 @@
 part subgraph/renumbering
 
 import graph
-import ./rollup { Node, Route, Use, extended, routes_from, routes_through }
+import ./rollup { Node, Route, Use, extended, has_pieces, routes_from, routes_through }
 
 // Parts are numbered as they're reached, and `names` and `nodes` are indexed by those numbers.
 pub type Subgraph {
@@ -30,6 +30,7 @@ pub fn Subgraph.reach(edit self, name: Str) -> Size {
 
 // Lists every path down from a node that has at most `depth` links, however the nodes are numbered.
 spec fn routes_within(nodes: [Node], number: Int, depth: Int) -> [Route] {
+  claim has_pieces(result)
   decreases (max(depth, 0), 1, 0)
 
   node = nodes.get(number) else return []
@@ -38,6 +39,7 @@ spec fn routes_within(nodes: [Node], number: Int, depth: Int) -> [Route] {
 }
 
 spec fn routes_along(nodes: [Node], uses: [Use], depth: Int) -> [Route] {
+  claim has_pieces(result)
   decreases (max(depth, 0), 0, uses.size)
 
   last = uses.last() else return []
