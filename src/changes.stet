@@ -70,6 +70,10 @@ pub fn apply(edit store: Store, changes: [Change]) -> Bool {
   // Nothing is stored unless the search for cycles found none.
   claim before Store.commit(_, _) { cycles.find returned none }
 
+  // Changes are committed together, and only acknowledged once that has succeeded.
+  claim Store.commit.calls.size <= 1
+  claim if succeeds { Store.commit returned _ }
+
   // Changes are only stored if they leave no cycle, on any day, that wasn't stored already.
   claim before Store.commit(_, _) {
     every stored: [Link], cycle: Cycle {

@@ -14,6 +14,19 @@ import ./rollup { Milligrams, Quantity }
 import ./storage/runs
 import ./storage/store
 
+// No command can store a link without the search for cycles.
+claim never uses store.Store.commit except [changes.apply]
+
+// Nor can one write a file by itself, or read the store's files without their checksums.
+claim never uses files except [
+  read_changes,
+  store.create,
+  store.open,
+  store.Store.commit_merged,
+  runs.open,
+  runs.read_checked,
+]
+
 // Keeps parts lists and suppliers' declarations, and totals a substance for each vehicle.
 data Options { folder: cli.File, command: Command }
 

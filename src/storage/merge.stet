@@ -21,6 +21,9 @@ pub fn each_row<E>(
   prefix: Str,
   visit: fn(take Row) fails E,
 ) {
+  // A block that can't be read is never skipped.
+  claim if succeeds { runs.read_checked never failed }
+
   var cursors = sources.map(run => {
     (next_block, end_block) = run.blocks_under(prefix)
     Cursor { rows: [], next_block, end_block }

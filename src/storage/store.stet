@@ -103,6 +103,8 @@ fn read_manifest(folder: Path) -> Manifest {
 }
 
 fn save_manifest(folder: Path, manifest: Manifest) {
+  claim if succeeds { io.save(durable: true) returned _ }
+
   encoded = bytes.encode(manifest)
   io.save("{folder}/{manifest_name}", concat([crc.crc32c(0, encoded).le_bytes(), encoded]))
 }
@@ -128,6 +130,9 @@ pub fn Store.get_derived(edit self, key: Str) -> List<u8>? {
 }
 
 fn newest_value(edit sources: [Run], key: Str) -> List<u8>? {
+  // A block that can't be read is never taken for one that lacks the key.
+  claim if succeeds { runs.read_checked never failed }
+
   for at in reverse 0..sources.size {
     if sources[at].get(key) is some(row) { return row.value }
   }
@@ -152,7 +157,15 @@ pub type Batch = Map<Text, List<u8>?>
 
 // Stores all of the batch or none of it, and discards the derived rows. It's durable once this
 // returns.
-pub fn Store.commit(edit self, take batch: Batch) { @add_to(:facts, batch) }
+pub fn Store.commit(edit self, take batch: Batch) {
+  claim if succeeds { save_manifest returned _ }
+
+  // Neither this run of the program nor a later one can read a row that was derived before.
+  claim before save_manifest(_, saved) { saved.derived.is_empty() }
+  claim if succeeds { @derived is none and @manifest.derived.is_empty() }
+
+  @add_to(:facts, batch)
+}
 
 // Stores rows that last until the next commit.
 pub fn Store.add_derived(edit self, take batch: Batch) {
