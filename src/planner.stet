@@ -13,6 +13,11 @@ pub data Plan { direction: Direction, parts: Subgraph }
 
 // Returns the parts at the other end of the links that are in effect on a day.
 pub fn in_effect(links: catalog.Links, day: Day) -> List<(Text, Quantity)> {
+  claim every name: Text, quantity: Quantity {
+    result.has((name, quantity))
+      == (links.get(name) is some(schedule) and schedule.quantity_on(day) == quantity)
+  }
+
   links.filter_map((name, schedule) => (name, try schedule.quantity_on(day)))
 }
 
@@ -70,6 +75,16 @@ fn Walk.step_down(edit self, edit store: Store, scope: Scope) {
 }
 
 fn node_for(part: catalog.Part, scope: Scope, uses: fn([(Text, Quantity)]) -> List<Use>) -> Node {
+  // Only a declaration gives a part an amount of its own.
+  claim (result is :declared(_)) == (part is :declared(_)) and result is not :finished(_)
+  claim if part is :declared(declaration) {
+    result == :declared(declaration.get(scope.substance) else 0)
+  }
+
+  // Any other part is unknown, unless it has a component on the day.
+  claim (result is :assembly(_))
+    == (part is :assembly(links) and any _, schedule in links { schedule.covers(scope.day) })
+
   match part {
     :undeclared => :undeclared
     :declared(declaration) => :declared(declaration.get(scope.substance) else 0)

@@ -15,15 +15,34 @@ SavedSummary is Bytes { is_saved = true }
 fn key(scope: Scope, part: Str) -> Text { "{scope.substance}\t{scope.day}\t{part}" }
 
 pub fn add(edit batch: Batch, scope: Scope, part: Str, summary: Summary) {
-  batch[key(scope, part)] = bytes.encode(SavedSummary {
+  batch[key(scope, part)] = encoded(summary)
+}
+
+pub fn get(edit store: Store, scope: Scope, part: Str) -> Summary? {
+  decoded(try store.get_derived(key(scope, part)))
+}
+
+// A summary reads back exactly, however large its numbers are.
+pub proof fn reads_back(summary: Summary) {
+  claim if encoded(summary) returns row {
+    if decoded(row) returns back {
+      back.milligrams.value() == summary.milligrams.value()
+        and back.undeclared_pieces.value() == summary.undeclared_pieces.value()
+        and back.heaviest_path.value() == summary.heaviest_path.value()
+    }
+  }
+}
+
+fn encoded(summary: Summary) -> List<u8> {
+  bytes.encode(SavedSummary {
     milligrams: summary.milligrams.bytes(),
     undeclared_pieces: summary.undeclared_pieces.bytes(),
     heaviest_path: summary.heaviest_path.bytes(),
   })
 }
 
-pub fn get(edit store: Store, scope: Scope, part: Str) -> Summary? {
-  saved = bytes.try_decode<SavedSummary>(try store.get_derived(key(scope, part)))
+fn decoded(row: [u8]) -> Summary {
+  saved = bytes.try_decode<SavedSummary>(row)
     else panic("a row that passed its checksum is one that add made")
   Summary {
     milligrams: Nat.from_bytes(saved.milligrams),
