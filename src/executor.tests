@@ -85,3 +85,12 @@ test "a level that can't be saved leaves those below it saved, and none above" {
 
   expect evaluated == Set.of([5, 3, 2, 1, 0])
 }
+
+// The load wrote run 0, and each save writes the next.
+test "a level is saved before the end once 10,000 parts are waiting" {
+  (count, last_run) = each((9_999, "run-1"), (10_000, "run-2"))
+  var db = store_with(List.filled_by(count, n => link("car", "part{n}", 1)))
+  plan = planner.plan(edit db, scope, ["car"], :down)
+  _ = execute(edit db, scope, plan.parts.into_levels())
+  expect io.list_names("db").last() == last_run
+}

@@ -19,36 +19,42 @@ fn load_both(edit db: Store, edit expected: Model, load: [Edit]) {
   }
 }
 
-// Asks about one part, or with none about all the vehicles.
-data Ask { part: PartId?, substance: Substance, day: DayId, direction: Direction?, path_count: u8 }
+// Asks about some parts, or with none about all the vehicles.
+data Ask {
+  parts: List<PartId>,
+  substance: Substance,
+  day: DayId,
+  direction: Direction?,
+  path_count: u8,
+}
 
 fn ask_both(edit db: Store, expected: Model, ask: Ask) {
   question = Question {
     scope: Scope { substance: ask.substance.name, day: ask.day },
-    vehicles: if ask.part is some(part) { [name_of(part)] } else { [] },
+    vehicles: ask.parts.map(name_of),
     direction: ask.direction,
     path_count: ask.path_count,
   }
 
-  if ask.part is some(part) and not expected.has(part) {
+  if not ask.parts.all(part => expected.has(part)) {
     expect answer(edit db, question) fails catalog.UnknownPart { .. }
     return
   }
 
-  parts = model.all_parts().filter(part => {
-    if ask.part is some(named) { part == named } else { expected.is_vehicle(part, ask.day) }
-  })
-
-  totals = answer(edit db, question).totals
+  vehicles = model.all_parts().filter(part => expected.is_vehicle(part, ask.day))
+  parts = if ask.parts.is_empty() { vehicles } else { ask.parts }
+  Answer { totals, is_substance_known, .. } = answer(edit db, question)
+  expect is_substance_known
+    == expected.declarations.any((_, given) => (given.get(ask.substance) else 0) > 0)
   expect totals.map(total => total.vehicle) == parts.map(name_of)
   for at, part in parts {
     paths = expected.paths(part, ask.substance, ask.day)
-    check_total(totals[at], paths)
+    check_total(totals[at], paths, expected)
     check_paths(totals[at], paths, ask.path_count)
   }
 }
 
-fn check_total(total: VehicleTotal, paths: [model.Path]) {
+fn check_total(total: VehicleTotal, paths: [model.Path], expected: Model) {
   expect total.milligrams.decimal() == "{paths.sum(path => path.milligrams else 0)}"
 
   unknown = paths.filter(path => path.milligrams is none)
@@ -59,10 +65,11 @@ fn check_total(total: VehicleTotal, paths: [model.Path]) {
   for part in 0..model.part_count {
     ending_here = unknown.filter(path => path.parts.last() == part)
     pieces = ending_here.sum(path => path.pieces)
-    if pieces > 0 { missing.push("{pieces} {name_of(part)}") }
+    is_assembly = expected.quantities.keys().any(link => link.0 == part)
+    if pieces > 0 { missing.push("{pieces} {name_of(part)} {is_assembly}") }
   }
 
-  expect total.missing.map(each => "{each.pieces} {each.part}") == missing
+  expect total.missing.map(each => "{each.pieces} {each.part} {each.is_assembly}") == missing
 }
 
 // The spec doesn't say which of several equal paths to list.
@@ -81,7 +88,7 @@ fn check_paths(total: VehicleTotal, paths: [model.Path], count: Size) {
   }
 }
 
-type Step = load(List<Edit>) | ask(Ask)
+type Step = load(List<Edit>) | ask(Ask) | compact
 
 fn compare_with_model(steps: [Step]) {
   var db = store_with([]), expected = Model {}
@@ -89,6 +96,7 @@ fn compare_with_model(steps: [Step]) {
     match step {
       :load(load) => load_both(edit db, edit expected, load)
       :ask(ask) => ask_both(edit db, expected, ask)
+      :compact => db.compact()
     }
   }
 }
@@ -114,11 +122,12 @@ fn likely_steps(seed: u64) -> List<Step> {
     steps.push(:load([wanted]))
     if round % 5 < 4 { continue }
     for _ in 0..8 {
-      part = PartId.of(rng.below(model.part_count + 3))
+      var parts = List<PartId>()
+      for _ in 0..rng.below(3) { parts.push(rng.below(model.part_count)) }
       asked: Substance = if rng.below(4) == 0 { :zinc } else { :lead }
       direction = Direction.all.get(rng.below(3))
       steps.push(:ask(Ask {
-        part,
+        parts,
         substance: asked,
         day: rng.below(2),
         direction,
@@ -151,6 +160,56 @@ test "an assembly whose parts list has run out isn't clean" {
     question = Question { scope: lead_today, vehicles: [name], direction: each(Direction.all) }
     missing = answer(edit db, question).totals[0].missing
     expect missing.map(each => (each.part, each.is_assembly)) == [("door", true)]
+  }
+}
+
+test "each of many undeclared parts is named, in both directions" {
+  names = List.filled_by(300, n => "part{n.zero_pad(3)}")
+  var db = store_with(names.map(name => link("car", name, 2)))
+  question = Question { scope: lead_today, direction: each(Direction.all) }
+  expect answer(edit db, question).totals[0].missing.map(each => each.part) == names
+}
+
+// Returns the answers that are worked out afresh in each direction, and then from saved levels.
+fn totals_every_way(edit db: Store, path_count: Size) -> List<List<VehicleTotal>> {
+  var found = List<List<VehicleTotal>>()
+  for first in Direction.all {
+    db.compact()
+    for direction in [first, :down, :up] {
+      found.push(answer(edit db, Question { scope: lead_today, direction, path_count }).totals)
+    }
+  }
+
+  found
+}
+
+test "the heaviest paths, and the order of those that tie, depend only on the data" {
+  var links: List<Change> = [link("car", "door", 1), link("car", "pin", 3)]
+  for name in ["bolt", "clip", "pin"] { links.extend([link("door", name, 2), lead(name, 1)]) }
+  if each(false, true) { links.reverse() }
+
+  var db = store_with(links)
+  for totals in totals_every_way(edit db, 3) {
+    expect totals[0].paths.map(
+      path => "{path.milligrams} {path.steps.map(step => step.part).join(" ")}"
+    ) == ["3 pin", "2 door bolt", "2 door clip"]
+  }
+}
+
+test "the largest quantities and amounts multiply exactly, even through saved levels" {
+  most = Int.max_value()
+  var db = store_with([
+    link("car", "door", most),
+    link("door", "bolt", most),
+    link("door", "seal", most),
+    lead("bolt", most),
+  ])
+  for totals in totals_every_way(edit db, 1) {
+    [car] = totals else panic("there is one vehicle")
+    expect car.milligrams.decimal() == "784637716923335095224261902710254454442933591094742482943"
+    expect car.paths.map(path => path.milligrams) == [car.milligrams]
+    expect car.missing.map(each => each.pieces.decimal())
+      == ["85070591730234615847396907784232501249"]
   }
 }
 
