@@ -32,6 +32,16 @@ test "a bad link is refused with its line" {
   expect links(link_header + "a,b,1,,1970-01-05\n{row}\n") fails BadRow { line: 3, .. }
 }
 
+test "a row that overlaps any earlier one for its link is refused" {
+  rows = "a,b,1,,1970-01-05\na,b,2,1970-02-01,\nb,a,1,,\na,b,3,1970-01-05,1970-01-06\n"
+  expect links(link_header + rows) fails BadRow { line: 5, .. }
+}
+
+test "columns can come in any order, among others, as a spreadsheet saves them" {
+  expect declarations("\u{feff}milligrams,supplier,substance,part\r\n3,Acme,lead,bolt\r\n")
+    == [lead("bolt", 3)]
+}
+
 test "a blank or repeated amount is refused, and not taken for 0" {
   row = each("pin,lead,", "pin,,", "pin,lead,0.4", "bolt,lead,3")
   expect declarations(declaration_header + "bolt,lead,3\n{row}\n") fails BadRow { line: 3, .. }

@@ -33,5 +33,9 @@ done
 expect_exit 1 "$PROGRAM" db link door car 1
 expect_text err 'would contain itself'
 
+# A report that couldn't be written mustn't pass for a whole one.
+expect_exit 3 sh -c '"$0" db total lead > /dev/full' "$PROGRAM"
+expect_text err 'the output is incomplete'
+
 expect_exit 0 "$PROGRAM" --help
 expect_text out usage
