@@ -141,3 +141,31 @@ test "a change to any byte of the manifest, or a cut there, is noticed" {
     }
   }
 }
+
+test "readers share the store" {
+  create("db")
+  put("a")
+  var first = open("db", :reading), second = open("db", :reading)
+  expect first.get("a") is not none and second.get("a") is not none
+}
+
+fn commit_twice(first_failure: Int, second_failure: Int) -> List<Text> {
+  var store = open("db", :writing), acknowledged = List<Text>()
+  for (key, failing) in [("b", first_failure), ("c", second_failure)] {
+    Fs.failing_changes = [failing]
+    store.commit(batch_of(key)) catch io.Error(_) { continue }
+    acknowledged.push(key)
+  }
+
+  Fs.failing_changes = []
+  acknowledged
+}
+
+// The first may fail with its manifest in place, so the second mustn't write over its run.
+test "a commit after one that failed damages nothing, even if it fails too" {
+  create("db")
+  put("a")
+  acknowledged = commit_twice(each(0..16), each(0..16))
+  var store = open("db", :reading)
+  for key in acknowledged + ["a"] { expect store.get(key) is not none }
+}
