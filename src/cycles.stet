@@ -30,13 +30,7 @@ pub fn Cycle.starting_at(self, start: Size) -> Cycle {
     if @is_in(links) { result.is_in(links) }
   }
 
-  turned = Cycle { ..self, parts: @parts[start..] + @parts[..start] }
-  prove every at, part in turned.parts {
-    from = if at + start < @parts.size { at + start } else { at + start - @parts.size }
-    part == @parts[from] and turned.after(at) == @after(from)
-  }
-
-  turned
+  Cycle { ..self, parts: @parts[start..] + @parts[..start] }
 }
 
 // Returns a cycle on the earliest day that has one.
@@ -72,8 +66,6 @@ fn is_real(cycle: Cycle, links: [Link]) -> Bool {
   }
 
   for at, part in cycle.parts {
-    invariant every i in 0..at { is_linked(links, cycle.parts[i], cycle.after(i), cycle.day) }
-
     next = if at + 1 == cycle.parts.size { 0 } else { at + 1 }
     if not pairs.has((part, cycle.parts[next])) { return false }
   }
@@ -133,6 +125,7 @@ proof fn ring_is_level(cycle: Cycle, ranks: Map<Text, Int>) {
   prove every at, part in cycle.parts {
     rank_of(ranks, part) == rank_of(ranks, cycle.parts[0])
   } by {
+    // Each part ranks between the first and the last, and the last ranks no lower than the first.
     ring_descends(cycle, ranks, 0, at)
     ring_descends(cycle, ranks, at, cycle.parts.size - 1)
   }

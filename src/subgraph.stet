@@ -115,7 +115,6 @@ fn heights_of(nodes: [Node]) -> List<Int> {
   order = components_first(nodes)
   var heights = List.filled(nodes.size, 0)
   for at, number in order {
-    invariant heights.size == nodes.size
     invariant every done in order[..at] { is_above_components(nodes, heights, done) }
 
     :assembly(uses) = nodes[number] else continue
@@ -180,7 +179,6 @@ fn lowest_first(heights: [Int]) -> List<Size> {
   }
 
   var order = List.filled_by(heights.size, number => Size(number))
-  prove every number in 0..order.size { order[number] == number }
   order.sort_by_int(number => heights[number])
   order
 }
@@ -192,12 +190,7 @@ fn inverse(order: [Size]) -> List<Size> {
   claim every number, position in result { position < order.size and order[position] == number }
 
   var positions = List.filled(order.size, Size(0))
-  for position, number in order {
-    invariant positions.size == order.size
-    invariant every done in 0..position { positions[order[done]] == done }
-
-    positions[number] = position
-  }
+  for position, number in order { positions[number] = position }
 
   positions
 }

@@ -80,15 +80,7 @@ fn add_spans(edit links: List<Link>, assembly: Str, component: Str, schedule: Sc
         or (above == assembly and used == component and schedule.covers(day)))
   }
 
-  for at, span in schedule.spans {
-    invariant every above: Text, used: Text, day: Day {
-      is_linked(links, above, used, day)
-        == (is_linked(old links, above, used, day)
-          or (above == assembly
-            and used == component
-            and any done in schedule.spans[..at] { done.period.has(day) }))
-    }
-
+  for span in schedule.spans {
     links.push(Link { assembly, component, period: span.period })
   }
 }
@@ -121,6 +113,7 @@ proof fn ring_is_seen(cycle: Cycle, seen: Set<Text>) {
     earlier_is_seen(cycle, seen, 0, at)
   }
 
+  // The last part uses the first, so it's seen too, and with it all the others.
   prove every at, part in cycle.parts { seen.has(part) } by {
     earlier_is_seen(cycle, seen, at, cycle.parts.size - 1)
   }

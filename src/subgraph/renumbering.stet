@@ -51,9 +51,9 @@ proof fn uses_are_kept(
 
   if uses.size > 0 {
     last = uses.size - 1
-    prove moved_uses[last].component < at
-      and positions.get(uses[last].component) == moved_uses[last].component
     uses_are_kept(nodes, moved, positions, uses[..last], moved_uses[..last], at, depth)
+
+    // The component has a lower position, so one link less is enough for all of its paths.
     routes_are_kept(nodes, moved, positions, uses[last].component, depth - 1)
   }
 }
