@@ -30,8 +30,8 @@
   start or end with a space.
 - A total for a substance that no part is declared to contain comes with a note, as it may be a typo.
 - One quantity or declared amount can be up to 2^63 - 1. Totals have no limit.
-- A later `link` replaces the quantity on its days, and doesn't add to it. `show` joins periods
-  that touch and have the same quantity.
+- A later `link` replaces the quantity on its days, and doesn't add to it. Its period is joined
+  to any that touch it and have the same quantity.
 - In a CSV file, two rows for the same link on the same day are refused, and so are two for the same
   part and substance. Every column has to be there, and other columns are ignored.
 - In a CSV file, an empty date is open, a quantity of 0 ends the link for its days, and an empty amount

@@ -50,32 +50,49 @@ the store or the output fails. An incomplete total is still an answer, and exits
 - **The executor** evaluates each part once, from the lowest level up, with integers of any size. It
   saves finished levels, where later queries for that substance and date pick them up.
 
-With a million links among 300,000 parts, loading took 4 s and 770 MB of memory, and the store was
+With a million links among 300,000 parts, loading took 4 s and 790 MB of memory, and the store was
 81 MB. Totaling every vehicle took 0.1 s for a rare substance. For one that's in nearly every part it
 took 2.3 s, and 0.4 s the second time. A load, and the parts that a query reaches, have to fit in
 memory.
 
 ## What's proved, and what isn't
-Proved, for every input:
-- Over the parts and links that the planner hands it, the executor's total is the sum over every path,
-  with the quantities multiplied along each. So is its count of undeclared pieces, and an assembly is
-  incomplete if any of its components is. A saved part is taken at its saved value.
-- The search for cycles misses none among the links that it's given, on any day, and a change is only
-  committed after that search has found none. This rests on a ranking of the parts that's checked on
-  every call. Gathering the links to search is only tested.
-- Setting a quantity for some dates gives it on just those days, and leaves the others alone.
-- A commit writes its new file before it saves the manifest, and clears away old files only afterward.
-  The step that puts new facts in a manifest drops its saved levels.
+Proved, for every input, of the calls that don't panic:
+- **Totals.** Each vehicle's total is the sum over every path through the parts and links that the
+  planner found, with the quantities multiplied along each. That covers sorting them into levels,
+  evaluating them, and giving each named vehicle its own result. A saved part is taken at its saved
+  value, and encoding a summary to save it loses nothing. Finding the parts and links is only tested.
+- **"complete".** The report has a line for each total, which says "complete" just when none of those
+  paths ends at an undeclared part, or at a saved one that was incomplete. Otherwise it says
+  "INCOMPLETE". The rest of the text, and printing it, are only tested.
+- **Cycles.** A change or a whole load is never committed if it would make a new cycle, on any day.
+  One that's refused for a cycle really would leave that cycle on that day. Both start from the
+  changes and from what the store says uses each part, and rest on the two checks of the search
+  below. That the committed rows hold just those changes, and read back, is only tested.
+- **Links and declarations.** Setting a quantity for some dates gives it on just those days, and
+  leaves the others alone. A declared part's rows include one in the index for each substance that
+  it has more than 0 mg of. When the planner reads a part's own row, a part with no declaration and no
+  component on the day is unknown, and never 0 mg.
+- **The store.** Commands commit only through the one function that searches for cycles. It commits
+  once, and succeeds only after a durable save of a manifest that lists no saved levels. A commit
+  writes its new file before that, and clears away old files only afterward. A lookup or a scan fails
+  if a block that it reads does. What the disk holds after a crash is only tested.
 
-Checked at run time: every block's checksum as it's read, and that the pieces in a list of missing
-declarations add up to the executor's count.
+Checked on every call, with a panic if the check fails:
+- The search for cycles uses a library to rank the parts and to pick out a ring. It checks that no
+  component ranks above its assembly, and that each link of the ring is in effect on the day.
+- The pieces in a list of missing declarations add up to the proved count, so the list is empty just
+  when the total is complete.
+
+The checksums of the manifest and of each block are checked as they're read, and a bad one is an error.
 
 Only tested:
-- Against a model that follows every path: finding the right parts and links in both directions, the
-  indexes, reusing saved levels, the heaviest paths, the missing declarations, and that exactly the
-  right links are refused.
+- Against a model that follows every path, on single changes and whole loads: the stored rows and
+  indexes, each refusal and its reason, whether anything changed, finding the right parts and links in
+  both directions, reusing saved levels, the heaviest paths, and which declarations are missing. These
+  tests also show that valid changes and queries get an answer, and not a panic.
 - In simulation: that a change is whole or absent after a kill, a power cut or a failing disk, that
   commands at the same time act as if they took turns, that an interrupted query carries on from its
-  saved levels, and that a damaged file gives an error or the right answer.
-- With examples: the command line, the CSV files and the printed text. test/large.sh runs the built
-  program on a million links, and on a chain of 100,000 assemblies.
+  saved levels, and that a damaged, missing or unreadable file gives an error or the right answer.
+- With examples: the command line, today's date, the CSV files, the printed text and the order of
+  paths that tie. test/large.sh runs the built program on a million links, and on a chain of 100,000
+  assemblies.
