@@ -169,3 +169,19 @@ test "a commit after one that failed damages nothing, even if it fails too" {
   var store = open("db", :reading)
   for key in acknowledged + ["a"] { expect store.get(key) is not none }
 }
+
+test "a store that's moved into the place of an open one is left alone" {
+  create("db")
+  put("b")
+  io.rename("db", "new")
+  create("db")
+  put("a")
+
+  var running = open("db", :writing)
+  io.rename("db", "old")
+  io.rename("new", "db")
+  running.add_derived(batch_of("level"))
+  _ = take running
+
+  expect scanned(open("db", :reading), "").map(row => row.0) == ["b"]
+}
