@@ -27,6 +27,23 @@ claim never uses files except [
   runs.read_checked,
 ]
 
+// The store's files are only reached through its open folder. The folder's path may lead to another
+// store by now, which this command hasn't locked or read.
+claim never uses files except [
+  read_changes,
+  io.Folder.open_or_create,
+  io.Folder.open_to_read,
+  io.Folder.open_to_edit,
+  io.Folder.lock,
+  io.Folder.list_names,
+  io.Folder.open,
+  io.Folder.save,
+  io.Folder.save_with,
+  io.Folder.remove,
+  io.File.read_all,
+  io.File.read_exact,
+]
+
 // Keeps parts lists and suppliers' declarations, and totals a substance for each vehicle.
 data Options { folder: cli.File, command: Command }
 
