@@ -45,4 +45,6 @@
   discards them all, and so does `compact`, which is the cure if one of their files is damaged.
 - If levels can't be saved, as on a full disk, the query warns and still answers.
 - Commands on one store wait their turn. Only `show` and `total --no-save` run alongside each other.
+- If a store's folder is moved or replaced, a command that has already started stays with the old
+  folder. To copy the files of a store that's in use, hold its lock, as `flock STORE cp …` does.
 - `init` keeps the data of an existing store, and refuses a folder that has other files in it.

@@ -25,9 +25,13 @@ Index is Bytes { is_saved = true }
 pub data Damaged { file: Text }
 
 // Saves the rows that `fill` adds, which have to be in order. Returns where the index is.
-pub fn write<E>(path: Path, fill: fn(fn(take Row) fails io.Error) fails E | io.Error) -> Extent {
+pub fn write<E>(
+  folder: io.Folder,
+  name: Str,
+  fill: fn(fn(take Row) fails io.Error) fails E | io.Error,
+) -> Extent {
   var writer = Writer {}, index_extent: Extent? = none
-  io.save_with(path, add => {
+  folder.save_with(name, add => {
     fill(row => {
       writer.add(row)
       if writer.pending_bytes >= block_bytes { add(writer.end_block()) }
@@ -74,8 +78,8 @@ fn Writer.place(edit self, contents: [u8]) -> Extent {
 // `cache` has the blocks that lookups have read, by their position in `blocks`.
 pub type Run { file: io.File, blocks: List<BlockEntry>, cache: Map<Int, List<Row>> = Map() }
 
-pub fn open(path: Path, index_extent: Extent) -> Run {
-  file = io.open(path)
+pub fn open(folder: io.Folder, name: Str, index_extent: Extent) -> Run {
+  file = folder.open(name)
   index = bytes.try_decode<Index>(read_checked(file, index_extent))
     else fail Damaged { file: file.name }
   Run { file, blocks: index.blocks }

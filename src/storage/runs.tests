@@ -10,13 +10,15 @@ fn sample_rows(count: Size) -> List<Row> {
   })
 }
 
+fn folder() -> io.Folder { io.Folder.open_or_create("db") }
+
 fn write_rows(rows: [Row]) -> Extent {
-  write("run", add => for row in rows { add(row) })
+  write(folder(), "run", add => for row in rows { add(row) })
 }
 
 test "every row is found, and no other key is" {
   rows = sample_rows(each(0, 1, 500))
-  var run = open("run", write_rows(rows))
+  var run = open(folder(), "run", write_rows(rows))
   for row in rows {
     expect run.get(row.key) == row and run.get("{row.key}x") is none
   }
@@ -25,7 +27,7 @@ test "every row is found, and no other key is" {
 }
 
 test "the blocks under a prefix hold all of its keys" {
-  run = open("run", write_rows(sample_rows(2000)))
+  run = open(folder(), "run", write_rows(sample_rows(2000)))
   (start, end) = run.blocks_under("1")
   var found = 0
   for at in start..end {
@@ -36,17 +38,17 @@ test "the blocks under a prefix hold all of its keys" {
   expect 900 <= run.estimate_rows("1") <= 1000 and run.estimate_rows("2") == 0
 }
 
-fn read_first_block(extent: Extent) -> List<Row> { open("run", extent).read_block(0) }
+fn read_first_block(extent: Extent) -> List<Row> { open(folder(), "run", extent).read_block(0) }
 
 test "a change to any byte, or a cut there, is noticed" {
   extent = write_rows(sample_rows(3))
-  whole = io.read("run")
+  whole = io.read("db/run")
   for at in 0..whole.size {
     var flipped = copy whole
     flipped[at] ^= 1
     for contents in [flipped, copy whole[..at]] {
-      Fs.files["run"] = contents
-      expect read_first_block(extent) fails Damaged { file: "run" }
+      Fs.files["db/run"] = contents
+      expect read_first_block(extent) fails Damaged { file: "db/run" }
     }
   }
 }

@@ -5,7 +5,6 @@
 // brings in new facts lists no derived rows, so those can't be stale, even after a crash.
 import bytes { Bytes }
 import crc
-import file_changes
 import file_trees
 import io
 import ./merge
@@ -48,7 +47,7 @@ pub type Access = reading | writing
 // `derived` is opened when it's first needed, so that damage to it can't stand in the way of a
 // commit, which discards it.
 pub type Store {
-  folder: Path,
+  folder: io.Folder,
   lock: io.Lock,
   pub readonly access: Access,
   manifest: Manifest,
@@ -57,12 +56,12 @@ pub type Store {
 }
 
 // Makes an empty store. If there's one already, it keeps its data.
-pub fn create(folder: Path) {
-  io.make_folders(folder)
-  _lock = io.lock("{folder}/")
+pub fn create(path: Path) {
+  folder = io.Folder.open_or_create(path)
+  _lock = folder.lock()
   manifest = read_manifest(folder) catch FolderProblem(_) {
     // This also keeps a store that has lost its manifest from being taken for an empty one.
-    if not io.list_names(folder).all(name => file_trees.is_unfinished(name)) {
+    if not folder.list_names().all(name => file_trees.is_unfinished(name)) {
       fail FolderProblem.has_other_files
     }
 
@@ -72,25 +71,33 @@ pub fn create(folder: Path) {
   save_manifest(folder, manifest)
 }
 
-pub fn open(folder: Path, access: Access) -> Store {
-  lock = io.lock("{folder}/", shared: access is :reading) catch io.Error { reason: :missing, .. } {
+pub fn open(path: Path, access: Access) -> Store {
+  folder = open_folder(path, access) catch io.Error { reason: :missing, .. } {
     fail FolderProblem.no_store
   }
 
+  lock = folder.lock(shared: access is :reading)
   manifest = read_manifest(folder)
   facts = manifest.facts.map(entry => open_run(folder, entry))
   Store { folder, lock, access, manifest, facts }
 }
 
+fn open_folder(path: Path, access: Access) -> io.Folder {
+  match access {
+    :reading => io.Folder.open_to_read(path)
+    :writing => io.Folder.open_to_edit(path)
+  }
+}
+
 fn run_name(number: Size) -> Text { "{run_prefix}{number}" }
 
-fn open_run(folder: Path, entry: RunEntry) -> Run {
-  runs.open("{folder}/{run_name(entry.number)}", entry.index)
+fn open_run(folder: io.Folder, entry: RunEntry) -> Run {
+  runs.open(folder, run_name(entry.number), entry.index)
 }
 
 // The file is a checksum, and then the manifest.
-fn read_manifest(folder: Path) -> Manifest {
-  file = io.open("{folder}/{manifest_name}") catch io.Error { reason: :missing, .. } {
+fn read_manifest(folder: io.Folder) -> Manifest {
+  file = folder.open(manifest_name) catch io.Error { reason: :missing, .. } {
     fail FolderProblem.no_store
   }
 
@@ -102,11 +109,11 @@ fn read_manifest(folder: Path) -> Manifest {
   bytes.try_decode<Manifest>(contents[4..]) else fail Damaged { file: file.name }
 }
 
-fn save_manifest(folder: Path, manifest: Manifest) {
-  claim if succeeds { io.save(durable: true) returned _ }
+fn save_manifest(folder: io.Folder, manifest: Manifest) {
+  claim if succeeds { io.Folder.save(durable: true) returned _ }
 
   encoded = bytes.encode(manifest)
-  io.save("{folder}/{manifest_name}", concat([crc.crc32c(0, encoded).le_bytes(), encoded]))
+  folder.save(manifest_name, concat([crc.crc32c(0, encoded).le_bytes(), encoded]))
 }
 
 fn Store.open_derived(edit self) {
@@ -229,14 +236,14 @@ fn Store.commit_merged(edit self, layer: Layer, take rows: List<Row>, kept: Size
 }
 
 fn write_run(
-  folder: Path,
+  folder: io.Folder,
   number: Size,
   sources: [Run],
   take rows: List<Row>,
   is_oldest: Bool,
 ) -> RunEntry {
   var byte_count = 0
-  index = runs.write("{folder}/{run_name(number)}", add => {
+  index = runs.write(folder, run_name(number), add => {
     merge.each_row(sources, replace(edit rows, []), "", row => {
       // In the oldest run, a removal has nothing left to hide.
       if row.value is not none or not is_oldest {
@@ -250,13 +257,11 @@ fn write_run(
 }
 
 // Removes the runs that have been merged, and whatever a crash left behind.
-fn remove_unlisted(folder: Path, manifest: Manifest) {
-  _ = file_changes.remove_temps(folder)
+fn remove_unlisted(folder: io.Folder, manifest: Manifest) {
   listed = manifest.facts + manifest.derived
-  for name in io.list_names(folder) {
-    number = name.strip_prefix(run_prefix)?.to_int() else continue
-    if not listed.any(entry => entry.number == number) {
-      io.remove("{folder}/{name}", durable: false)
-    }
+  for name in folder.list_names() {
+    is_unlisted_run = name.strip_prefix(run_prefix)?.to_int() is some(number)
+      and not listed.any(entry => entry.number == number)
+    if is_unlisted_run or file_trees.is_unfinished(name) { folder.remove(name, durable: false) }
   }
 }

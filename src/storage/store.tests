@@ -74,6 +74,13 @@ test "many commits leave few files" {
   expect io.list_names("db").size <= 8 and scanned(open("db", :reading), "").size == 100
 }
 
+test "a commit clears away what a crash left behind, and no other file" {
+  create("db")
+  for name in ["run-7", ".run-8.7a18676a33931f5c.saving~", "notes"] { Fs.files["db/{name}"] = [] }
+  put("a")
+  expect io.list_names("db") == ["manifest", "notes", "run-0"]
+}
+
 fn batch_of(key: Str) -> Batch {
   var batch = Batch()
   batch[key] = copy "value".bytes
