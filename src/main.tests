@@ -161,6 +161,21 @@ test "both files are loaded, or nothing is" with scenarios {
   })
 }
 
+test "a second file or date is refused, and doesn't silently replace the first" with scenarios {
+  with_car(() => {
+    before = succeed("db total lead --on 2027-01-07")
+    write_file("more", "part,substance,milligrams\nbolt,lead,900\n")
+    (command, option) = each(
+      ("load --declarations more --declarations declarations", "--declarations"),
+      ("load --links more --links links", "--links"),
+      ("unlink car bolt --from 2027-01-01 --from 2028-01-01", "--from"),
+      ("total lead --on 2027-01-07 --on 2028-01-07", "--on"),
+    )
+    expect run_command("db {command}") == failure(2, "{option} was given twice (see --help)")
+    expect succeed("db total lead --on 2027-01-07") == before
+  })
+}
+
 test "a mistyped substance doesn't pass unremarked for an absent one" with scenarios {
   with_car(() => {
     _ = succeed("db declare seal zinc=1")
