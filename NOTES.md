@@ -37,6 +37,7 @@
 - In a CSV file, an empty date is open, a quantity of 0 ends the link for its days, and an empty amount
   is refused. A part's rows together replace its declaration. Links are applied before declarations,
   and cycles are judged on the result of the whole load.
+- An option that's given twice is refused, so a load takes one file of each kind.
 - A change that alters nothing succeeds, and says so on standard error.
 - A change that exits with 3 may still have been stored whole. It's safe to run it again.
 - Paths that contribute 0 mg aren't listed. Paths that tie come in an order that depends only on the

@@ -191,7 +191,7 @@ fn stop(exit: Exit, message: Str) -> u8 {
 }
 
 fn main() -> u8 {
-  options = cli.read<Options>("rollup") catch e { return cli.report(e) }
+  options = cli.read<Options>("rollup", reject_repeats: true) catch e { return cli.report(e) }
   output = run(options.folder.path(), options.command) catch failure {
     return match failure {
       changes.Refusal(refusal) => stop(:refused, refusal.describe())
