@@ -190,6 +190,14 @@ test "a mistyped substance doesn't pass unremarked for an absent one" with scena
   })
 }
 
+test "lead that's followed by a no-break space isn't stored as another substance" with scenarios {
+  with_car(() => {
+    write_file("pasted", "part,substance,milligrams\nseal,lead\u{a0},900\n")
+    expect run_command("db load --declarations pasted").exit_code == 2
+    expect succeed("db total lead").contains("car: at least 102 mg, INCOMPLETE")
+  })
+}
+
 test "a cycle is refused, unless its links never share a day" with scenarios {
   with_car(() => {
     expect run_command("db link seal car 1 --from 2030-05-01")
