@@ -198,6 +198,48 @@ test "lead that's followed by a no-break space isn't stored as another substance
   })
 }
 
+// Stores a name in each way that there is to give one, and returns the exit codes.
+fn store_each_way(name: Str) -> List<Int> {
+  // An assembly can't also be declared, so it gets another name with the same ends.
+  assembly = "{name}-{name}"
+  header = "assembly,component,quantity,from,through"
+  write_file("assembly", "{header}\n{assembly},pin,1,,\n")
+  write_file("component", "{header}\nvan,{name},1,,\n")
+  write_file("part", "part,substance,milligrams\n{name},lead,1\n")
+  write_file("substance", "part,substance,milligrams\npin,{name},1\n")
+  [
+    "link '{assembly}' pin 2",
+    "link van '{name}' 2",
+    "declare '{name}' lead=2",
+    "declare pin '{name}=2'",
+    "load --links assembly",
+    "load --links component",
+    "load --declarations part",
+    "load --declarations substance",
+  ].map(command => run_command("db {command}").exit_code)
+}
+
+// Unicode's spaces, and then the characters without a width that come with pasted text.
+const unseen = " \u{a0}\u{1680}\u{2000}\u{2001}\u{2002}\u{2003}\u{2004}\u{2005}\u{2006}\u{2007}"
+  + "\u{2008}\u{2009}\u{200a}\u{202f}\u{205f}\u{3000}"
+  + "\u{ad}\u{180e}\u{200b}\u{200c}\u{200d}\u{2060}\u{feff}"
+
+test "no name is stored with a character at either end that a reader can't see" with scenarios {
+  with_car(() => {
+    for c in unseen.chars {
+      for name in ["{c}tin", "tin{c}"] { expect store_each_way(name) == List.filled(8, 2) }
+    }
+  })
+}
+
+test "a name can be in any script, and have spaces and joiners inside it" with scenarios {
+  with_car(() => {
+    for name in ["lead oxide", "M6\u{a0}bolt", "e\u{301}", "鉛", "葛\u{e0100}", "پیچ\u{200c}ها"] {
+      expect store_each_way(name) == List.filled(8, 0)
+    }
+  })
+}
+
 test "a cycle is refused, unless its links never share a day" with scenarios {
   with_car(() => {
     expect run_command("db link seal car 1 --from 2030-05-01")
