@@ -27,7 +27,8 @@
   parts list on this date". One that loses its last link is an undeclared part again.
 - A part exists while it has a declaration or a link. Asking about any other name is an error.
 - Names are compared exactly, including their case. One can't be empty, have a control character, or
-  start or end with a space.
+  start or end with a space of any kind or another invisible character. If an older store has a name
+  with such an end, it can still be shown, totaled, unlinked and withdrawn.
 - A total for a substance that no part is declared to contain comes with a note, as it may be a typo.
 - One quantity or declared amount can be up to 2^63 - 1. Totals have no limit.
 - A later `link` replaces the quantity on its days, and doesn't add to it. Its period is joined

@@ -1,5 +1,6 @@
 // What the store holds about parts: the rows for each one, and the lookups that they serve.
 import bytes { Bytes }
+import unicode
 import ./dates { Day, Period, Schedule }
 import ./rollup { Milligrams }
 import ./storage/store { Store }
@@ -11,6 +12,13 @@ pub type Name = Text
 fn is_name(text: Str) -> Bool {
   not text.is_empty() and text == text.trim() and not text.chars.any(c => c.is_unsafe_to_print())
 }
+
+// A name that's to be stored, where it mustn't pass for another. An older store may have names that
+// break this rule, so any Name can still be looked up or removed.
+pub type NewName = Name
+  where it == unicode.trim_where(it, is_unseen), "can't start or end with an invisible character"
+
+fn is_unseen(c: Char) -> Bool { c.is_space() or unicode.category(c) is :format }
 
 // The parts at the other end of some links. No schedule is empty.
 pub type Links = Map<Text, Schedule>

@@ -1,7 +1,7 @@
 // Reads links and declarations from CSV.
 import csv
 import time
-import ./catalog { Declaration, Name }
+import ./catalog { Declaration, NewName }
 import ./changes { Change, LinkChange }
 import ./dates { Period }
 import ./rollup { Milligrams, Quantity }
@@ -10,8 +10,8 @@ pub data BadRow { line: Int, message: Text }
 
 // A quantity of 0 ends the use, and an empty date is open.
 data LinkRow {
-  assembly: Name,
-  component: Name,
+  assembly: NewName,
+  component: NewName,
   quantity: Count,
   from: time.Date?,
   through: time.Date?,
@@ -19,7 +19,7 @@ data LinkRow {
 
 type Count = Int where it >= 0
 
-data DeclarationRow { part: Name, substance: Name, milligrams: Milligrams }
+data DeclarationRow { part: NewName, substance: NewName, milligrams: Milligrams }
 
 LinkRow is csv.Csv
 DeclarationRow is csv.Csv

@@ -3,7 +3,7 @@ import cli
 import io
 import system
 import time
-import ./catalog { Declaration, Name }
+import ./catalog { Declaration, Name, NewName }
 import ./changes { Change, LinkChange }
 import ./csv_input
 import ./dates { Period }
@@ -51,9 +51,9 @@ Options is cli.Cli { folder as "STORE", command as "COMMAND" }
 
 type Command =
   | init  // make an empty store
-  | link(assembly: Name, component: Name, quantity: Quantity, Dates)  // set a quantity
+  | link(assembly: NewName, component: NewName, quantity: Quantity, Dates)  // set a quantity
   | unlink(assembly: Name, component: Name, Dates)  // stop using a component
-  | declare(part: Name, contents: Contents)  // give all of a part's contents, as SUBSTANCE=MG
+  | declare(part: NewName, contents: Contents)  // give all of a part's contents, as SUBSTANCE=MG
   | withdraw(part: Name)  // remove a declaration
   | load(Files)  // read links and declarations from CSV files, as one change
   | show(part: Name)  // print what's stored about a part
@@ -92,9 +92,9 @@ fn Dates.period(self) -> Period {
   Period.between(@from, @through) else fail BadArgument { message: "--through is before --from" }
 }
 
-fn parse_content(text: Str) -> (Name, Milligrams)? {
+fn parse_content(text: Str) -> (NewName, Milligrams)? {
   (substance, amount) = text.cut_last('=')
-  (try Name.of(substance), try Milligrams.of(try (try amount).to_int()))
+  (try NewName.of(substance), try Milligrams.of(try (try amount).to_int()))
 }
 
 fn parse_declaration(contents: [Text]) -> Declaration {

@@ -232,6 +232,18 @@ test "no name is stored with a character at either end that a reader can't see" 
   })
 }
 
+test "a name that only an older store can have may still be looked up or removed" with scenarios {
+  with_car(() => {
+    for command in ["show 'tin\u{a0}'", "total lead 'tin\u{a0}'"] {
+      expect run_command("db {command}") == failure(1, "there's no part named tin\u{a0}")
+    }
+
+    for command in ["unlink car 'tin\u{a0}'", "withdraw 'tin\u{a0}'"] {
+      expect run_command("db {command}") == failure(0, "nothing needed to change")
+    }
+  })
+}
+
 test "a name can be in any script, and have spaces and joiners inside it" with scenarios {
   with_car(() => {
     for name in ["lead oxide", "M6\u{a0}bolt", "e\u{301}", "鉛", "葛\u{e0100}", "پیچ\u{200c}ها"] {
