@@ -3,40 +3,87 @@
 # a second, and would take minutes if it went through the shared parts again for each vehicle.
 set -eu
 
-# Loads 50,000 vehicles that each use one platform, and the platform's links from standard input.
-load_fleet() {
-  rm -rf db
-  {
-    echo assembly,component,quantity,from,through
-    awk 'BEGIN { for (v = 0; v < 50000; v++) printf "v%d,platform,1,,\n", v }'
-    cat
-  } > links.csv
-  "$PROGRAM" db init
-  "$PROGRAM" db load --links links.csv
+links_header=assembly,component,quantity,from,through
+
+# Each of these prints a platform's links. It has 20,000 basic parts, and 20,000 bolts.
+wide() {
+  echo platform,bolt,20000,,
+  awk 'BEGIN { for (p = 0; p < 20000; p++) printf "platform,p%d,1,,\n", p }'
 }
 
-declare_lead() {
-  { echo part,substance,milligrams; cat; } > declarations.csv
-  "$PROGRAM" db load --declarations declarations.csv
+nested() {
+  awk 'BEGIN {
+    for (s = 0; s < 100; s++) printf "platform,s%d,1,,\n", s
+    for (a = 0; a < 20000; a++) {
+      printf "s%d,a%d,1,,\na%d,bolt,1,,\na%d,p%d,1,,\n", a % 100, a, a, a, a
+    }
+  }'
+}
+
+# Each of the 100 systems uses all of the 200 modules.
+woven() {
+  awk 'BEGIN {
+    for (s = 0; s < 100; s++) printf "platform,s%d,1,,\n", s
+    for (m = 0; m < 200; m++) {
+      for (s = 0; s < 100; s++) printf "s%d,m%d,1,,\n", s, m
+      printf "m%d,bolt,1,,\n", m
+    }
+    for (p = 0; p < 20000; p++) printf "m%d,p%d,1,,\n", p % 200, p
+  }'
 }
 
 total() {
-  timeout 30 "$PROGRAM" db total lead > out || { echo "$1: failed, or took over 30 s"; exit 1; }
+  timeout 30 "$PROGRAM" db total lead > out || { echo "$shape: failed, or took over 30 s"; exit 1; }
 }
 
 expect_lines() {
   count=$(grep -c -- "$2" out) || true
-  [ "$count" = "$1" ] || { echo "expected $1 of '$2', but got $count: $(head -9 out)"; exit 1; }
+  [ "$count" = "$1" ] || { echo "$shape: expected $1 of '$2', but got $count"; exit 1; }
 }
 
 awk 'BEGIN {
-  for (a = 0; a < 10000; a++) printf "system%d,a%d,1,,\na%d,bolt,4,,\n", a % 100, a, a
-  for (s = 0; s < 100; s++) printf "platform,system%d,1,,\n", s
-}' | load_fleet
-total "one undeclared bolt in every assembly"
-expect_lines 50000 '^  undeclared: 40000 x bolt$'
+  print "part,substance,milligrams"
+  for (p = 0; p < 20000; p++) printf "p%d,lead,%d\n", p, p
+}' > declarations.csv
 
-awk 'BEGIN { for (p = 0; p < 30000; p++) printf "platform,p%d,1,,\n", p }' | load_fleet
-awk 'BEGIN { for (p = 0; p < 30000; p++) printf "p%d,lead,%d\n", p, p }' | declare_lead
-total "a long parts list"
-expect_lines 50000 '^  29995 mg: v[0-9]* > 1 x platform > 1 x p29995$'
+{
+  echo $links_header
+  awk 'BEGIN { for (v = 0; v < 50000; v++) printf "v%d,badge%d,1,,\n", v, v }'
+} > badges.csv
+
+for shape in wide nested woven; do
+  {
+    echo $links_header
+    awk 'BEGIN { for (v = 0; v < 50000; v++) printf "v%d,platform,1,,\n", v }'
+    $shape
+  } > links.csv
+
+  rm -rf db
+  "$PROGRAM" db init
+  "$PROGRAM" db load --links links.csv --declarations declarations.csv
+
+  # The second of these answers from saved levels.
+  for _ in 1 2; do
+    total
+    expect_lines 50000 '^  undeclared: 20000 x bolt$'
+    expect_lines 250000 '^  [0-9]* mg: .* x p1999[0-9]$'
+  done
+
+  # Now there are more undeclared parts than vehicles.
+  "$PROGRAM" db load --links badges.csv
+  total
+  expect_lines 100000 '^  undeclared: '
+done
+
+# At the other extreme, one vehicle lacks a declaration at each of 100,000 levels.
+shape=chain
+{
+  echo $links_header
+  awk 'BEGIN { for (c = 0; c < 100000; c++) printf "c%d,c%d,1,,\nc%d,u%d,1,,\n", c, c + 1, c, c }'
+} > links.csv
+
+rm -rf db
+"$PROGRAM" db init
+"$PROGRAM" db load --links links.csv
+total
+expect_lines 100001 '^  undeclared: 1 x '
