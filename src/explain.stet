@@ -17,9 +17,10 @@ pub data Contribution { steps: List<Step>, milligrams: Nat }
 // parts list has nothing.
 pub data Missing { part: Text, pieces: Nat, is_assembly: Bool }
 
-data Branch { step: Step, summary: Summary }
+// `heaviest` is the most that a path through this step contributes to one piece of the assembly.
+data Branch { step: Step, heaviest: Nat, is_complete: Bool }
 
-// A part's components that aren't clean, in order of name.
+// A part's components that aren't clean, heaviest first, and then in order of name.
 data Expansion { is_assembly: Bool, branches: List<Branch> }
 
 // Vehicles share the `expansions`, so that a part is read once.
@@ -52,12 +53,21 @@ fn Explainer.expand(edit self, edit store: Store, name: Str) {
     for (component, quantity) in planner.in_effect(links, @scope.day) {
       summary = @component_summary(edit store, component)
       if summary.is_complete() and summary.milligrams.is_zero() { continue }
-      branches.push(Branch { step: Step { part: component, quantity }, summary })
+      branches.push(Branch {
+        step: Step { part: component, quantity },
+        heaviest: times(summary.heaviest_path, quantity),
+        is_complete: summary.is_complete(),
+      })
     }
   }
 
-  branches.sort_by(branch => branch.step.part[..])
+  branches.sort_with(is_heavier)
   @expansions[name] = Expansion { is_assembly: part is :assembly(_), branches }
+}
+
+fn is_heavier(a: Branch, b: Branch) -> Bool {
+  order = a.heaviest.compare(b.heaviest)
+  order > 0 or (order == 0 and a.step.part < b.step.part)
 }
 
 fn Explainer.expansion(self, name: Str) -> read Expansion {
@@ -67,8 +77,9 @@ fn Explainer.expansion(self, name: Str) -> read Expansion {
 // A path from the vehicle as far as `step`. `parent` is the position of the path without that step.
 data Prefix { parent: Size?, step: Step, pieces: Nat }
 
-// `best` is what the heaviest path that starts with this prefix contributes.
-data Candidate { best: Nat, prefix: Size }
+// A prefix and one of its part's branches, by their positions. `best` is what the heaviest path
+// that starts that way contributes.
+data Candidate { best: Nat, prefix: Size, branch: Size }
 
 // Among equals, the newest comes first, so that the search finishes one path before it starts the
 // next, however many of them tie.
@@ -87,30 +98,39 @@ pub fn Explainer.heaviest_paths(
 ) -> List<Contribution> {
   root = Prefix { parent: none, step: Step { part: vehicle, quantity: 1 }, pieces: Nat.from_u64(1) }
   var prefixes: List<Prefix> = [root], candidates = Heap<Candidate>(), found = List<Contribution>()
-  heaviest = @summary(vehicle).heaviest_path
-  if not heaviest.is_zero() {
-    candidates.push(Candidate { best: heaviest, prefix: 0 }, is_better)
-  }
-
-  while found.size < count and candidates.pop(is_better) is some(candidate) {
-    prefix = prefixes[candidate.prefix]
-    @expand(edit store, prefix.step.part)
-    expansion = @expansion(prefix.step.part)
-    if not expansion.is_assembly {
-      steps = steps_of(prefixes, candidate.prefix)
-      found.push(Contribution { steps, milligrams: candidate.best })
+  var best = @summary(vehicle).heaviest_path
+  while found.size < count and not best.is_zero() {
+    newest = prefixes.size - 1
+    @expand(edit store, prefixes[newest].step.part)
+    if not @expansion(prefixes[newest].step.part).is_assembly {
+      found.push(Contribution { steps: steps_of(prefixes, newest), milligrams: best })
     }
 
-    for _, branch in reverse expansion.branches {
-      if branch.summary.milligrams.is_zero() { continue }
-      pieces = times(prefix.pieces, branch.step.quantity)
-      best = pieces.mul(branch.summary.heaviest_path)
-      candidates.push(Candidate { best, prefix: prefixes.size }, is_better)
-      prefixes.push(Prefix { parent: candidate.prefix, step: branch.step, pieces })
-    }
+    // A branch is only offered once the one before it is taken, so a long list costs no more.
+    @offer(edit candidates, prefixes, newest, 0)
+    taken = candidates.pop(is_better) else break
+    @offer(edit candidates, prefixes, taken.prefix, taken.branch + 1)
+
+    parent = prefixes[taken.prefix]
+    step = @expansion(parent.step.part).branches[taken.branch].step
+    pieces = times(parent.pieces, step.quantity)
+    prefixes.push(Prefix { parent: taken.prefix, step, pieces })
+    best = taken.best
   }
 
   found
+}
+
+fn Explainer.offer(
+  self,
+  edit candidates: Heap<Candidate>,
+  prefixes: [Prefix],
+  prefix: Size,
+  branch: Size,
+) {
+  next = @expansion(prefixes[prefix].step.part).branches.get(branch) else return
+  best = prefixes[prefix].pieces.mul(next.heaviest)
+  candidates.push(Candidate { best, prefix, branch }, is_better)
 }
 
 fn steps_of(prefixes: [Prefix], last: Size) -> List<Step> {
@@ -156,7 +176,7 @@ fn Explainer.incomplete_parts(edit self, edit store: Store, vehicle: Str) -> Sub
     @expand(edit store, parts.names[next])
     var uses = List<Use>()
     for branch in @expansion(parts.names[next]).branches {
-      if branch.summary.is_complete() { continue }
+      if branch.is_complete { continue }
       uses.push(Use { component: parts.reach(branch.step.part), quantity: branch.step.quantity })
     }
 
