@@ -2,11 +2,12 @@
 // declarations it lacks. The summaries show which components are worth entering.
 import big { Nat }
 import ./catalog { Scope }
+import ./piece_counts
 import ./planner
 import ./rollup { Quantity, Summary, Use, times }
 import ./saved_levels
 import ./storage/store { Store }
-import ./subgraph { Subgraph }
+import ./subgraph { Levels, Subgraph }
 
 pub data Step { part: Text, quantity: Quantity }
 
@@ -143,10 +144,32 @@ fn steps_of(prefixes: [Prefix], last: Size) -> List<Step> {
   steps.reversed()
 }
 
-// Returns every undeclared part in the vehicle, in order of name.
-pub fn Explainer.missing(edit self, edit store: Store, vehicle: Str) -> List<Missing> {
+// The undeclared parts of some vehicles. `counts` refers to them by their positions in `parts`.
+pub type Unknowns { parts: List<Text>, counts: Map<Text, List<(Size, Nat)>> }
+
+// The vehicles are taken together, so that what they share isn't gone through for each.
+pub fn Explainer.unknowns(edit self, edit store: Store, vehicles: [Text]) -> Unknowns {
+  incomplete = vehicles.filter(vehicle => not @summary(vehicle).is_complete())
+  Levels { names, nodes, .. } = @incomplete_parts(edit store, incomplete).into_levels()
+
+  wanted = Set.of(incomplete)
+  var positions = Set<Size>()
+  for at, name in names {
+    if wanted.has(name) { positions.add(at) }
+  }
+
+  var counts = Map<Text, List<(Size, Nat)>>()
+  for count in take piece_counts.of_undeclared(nodes, positions) {
+    counts.get_or_insert(names[count.vehicle], []).push((count.part, count.pieces))
+  }
+
+  Unknowns { parts: names, counts }
+}
+
+// Returns every undeclared part in one of the vehicles that `unknowns` is about, in order of name.
+pub fn Explainer.missing(self, unknowns: Unknowns, vehicle: Str) -> List<Missing> {
   // The list accounts for each undeclared piece. That's checked on every call.
-  claim if succeeds and (old @summaries).get(vehicle) is some(summary) {
+  claim if @summaries.get(vehicle) is some(summary) {
     result.sum(each => each.pieces.value()) == summary.undeclared_pieces.value()
       and result.is_empty() == summary.is_complete()
   }
@@ -154,24 +177,24 @@ pub fn Explainer.missing(edit self, edit store: Store, vehicle: Str) -> List<Mis
   summary = @summary(vehicle)
   if summary.is_complete() { return [] }
 
-  levels = @incomplete_parts(edit store, vehicle).into_levels()
+  counts = unknowns.counts.get(vehicle) else panic("an incomplete vehicle has an undeclared part")
   var missing = List<Missing>(), all_pieces = Nat.zero()
-  for at, pieces in rollup.piece_counts(levels.nodes) {
+  for (at, pieces) in counts {
     invariant all_pieces.value() == missing.sum(each => each.pieces.value())
 
-    if levels.nodes[at] is not :undeclared { continue }
-    part = levels.names[at]
+    part = unknowns.parts[at]
     missing.push(Missing { part, pieces, is_assembly: @expansion(part).is_assembly })
     all_pieces = all_pieces.add(pieces)
   }
 
-  if all_pieces != summary.undeclared_pieces { panic("counting down agrees with totaling up") }
+  if all_pieces != summary.undeclared_pieces { panic("the counts add up to the total's") }
   missing.sort_by(each => each.part[..])
   missing
 }
 
-fn Explainer.incomplete_parts(edit self, edit store: Store, vehicle: Str) -> Subgraph {
-  var parts = Subgraph(), next = parts.reach(vehicle)
+fn Explainer.incomplete_parts(edit self, edit store: Store, vehicles: [Text]) -> Subgraph {
+  var parts = Subgraph(), next = 0
+  for vehicle in vehicles { _ = parts.reach(vehicle) }
   while next < parts.names.size {
     @expand(edit store, parts.names[next])
     var uses = List<Use>()

@@ -107,6 +107,7 @@ pub fn answer(edit store: Store, question: Question) -> Answer {
 
   var explainer = Explainer(question.scope, executor.execute(edit store, question.scope, levels))
   spec summaries = explainer.summaries
+  unknowns = explainer.unknowns(edit store, vehicles)
   var totals = List<VehicleTotal>()
   for at, vehicle in vehicles {
     invariant identical(explainer.summaries, summaries)
@@ -125,7 +126,7 @@ pub fn answer(edit store: Store, question: Question) -> Answer {
       milligrams: summary.milligrams,
       undeclared_pieces: summary.undeclared_pieces,
       paths: explainer.heaviest_paths(edit store, vehicle, question.path_count),
-      missing: explainer.missing(edit store, vehicle),
+      missing: explainer.missing(unknowns, vehicle),
     })
   }
 

@@ -194,20 +194,3 @@ fn Summary.add(edit self, component: Summary, quantity: Quantity) {
   path = times(component.heaviest_path, quantity)
   if path.compare(@heaviest_path) > 0 { @heaviest_path = path }
 }
-
-// Multiplies quantities down from the last node, and returns how many pieces of each node are in
-// one of it. Each assembly has to come after its components.
-pub fn piece_counts(nodes: [Node]) -> List<Nat> {
-  require nodes.size > 0
-
-  var counts = List.filled(nodes.size, Nat.zero())
-  counts[nodes.size - 1] = Nat.from_u64(1)
-  for at, node in reverse nodes {
-    :assembly(uses) = node else continue
-    for use in uses {
-      counts[use.component] = counts[use.component].add(times(counts[at], use.quantity))
-    }
-  }
-
-  counts
-}
