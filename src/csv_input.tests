@@ -55,3 +55,12 @@ test "a missing column is refused" {
 
   expect declarations("") fails BadRow { line: 1, .. }
 }
+
+test "other columns are ignored even if two have one name, but a needed one can't be there twice" {
+  expect links("assembly,name,component,name,quantity,from,through\n7,car,9,door,4,,\n")
+    == [link("7", "9", 4)]
+  expect declarations("part,substance,milligrams,milligrams\nbolt,lead,3,900\n") fails BadRow {
+    line: 1,
+    ..,
+  }
+}
