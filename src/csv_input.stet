@@ -65,25 +65,44 @@ pub fn declarations(text: Str) -> List<Change> {
   by_part.map((part, declaration) => Change.declare(part, declaration))
 }
 
-// Passes each row on with its line number. Every column has to be there, since a misspelled date
-// column would otherwise put its links in effect forever.
+// Passes each row on with its line number.
 fn each_row<T: csv.Csv + Owned>(text: Str, visit: fn(T, Int) fails BadRow) {
-  var reader = csv.named_reader(text, ',') catch e { fail malformed(e) }
-  for column in csv.column_names<T>() {
-    if not reader.names.has(column) {
-      fail BadRow { line: 1, message: "there's no column named {column}" }
+  header_rules = csv.HeaderRules { duplicate_names: :first }
+  var reader =
+    csv.named_line_reader_with(csv.Options { header_rules, max_row_bytes: Size.max_items() })
+  var is_header_checked = false
+  for line in text.lines() {
+    outcome = reader.add_line(line)
+    if outcome is :invalid(kind) { fail malformed(reader, kind) }
+    if not is_header_checked and not reader.names.is_empty() {
+      check_columns<T>(reader.names)
+      is_header_checked = true
     }
-  }
 
-  while (reader.next() catch e { fail malformed(e) }) {
+    if outcome is not :row { continue }
     row = reader.decode<T>() catch e {
       fail BadRow { line: e.line, message: "{e.column} {e.message}" }
     }
 
     visit(row, reader.line)
   }
+
+  if reader.end() is :invalid(kind) { fail malformed(reader, kind) }
+  check_columns<T>(reader.names)  // An empty file has none.
 }
 
-fn malformed(error: csv.ParseError) -> BadRow {
-  BadRow { line: error.line, message: "{error.kind.message()}" }
+// Every column has to be there, since a misspelled date column would otherwise put its links in
+// effect forever. Only the columns that are ignored can share a name.
+fn check_columns<T: csv.Csv>(names: [Text]) {
+  for column in csv.column_names<T>() {
+    match names.count(name => name == column) {
+      0 => fail BadRow { line: 1, message: "there's no column named {column}" }
+      1 => {}
+      else => fail BadRow { line: 1, message: "two columns are named {column}" }
+    }
+  }
+}
+
+fn malformed(reader: csv.LineReader, kind: csv.ErrorKind) -> BadRow {
+  BadRow { line: reader.error_line(), message: "{kind.message()}" }
 }

@@ -64,3 +64,9 @@ test "other columns are ignored even if two have one name, but a needed one can'
     ..,
   }
 }
+
+test "a quoted cell can have several lines, but a file that ends inside one is refused" {
+  text = "part,substance,milligrams,note\nbolt,lead,3,\"see\npin,lead,4,"
+  expect declarations(text + "\"") == [lead("bolt", 3)]
+  expect declarations(text) fails BadRow { line: 2, .. }
+}
