@@ -3,12 +3,17 @@
 ## Open questions about the spec
 - **Is a declaration complete, and does it hold on every date?** We assume both. A substance that a
   declaration leaves out counts as 0 mg, and a new declaration changes the totals of past dates too.
+  So loading a file of zinc after a file of lead, for the same parts, leaves them with no lead.
+- **Are `Lead` and `lead` one substance?** We assume not. If suppliers use both, a total of `lead`
+  leaves out the other, says "complete", and gives no note. The alternative is to refuse a spelling
+  that differs from a stored one only in case, accents' encoding or the spaces inside it.
 - **Can a part be both declared and an assembly,** say bought one year and built the next? We assume
   not, since the spec declares only basic parts. The second of the two is refused.
 - **Does "contain itself" mean on one date?** We assume so. A may use B in one year and B use A in
   the next, since no vehicle on any date then contains itself.
 - **What is a vehicle?** We assume any assembly that has components on the date asked about, and that
-  no other assembly uses on that date. Any other part can be asked about by name.
+  no other assembly uses on that date. Any other part can be asked about by name. So a vehicle whose
+  parts list has run out is left out of the report on all vehicles, and isn't shown as incomplete.
 
 ## Rules that must always hold
 1. A total is the exact sum, in whole milligrams, over every path that's in effect on the date, with
@@ -34,7 +39,7 @@
 - A later `link` replaces the quantity on its days, and doesn't add to it. Its period is joined
   to any that touch it and have the same quantity.
 - In a CSV file, two rows for the same link on the same day are refused, and so are two for the same
-  part and substance. Every column has to be there, and other columns are ignored.
+  part and substance. Every column has to be there once, and other columns are ignored.
 - In a CSV file, an empty date is open, a quantity of 0 ends the link for its days, and an empty amount
   is refused. A part's rows together replace its declaration. Links are applied before declarations,
   and cycles are judged on the result of the whole load.
@@ -44,9 +49,11 @@
 - Paths that contribute 0 mg aren't listed. Paths that tie come in an order that depends only on the
   data. Missing declarations are all listed, by name, with their number of pieces in the vehicle.
 - Levels are saved whenever the finished ones have 10,000 unsaved parts, and at the end. Any change
-  discards them all, and so does `compact`, which is the cure if one of their files is damaged.
+  discards them all, and so does `compact`, which is the cure if one of their files is damaged. Until
+  then they add up, for each substance and date that's asked about.
 - If levels can't be saved, as on a full disk, the query warns and still answers.
 - Commands on one store wait their turn. Only `show` and `total --no-save` run alongside each other.
 - If a store's folder is moved or replaced, a command that has already started stays with the old
   folder. To copy the files of a store that's in use, hold its lock, as `flock STORE cp …` does.
-- `init` keeps the data of an existing store, and refuses a folder that has other files in it.
+- `init` keeps the data of an existing store, and refuses a folder that has other files in it. A file
+  that's put there later is left alone, unless its name is `run-` and a number, like the store's own.

@@ -49,6 +49,8 @@ the store or the output fails. An incomplete total is still an answer, and exits
   that finishes first. The walk up starts from the undeclared parts too.
 - **The executor** evaluates each part once, from the lowest level up, with integers of any size. It
   saves finished levels, where later queries for that substance and date pick them up.
+- **Missing declarations** are counted for all vehicles together, down from the vehicles and up from
+  the undeclared parts by turns, so a large fleet doesn't repeat the work on what it shares.
 
 With a million links among 300,000 parts, loading took 4 s and 790 MB of memory, and the store was
 81 MB. Totaling every vehicle took 0.1 s for a rare substance. For one that's in nearly every part it
@@ -63,19 +65,21 @@ Proved, for every input, of the calls that don't panic:
   value, and encoding a summary to save it loses nothing. Finding the parts and links is only tested.
 - **"complete".** The report has a line for each total, which says "complete" just when none of those
   paths ends at an undeclared part, or at a saved one that was incomplete. Otherwise it says
-  "INCOMPLETE". The rest of the text, and printing it, are only tested.
+  "INCOMPLETE". The numbers as printed, and the rest of the text, are only tested.
 - **Cycles.** A change or a whole load is never committed if it would make a new cycle, on any day.
   One that's refused for a cycle really would leave that cycle on that day. Both start from the
   changes and from what the store says uses each part, and rest on the two checks of the search
   below. That the committed rows hold just those changes, and read back, is only tested.
 - **Links and declarations.** Setting a quantity for some dates gives it on just those days, and
-  leaves the others alone. A declared part's rows include one in the index for each substance that
-  it has more than 0 mg of. When the planner reads a part's own row, a part with no declaration and no
-  component on the day is unknown, and never 0 mg.
+  leaves the others alone. That it's the quantity that was typed or loaded is only tested. A declared
+  part's rows include one in the index for each substance that it has more than 0 mg of. When the
+  planner reads a part's own row, a part with no declaration and no component on the day is unknown,
+  and never 0 mg.
 - **The store.** Commands commit only through the one function that searches for cycles. It commits
   once, and succeeds only after a durable save of a manifest that lists no saved levels. A commit
   writes its new file before that, and clears away old files only afterward. A lookup or a scan fails
-  if a block that it reads does. What the disk holds after a crash is only tested.
+  if a block that it reads does. Files are only reached through an open folder, and never by their
+  paths. The locking, that the new file is synced, and what a crash leaves are only tested.
 
 Checked on every call, with a panic if the check fails:
 - The search for cycles uses a library to rank the parts and to pick out a ring. It checks that no
@@ -93,6 +97,7 @@ Only tested:
 - In simulation: that a change is whole or absent after a kill, a power cut or a failing disk, that
   commands at the same time act as if they took turns, that an interrupted query carries on from its
   saved levels, and that a damaged, missing or unreadable file gives an error or the right answer.
-- With examples: the command line, today's date, the CSV files, the printed text and the order of
-  paths that tie. test/large.sh runs the built program on a million links, and on a chain of 100,000
-  assemblies.
+- With examples: the command line, names, today's date, the CSV files, the printed text, the order of
+  paths that tie, and a store that's replaced while in use. test/large.sh runs the built program on a
+  million links and on a chain of 100,000 assemblies, and test/fleet.sh on 50,000 vehicles that share
+  their parts.
