@@ -1,19 +1,9 @@
 # Notes
 
 ## Open questions about the spec
-- **Is a declaration complete, and does it hold on every date?** We assume both. A substance that a
-  declaration leaves out counts as 0 mg, and a new declaration changes the totals of past dates too.
-  So loading a file of zinc after a file of lead, for the same parts, leaves them with no lead.
 - **Are `Lead` and `lead` one substance?** We assume not. If suppliers use both, a total of `lead`
   leaves out the other, says "complete", and gives no note. The alternative is to refuse a spelling
   that differs from a stored one only in case, accents' encoding or the spaces inside it.
-- **Can a part be both declared and an assembly,** say bought one year and built the next? We assume
-  not, since the spec declares only basic parts. The second of the two is refused.
-- **Does "contain itself" mean on one date?** We assume so. A may use B in one year and B use A in
-  the next, since no vehicle on any date then contains itself.
-- **What is a vehicle?** We assume any assembly that has components on the date asked about, and that
-  no other assembly uses on that date. Any other part can be asked about by name. So a vehicle whose
-  parts list has run out is left out of the report on all vehicles, and isn't shown as incomplete.
 
 ## Rules that must always hold
 1. A total is the exact sum, in whole milligrams, over every path that's in effect on the date, with
@@ -28,6 +18,12 @@
 6. A damaged file gives an error, and never a wrong answer.
 
 ## Other rules
+- A declaration replaces the old one whole, on every date, and what it leaves out counts as 0 mg.
+- A part is never both declared and an assembly, even in different years. The second of the two is
+  refused.
+- A cycle is judged on one date. So A may use B in one year, and B use A in the next.
+- A vehicle is an assembly that has components on the date, and that no other uses on it. One whose
+  parts list has run out is left out of the report on all vehicles. Any part can be asked about by name.
 - An assembly with no components on a date counts as undeclared on it, and is listed as having "no
   parts list on this date". One that loses its last link is an undeclared part again.
 - A part exists while it has a declaration or a link. Asking about any other name is an error.

@@ -42,6 +42,10 @@ Build it with `stet build`, which writes tmp/main. Here that's called `rollup`.
 It exits with 1 if a change is refused or a part is unknown, 2 for bad arguments or input, and 3 if
 the store or the output fails. An incomplete total is still an answer, and exits with 0.
 
+**A declaration replaces the old one whole,** on every date, and what it leaves out counts as 0 mg. So
+loading a file of zinc after a file of lead wipes those parts' lead. Put all of a part's substances in
+one file.
+
 ## How it works
 - **The store** (src/storage) is a log-structured merge tree of checksummed files. It indexes links
   in both directions, and parts by substance, so a query reads only what it reaches.
