@@ -190,6 +190,109 @@ test "a mistyped substance doesn't pass unremarked for an absent one" with scena
   })
 }
 
+test "a total counts a supplier's Lead with another's lead" with scenarios {
+  scenarios.run(main, autostart: false, () => {
+    for command in [
+      "init",
+      "link car bolt 10",
+      "link car seal 2",
+      "declare bolt lead=3",
+      "declare seal Lead=500",
+    ] {
+      _ = succeed("db {command}")
+    }
+
+    expect succeed("db total lead --on 2027-01-07 --paths 0")
+      == "lead on 2027-01-07\ncar: 1030 mg, complete\n"
+  })
+}
+
+test "spellings are totaled together and shown as declared, but parts keep their case"
+    with scenarios {
+  scenarios.run(main, autostart: false, () => {
+    write_file(
+      "links",
+      """
+        assembly,component,quantity,from,through
+        car,bolt,10,,
+        car,door,2,,
+        door,seal,1,,
+        door,bolt,4,,
+        van,Bolt,3,,
+        van,seal,1,,
+        """,
+    )
+    write_file(
+      "declarations",
+      """
+        part,substance,milligrams
+        bolt,lead,3
+        bolt,lead oxide,1
+        seal,Lead,500
+        seal,Lead \u{a0}Oxide,7
+        seal,leadoxide,90
+        """,
+    )
+    _ = succeed("db init")
+    _ = succeed("db load --links links --declarations declarations")
+    expect succeed("db total lead --on 2027-01-07") == """
+      lead on 2027-01-07
+      car: 1054 mg, complete
+        1000 mg: car > 2 x door > 1 x seal
+        30 mg: car > 10 x bolt
+        24 mg: car > 2 x door > 4 x bolt
+      van: at least 500 mg, INCOMPLETE
+        500 mg: van > 1 x seal
+        undeclared: 3 x Bolt
+
+      """
+    expect succeed("db total 'LEAD OXIDE' car --on 2027-01-07 --plan up") == """
+      LEAD OXIDE on 2027-01-07
+      car: 32 mg, complete
+        14 mg: car > 2 x door > 1 x seal
+        10 mg: car > 10 x bolt
+        8 mg: car > 2 x door > 4 x bolt
+
+      """
+    expect succeed("db show seal") == """
+      seal: declared
+        contains 500 mg of Lead
+        contains 7 mg of Lead \u{a0}Oxide
+        contains 90 mg of leadoxide
+        used by door x1 always
+        used by van x1 always
+
+      """
+    expect succeed("db total Pb car --on 2027-01-07") == """
+      Pb on 2027-01-07
+      note: no part is declared to contain Pb, so check its spelling
+      car: 0 mg, complete
+
+      """
+  })
+}
+
+// This was written by a build that compared spellings exactly. Its bolt has lead=3, and its seal
+// has Lead=500 and LEAD=20. It has saved levels for lead and for Lead on 2027-01-07.
+const old_store = embed "golden/old_store/"
+
+test "an older store's spellings add up, and its saved levels for one of them aren't used"
+    with scenarios {
+  scenarios.run(main, autostart: false, () => {
+    for (name, contents) in old_store { write_file("db/{name}", contents) }
+    (typed, plan) = (each("lead", "Lead", "lEAD"), each("down", "up"))
+    for flag in ["--no-save", "", ""] {
+      expect succeed("db total {typed} --on 2027-01-07 --plan {plan} {flag}") == """
+        {typed} on 2027-01-07
+        car: 1070 mg, complete
+          1040 mg: car > 2 x door > 1 x seal
+          30 mg: car > 10 x bolt
+
+        """
+    }
+  })
+}
+
 test "lead that's followed by a no-break space isn't stored as another substance" with scenarios {
   with_car(() => {
     write_file("pasted", "part,substance,milligrams\nseal,lead\u{a0},900\n")
