@@ -1,6 +1,6 @@
 import random
 import system { FakeDisk }
-import ./model { Edit, Model, PartId, Substance, all_parts, name_of }
+import ./model { Edit, Model, PartId, Spelling, all_parts, name_of }
 import ./samples { change_for, lead, likely_contents, link, store_with }
 
 with Fs, Disk, FileInfo, FileControl = FakeDisk.new()
@@ -114,14 +114,14 @@ fn expect_same_indexes(db: Store, expected: Model) {
     expect catalog.undeclared_parts(db, day) == missing.map(name_of)
   }
 
-  for substance in Substance.all {
+  for spelling in Spelling.all {
     var sources = List<(Text, Int)>()
     for part in all_parts() {
-      milligrams = expected.declarations.get(part)?.get(substance) else 0
+      milligrams = expected.milligrams(part, spelling.substance) else 0
       if milligrams > 0 { sources.push((name_of(part), milligrams)) }
     }
 
-    expect catalog.parts_containing(db, substance.name).map(((name, mg)) => (name, Int(mg)))
+    expect catalog.parts_containing(db, spelling.written).map(((name, mg)) => (name, Int(mg)))
       == sources
   }
 }

@@ -7,10 +7,21 @@ pub const day_count = 3
 pub type PartId = Int where 0 <= it < part_count
 pub type DayId = Int where 0 <= it < day_count
 pub type Amount = Int where 0 <= it <= 3
-pub type Substance = lead | zinc | tin
+pub type Substance = lead | zinc | tin | lead_oxide
 
-// A declaration, in the order in which the supplier gave it. A substance's last amount counts.
-pub type Contents = List<(Substance, Amount)>
+pub table Spelling | written: Str       | substance: Substance {
+  lead             | "lead"             | :lead
+  capital_lead     | "Lead"             | :lead
+  upper_lead       | "LEAD"             | :lead
+  zinc             | "zinc"             | :zinc
+  tin              | "tin"              | :tin
+  lead_oxide       | "lead oxide"       | :lead_oxide
+  spaced_oxide     | "Lead \u{a0}Oxide" | :lead_oxide
+}
+
+// A declaration, in the order in which the supplier gave it. A spelling's last amount counts. An
+// older store may have two spellings of one substance here.
+pub type Contents = List<(Spelling, Amount)>
 
 // A link with a quantity of 0 ends the use.
 pub type Edit =
@@ -20,7 +31,7 @@ pub type Edit =
 
 pub data Model {
   quantities: Map<(PartId, PartId, DayId), Amount> = Map(),
-  declarations: Map<PartId, Map<Substance, Amount>> = Map(),
+  declarations: Map<PartId, Map<Spelling, Amount>> = Map(),
 }
 
 // `pieces` is the product of the quantities. `milligrams` is none if the last part is undeclared.
@@ -85,6 +96,14 @@ pub fn Model.is_missing(self, part: PartId, day: DayId) -> Bool {
     and not @declarations.has(part)
 }
 
+// Returns none if the part is undeclared.
+pub fn Model.milligrams(self, part: PartId, substance: Substance) -> Int? {
+  given = try @declarations.get(part)
+  given
+    .map((spelling, amount) => if spelling.substance == substance { Int(amount) } else { 0 })
+    .sum()
+}
+
 pub fn Model.paths(self, part: PartId, substance: Substance, day: DayId) -> List<Path> {
   var found = List<Path>()
   for (assembly, component, on), quantity in @quantities {
@@ -96,6 +115,5 @@ pub fn Model.paths(self, part: PartId, substance: Substance, day: DayId) -> List
   }
 
   if not found.is_empty() { return found }
-  milligrams = @declarations.get(part).map(given => Int(given.get(substance) else 0))
-  [Path { parts: [part], pieces: 1, milligrams }]
+  [Path { parts: [part], pieces: 1, milligrams: @milligrams(part, substance) }]
 }

@@ -2,7 +2,7 @@ import random
 import system { FakeDisk }
 import ./changes { Change }
 import ./dates { Period }
-import ./model { DayId, Edit, Model, PartId, Substance, name_of }
+import ./model { DayId, Edit, Model, PartId, Spelling, name_of }
 import ./samples { change_for, lead, likely_contents, link, store_with }
 
 with Fs, Disk, FileInfo, FileControl = FakeDisk.new()
@@ -22,7 +22,7 @@ fn load_both(edit db: Store, edit expected: Model, load: [Edit]) {
 // Asks about some parts, or with none about all the vehicles.
 data Ask {
   parts: List<PartId>,
-  substance: Substance,
+  spelling: Spelling,
   day: DayId,
   direction: Direction?,
   path_count: u8,
@@ -30,7 +30,7 @@ data Ask {
 
 fn ask_both(edit db: Store, expected: Model, ask: Ask) {
   question = Question {
-    scope: Scope { substance: ask.substance.name, day: ask.day },
+    scope: Scope { substance: ask.spelling.written, day: ask.day },
     vehicles: ask.parts.map(name_of),
     direction: ask.direction,
     path_count: ask.path_count,
@@ -45,10 +45,10 @@ fn ask_both(edit db: Store, expected: Model, ask: Ask) {
   parts = if ask.parts.is_empty() { vehicles } else { ask.parts }
   Answer { totals, is_substance_known, .. } = answer(edit db, question)
   expect is_substance_known
-    == expected.declarations.any((_, given) => (given.get(ask.substance) else 0) > 0)
+    == model.all_parts().any(part => (expected.milligrams(part, ask.spelling.substance) else 0) > 0)
   expect totals.map(total => total.vehicle) == parts.map(name_of)
   for at, part in parts {
-    paths = expected.paths(part, ask.substance, ask.day)
+    paths = expected.paths(part, ask.spelling.substance, ask.day)
     check_total(totals[at], paths, expected)
     check_paths(totals[at], paths, ask.path_count)
   }
@@ -124,11 +124,11 @@ fn likely_steps(seed: u64) -> List<Step> {
     for _ in 0..8 {
       var parts = List<PartId>()
       for _ in 0..rng.below(3) { parts.push(rng.below(model.part_count)) }
-      asked: Substance = if rng.below(4) == 0 { :zinc } else { :lead }
+      likely = Spelling.all.filter(spelling => spelling.substance is :lead or rng.below(4) == 0)
       direction = Direction.all.get(rng.below(3))
       steps.push(:ask(Ask {
         parts,
-        substance: asked,
+        spelling: likely[rng.below(likely.size)],
         day: rng.below(2),
         direction,
         path_count: u8(rng.below(6)),
@@ -141,6 +141,98 @@ fn likely_steps(seed: u64) -> List<Step> {
 
 test "deep and shared assemblies agree with the model" (seed: u64) {
   compare_with_model(likely_steps(seed))
+}
+
+// No two of these are one substance, though each is close to another.
+const near_misses: List<Text> = [
+  "lead",
+  "leaded",
+  "lea",
+  "lead oxide",
+  "leadoxide",
+  "lead-oxide",
+  "lead\u{200b}oxide",
+  "lead oxide red",
+  "le ad",
+  "pb",
+  "k",
+  "\u{212a}",
+  "é",
+  "É",
+  "e\u{301}",
+  "z[",
+  "z\{",
+  "鉛 2",
+  "鉛2",
+]
+
+// All of the white space that a name can have.
+const spaces = " \u{a0}\u{1680}\u{2000}\u{2001}\u{2002}\u{2003}\u{2004}\u{2005}\u{2006}\u{2007}"
+  + "\u{2008}\u{2009}\u{200a}\u{202f}\u{205f}\u{3000}"
+
+// Changes the case of any of the letters a to z, and makes each space a run of any white space.
+fn respelled(edit rng: random.Rng, name: Str) -> Text {
+  var text = ""
+  for c in name.chars {
+    if c == ' ' {
+      for _ in 0..=rng.below(3) {
+        text.push_char(spaces.char_list()[rng.below(spaces.char_count())])
+      }
+    } else {
+      text.push_char(if rng.below(2) == 0 { c.upper_ascii() } else { c })
+    }
+  }
+
+  text
+}
+
+// The index has several blocks in several runs, and later loads remove some of its spellings.
+test "each milligram counts once, however it was spelled and however it's asked for" (seed: u64) {
+  var rng = random.new(seed), in_part = Map<Text, Map<Text, Int>>()
+  parts = List.filled_by(40, n => "part{n}".pad_end(100, '-'))
+  var db = store_with(parts.map(part => link("car", part, 2)))
+  for count in [40, 10, 2] {
+    var load = List<Change>()
+    for part in parts[..count] {
+      var declaration = catalog.Declaration(), amounts = Map<Text, Int>()
+      for _ in 0..=rng.below(4) {
+        name = near_misses[rng.below(near_misses.size)]
+        (spelling, milligrams) = (respelled(edit rng, name), rng.below(1000))
+        if declaration.has(spelling) { continue }
+        declaration[spelling] = milligrams
+        amounts.get_or_insert(name, 0) += milligrams
+      }
+
+      load.push(:declare(part, declaration))
+      in_part[part] = amounts
+    }
+
+    _ = changes.apply(edit db, load)
+  }
+
+  // The second round answers from the levels that another spelling saved.
+  first = each(Direction.all)
+  for direction in [first, Direction.all[rng.below(2)]] {
+    for name in near_misses {
+      expected = 2 * in_part.values().sum(amounts => amounts.get(name) else 0)
+      scope = Scope { substance: respelled(edit rng, name), day: 0 }
+      found = answer(edit db, Question { scope, direction })
+      expect found.totals.map(total => total.milligrams.decimal()) == ["{expected}"]
+      expect found.is_substance_known == (expected > 0)
+    }
+  }
+}
+
+test "the largest amounts add up exactly, under several spellings in one declaration" {
+  most = Int.max_value()
+  var db = store_with([
+    link("car", "bolt", 1),
+    :declare("bolt", Map.of_pairs([("lead", most), ("Lead", most), ("LEAD", most)])),
+  ])
+  for totals in totals_every_way(edit db, 9) {
+    expect totals[0].milligrams.decimal() == "27670116110564327421"
+    expect totals[0].paths.map(path => path.milligrams) == [totals[0].milligrams]
+  }
 }
 
 test "a substance that's declared after a 0 is found in both directions" {

@@ -2,7 +2,7 @@
 import random
 import ./changes { Change, LinkChange }
 import ./dates { Period }
-import ./model { Edit, Substance, name_of }
+import ./model { Edit, Spelling, name_of }
 import ./rollup { Milligrams, Quantity }
 import ./storage/store { Store }
 import ./catalog
@@ -28,18 +28,18 @@ pub fn change_for(wanted: Edit) -> Change {
     }
     :declare(part, contents) => {
       var declaration = catalog.Declaration()
-      for (substance, milligrams) in contents { declaration[substance.name] = milligrams }
+      for (spelling, milligrams) in contents { declaration[spelling.written] = milligrams }
       :declare(name_of(part), declaration)
     }
     :withdraw(part) => :withdraw(name_of(part))
   }
 }
 
-// One to three substances in any order, where any of the amounts may be 0.
+// One to four spellings in any order, where any of the amounts may be 0.
 pub fn likely_contents(edit rng: random.Rng) -> model.Contents {
-  var substances = copy Substance.all[..], contents = model.Contents()
-  rng.shuffle(edit substances)
-  for substance in substances[..1 + rng.below(3)] { contents.push((substance, rng.below(4))) }
+  var spellings = copy Spelling.all[..], contents = model.Contents()
+  rng.shuffle(edit spellings)
+  for spelling in spellings[..1 + rng.below(4)] { contents.push((spelling, rng.below(4))) }
   contents
 }
 
