@@ -101,13 +101,28 @@ pub fn Run.read_block(self, at: Size) -> List<Row> {
 }
 
 pub fn Run.get(edit self, key: Str) -> Row? {
+  block = try @cache_block_for(key)
+  row = try @first_from(block, key)
+  if row.key == key { row } else { none }
+}
+
+// Whether any row's key has the prefix, even if the row is a removal.
+pub fn Run.has_prefix(edit self, prefix: Str) -> Bool {
+  block = @cache_block_for(prefix) else return false
+  @first_from(block, prefix) is some(row) and row.key.starts_with(prefix)
+}
+
+// Returns the position of the block that has this key, or else the next key after it.
+fn Run.cache_block_for(edit self, key: Str) -> Size? {
   at = @blocks.partition_point(block => block.last_key < key)
   if at == @blocks.size { return none }
   if not @cache.has(at) { @cache[at] = @read_block(at) }
+  at
+}
 
-  rows = @cache.get(at) else panic("the block was just cached")
-  row = try rows.get(rows.partition_point(each => each.key < key))
-  if row.key == key { row } else { none }
+fn Run.first_from(self, block: Size, key: Str) -> read Row? {
+  rows = @cache.get(block) else panic("the block was just cached")
+  rows.get(rows.partition_point(each => each.key < key))
 }
 
 // Returns the start and the end of the range of blocks that may have keys with this prefix.

@@ -154,6 +154,18 @@ pub fn Store.scan<E>(self, prefix: Str, visit: fn(Str, [u8]) fails E) {
   })
 }
 
+// Returns false only if no fact's key has the prefix. A key that was removed may still count. It
+// reads at most one block of each run.
+pub fn Store.may_have_prefix(edit self, prefix: Str) -> Bool {
+  claim if succeeds { runs.read_checked never failed }
+
+  for edit run in @facts {
+    if run.has_prefix(prefix) { return true }
+  }
+
+  false
+}
+
 // Roughly how many rows a scan would read.
 pub fn Store.estimate_rows(self, prefix: Str) -> Int {
   @facts.sum(run => run.estimate_rows(prefix))

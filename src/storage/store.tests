@@ -50,6 +50,8 @@ fn expect_same(edit store: Store, model: Map<Text, List<u8>>) {
     }
 
     expect scanned(store, "{group}/") == expected
+    expect store.may_have_prefix("{group}/") or expected.is_empty()
+    expect not store.may_have_prefix("{group}-") and not store.may_have_prefix("{group}/4")
   }
 }
 
