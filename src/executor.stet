@@ -41,7 +41,8 @@ pub fn execute(
       rollup.evaluate_next()
 
       // A clean basic part is as quick to read again as its summary would be.
-      if is_saving and rollup.nodes[at] is not (:finished(_) | :declared(0)) {
+      is_clean = rollup.nodes[at] is :declared(milligrams) and milligrams.is_zero()
+      if is_saving and not is_clean and rollup.nodes[at] is not :finished(_) {
         saved_levels.add(edit unsaved, scope, names[at], rollup.summaries[at])
       }
     }

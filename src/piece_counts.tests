@@ -12,7 +12,7 @@ fn pieces_in(nodes: [Node], assembly: Size, part: Size) -> Int {
 test "each count is the sum over every path" (seed: u64) {
   var rng = random.new(seed), nodes = List<Node>(), vehicles = Set<Size>()
   for _ in 0..=rng.below(8) {
-    nodes.push(if rng.below(4) == 0 { :declared(1) } else { :undeclared })
+    nodes.push(if rng.below(4) == 0 { :declared(Nat.from_u64(1)) } else { :undeclared })
   }
 
   for _ in 0..rng.below(12) {

@@ -1,5 +1,6 @@
 // Finds the parts that decide a query's answer, by working down from the vehicles or up from the
 // substance.
+import big { Nat }
 import ./catalog { Scope }
 import ./dates { Day }
 import ./rollup { Node, Quantity, Use }
@@ -78,7 +79,7 @@ fn node_for(part: catalog.Part, scope: Scope, uses: fn([(Text, Quantity)]) -> Li
   // Only a declaration gives a part an amount of its own.
   claim (result is :declared(_)) == (part is :declared(_)) and result is not :finished(_)
   claim if part is :declared(declaration) {
-    result == :declared(declaration.get(scope.substance) else 0)
+    result is :declared(amount) and amount.value() == (declaration.get(scope.substance) else 0)
   }
 
   // Any other part is unknown, unless it has a component on the day.
@@ -87,7 +88,7 @@ fn node_for(part: catalog.Part, scope: Scope, uses: fn([(Text, Quantity)]) -> Li
 
   match part {
     :undeclared => :undeclared
-    :declared(declaration) => :declared(declaration.get(scope.substance) else 0)
+    :declared(declaration) => :declared(Nat.from_u64(u64(declaration.get(scope.substance) else 0)))
     :assembly(links) => {
       // A parts list that has nothing for the day says nothing about what's in the part.
       components = in_effect(links, scope.day)
@@ -101,7 +102,7 @@ fn node_for(part: catalog.Part, scope: Scope, uses: fn([(Text, Quantity)]) -> Li
 fn Walk.start_up(edit self, store: Store, scope: Scope) {
   for (name, milligrams) in catalog.parts_containing(store, scope.substance) {
     number = @parts.reach(name)
-    @parts.nodes[number] = :declared(milligrams)
+    @parts.nodes[number] = :declared(Nat.from_u64(u64(milligrams)))
   }
 
   for name in catalog.undeclared_parts(store, scope.day) { _ = @parts.reach(name) }

@@ -22,7 +22,7 @@ pub fn Summary.is_complete(self) -> Bool {
 pub data Use { component: Size, quantity: Quantity }
 
 pub type Node =
-  | declared(Milligrams)
+  | declared(Nat)  // Its milligrams, which may be the sum of several declared amounts.
   | undeclared
   | finished(Summary)  // An earlier query worked this part out.
   | assembly(List<Use>)
@@ -77,7 +77,7 @@ spec fn measured(summary: Summary, measure: Measure) -> Int {
 
 spec fn amount_at(end: Node, measure: Measure) -> Int {
   match end {
-    :declared(milligrams) => if measure is :milligrams { milligrams } else { 0 }
+    :declared(milligrams) => if measure is :milligrams { milligrams.value() } else { 0 }
     :undeclared => if measure is :undeclared_pieces { 1 } else { 0 }
     :finished(summary) => measured(summary, measure)
     :assembly(_) => 0
@@ -155,10 +155,7 @@ fn summarize(nodes: [Node], done: [Summary]) -> Summary {
   }
 
   match nodes[done.size] {
-    :declared(milligrams) => {
-      amount = Nat.from_u64(u64(milligrams))
-      Summary { milligrams: amount, heaviest_path: amount }
-    }
+    :declared(milligrams) => Summary { milligrams, heaviest_path: milligrams }
     :undeclared => Summary { undeclared_pieces: Nat.from_u64(1) }
     :finished(summary) => summary
     :assembly(uses) => {
