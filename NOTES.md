@@ -1,9 +1,10 @@
 # Notes
 
 ## Open questions about the spec
-- **Are `Lead` and `lead` one substance?** We assume not. If suppliers use both, a total of `lead`
-  leaves out the other, says "complete", and gives no note. The alternative is to refuse a spelling
-  that differs from a stored one only in case, accents' encoding or the spaces inside it.
+- **Is `lead` with a no-break space after it still `lead`?** The rule speaks of white space inside a
+  name. We assume so, since the words are the same, and leaving it out would give a short total that
+  says "complete". Such a name can be typed in a query, and an older store may have one. A character
+  with no width isn't white space, so with one of those it's another substance.
 
 ## Rules that must always hold
 1. A total is the exact sum, in whole milligrams, over every path that's in effect on the date, with
@@ -16,6 +17,9 @@
    A saved level is never used after the data has changed.
 5. A change is stored whole or not at all, and once it's acknowledged it survives a crash.
 6. A damaged file gives an error, and never a wrong answer.
+7. A total counts every declared milligram of the substance exactly once, however it was spelled.
+8. Apart from the name that it repeats, the answer is the same for every spelling that's typed, in
+   older stores too.
 
 ## Other rules
 - A declaration replaces the old one whole, on every date, and what it leaves out counts as 0 mg.
@@ -27,10 +31,14 @@
 - An assembly with no components on a date counts as undeclared on it, and is listed as having "no
   parts list on this date". One that loses its last link is an undeclared part again.
 - A part exists while it has a declaration or a link. Asking about any other name is an error.
-- Names are compared exactly, including their case. One can't be empty, have a control character, or
-  start or end with a space of any kind or another invisible character. If an older store has a name
-  with such an end, it can still be shown, totaled, unlinked and withdrawn.
-- A total for a substance that no part is declared to contain comes with a note, as it may be a typo.
+- Part names are compared exactly, including their case. No name can be empty, have a control character
+  such as a tab, or start or end with a space of any kind or another invisible character. If an older
+  store has a name with such an end, it can still be shown, totaled, unlinked and withdrawn.
+- Declaring a part again with only a spelling changed stores the new spelling.
+- Where an older store has two spellings of a substance in one declaration, their amounts add up, and
+  make one path. Levels that were saved for a single spelling are never used.
+- A total for a substance that no part is declared to contain, under any spelling, comes with a note,
+  as it may be a typo. The heading and the note repeat the name as it was typed.
 - One quantity or declared amount can be up to 2^63 - 1. Totals have no limit.
 - A later `link` replaces the quantity on its days, and doesn't add to it. Its period is joined
   to any that touch it and have the same quantity.

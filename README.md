@@ -46,9 +46,15 @@ the store or the output fails. An incomplete total is still an answer, and exits
 loading a file of zinc after a file of lead wipes those parts' lead. Put all of a part's substances in
 one file.
 
+**Two names mean one substance** if they differ only in the case of the letters A to Z, or in how their
+words are spaced: any run of white space, no-break spaces included, counts as one space. So `Co` and
+`CO` are one. Nothing else is matched. `Pb`, `lead oxide` and `leadoxide` are three substances, and none
+of them is `lead`. `total` counts every spelling, and `show` prints each as it was declared.
+
 ## How it works
 - **The store** (src/storage) is a log-structured merge tree of checksummed files. It indexes links
-  in both directions, and parts by substance, so a query reads only what it reaches.
+  in both directions, and parts by substance, so a query reads only what it reaches. A substance is
+  indexed as it was spelled, and a query finds its spellings there a character at a time.
 - **The planner** walks down from the vehicles and up from the substance by turns, and keeps the walk
   that finishes first. The walk up starts from the undeclared parts too.
 - **The executor** evaluates each part once, from the lowest level up, with integers of any size. It

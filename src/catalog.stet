@@ -1,9 +1,11 @@
 // What the store holds about parts: the rows for each one, and the lookups that they serve.
+import big { Nat }
 import bytes { Bytes }
 import unicode
 import ./dates { Day, Period, Schedule }
 import ./rollup { Milligrams }
 import ./storage/store { Store }
+import ./substances { Substance }
 
 // The name of a part or a substance.
 pub type Name = Text
@@ -23,14 +25,31 @@ fn is_unseen(c: Char) -> Bool { c.is_space() or unicode.category(c) is :format }
 // The parts at the other end of some links. No schedule is empty.
 pub type Links = Map<Text, Schedule>
 
-// The milligrams of each substance in one piece.
+// The milligrams of each substance in one piece, as the supplier spelled it. An older store may
+// have several spellings of one substance in a declaration.
 pub type Declaration = Map<Text, Milligrams>
+
+pub spec fn declared_amount(declaration: Declaration, substance: Substance) -> Int {
+  declaration.entry_list()
+    .sum(entry => if substance.has_spelling(entry.key) { entry.value } else { 0 })
+}
+
+pub fn amount_of(declaration: Declaration, substance: Substance) -> Nat {
+  claim result.value() == declared_amount(declaration, substance)
+
+  var amount = Nat.zero()
+  for spelling, milligrams in declaration {
+    if substance.has_spelling(spelling) { amount = amount.add(Nat.from_u64(u64(milligrams))) }
+  }
+
+  amount
+}
 
 pub type Part = undeclared | declared(Declaration) | assembly(Links)
 Part is Bytes { is_saved = true }
 
 // What a total is a total of.
-pub data Scope { substance: Text, day: Day }
+pub data Scope { substance: Substance, day: Day }
 
 data Users { assemblies: Links }
 Users is Bytes { is_saved = true }
@@ -46,7 +65,8 @@ const part_prefix = "part\t"  // Part
 const users_prefix = "users\t"  // Users
 const missing_prefix = "missing\t"  // Days on which it's used, but nothing says what's in it
 const vehicle_prefix = "vehicle\t"  // Days on which it has components, and isn't used
-fn content_prefix(substance: Str) -> Text { "content\t{substance}\t" }  // Content, if over 0 mg
+fn content_prefix(spelling: Str) -> Text { "{content_index}{spelling}\t" }  // Content, if over 0 mg
+const content_index = "content\t"
 
 // Returns all the rows for a part. The indexes come from here alone, so they can't drift from it.
 pub fn rows_for(name: Str, part: Part, users: Links) -> Map<Text, List<u8>> {
@@ -107,12 +127,20 @@ pub fn has(edit store: Store, name: Str) -> Bool {
   store.get(part_prefix + name) is not none or store.get(users_prefix + name) is not none
 }
 
+// The index has each substance as it was declared, so its rows may be under several prefixes.
+fn content_prefixes(edit store: Store, substance: Substance) -> List<Text> {
+  substance.spellings(start => store.may_have_prefix(content_index + start)).map(content_prefix)
+}
+
 // Returns the basic parts that are declared to contain a substance, and how much of it.
-pub fn parts_containing(store: Store, substance: Str) -> List<(Text, Milligrams)> {
-  var found = List<(Text, Milligrams)>()
-  store.scan(content_prefix(substance), (name, row) => {
-    found.push((name, decoded<Content>(row).milligrams))
-  })
+pub fn parts_containing(edit store: Store, substance: Substance) -> Map<Text, Nat> {
+  var found = Map<Text, Nat>()
+  for prefix in content_prefixes(edit store, substance) {
+    store.scan(prefix, (name, row) => {
+      edit amount = found.get_or_insert(name, Nat.zero())
+      amount = amount.add(Nat.from_u64(u64(decoded<Content>(row).milligrams)))
+    })
+  }
 
   found
 }
@@ -123,8 +151,9 @@ pub fn undeclared_parts(store: Store, day: Day) -> List<Text> {
 }
 
 // Roughly how many rows `parts_containing` and `undeclared_parts` would read together.
-pub fn estimate_sources(store: Store, substance: Str) -> Int {
-  store.estimate_rows(content_prefix(substance)) + store.estimate_rows(missing_prefix)
+pub fn estimate_sources(edit store: Store, substance: Substance) -> Int {
+  prefixes = content_prefixes(edit store, substance) + [missing_prefix]
+  prefixes.sum(prefix => store.estimate_rows(prefix))
 }
 
 // Returns the assemblies that have components on a day, and that no other uses on it.

@@ -2,6 +2,7 @@ import random
 import system { FakeDisk }
 import ./model { Edit, Model, PartId, Spelling, all_parts, name_of }
 import ./samples { change_for, lead, likely_contents, link, store_with }
+import ./substances { Substance }
 
 with Fs, Disk, FileInfo, FileControl = FakeDisk.new()
 
@@ -43,12 +44,17 @@ test "an assembly is undeclared on the days when it's used and has no components
   expect apply(edit db, [lead("bolt", 2)]) and catalog.undeclared_parts(db, 9).is_empty()
 }
 
+fn indexed(edit db: Store, spelling: Str) -> List<(Text, Text)> {
+  parts = catalog.parts_containing(edit db, Substance(spelling))
+  parts.map((name, milligrams) => (name, milligrams.decimal())).sorted()
+}
+
 test "a new declaration replaces the whole of the old one" {
   var db = store_with([lead("bolt", 2)])
-  expect catalog.parts_containing(db, "lead") == [("bolt", 2)]
+  expect indexed(edit db, "lead") == [("bolt", "2")]
   expect not apply(edit db, [lead("bolt", 2)])
   expect apply(edit db, [:declare("bolt", Map.of_pairs([("lead oxide", 3)]))])
-  expect catalog.parts_containing(db, "lead").is_empty()
+  expect indexed(edit db, "lead").is_empty()
 }
 
 test "saying again what's stored alters nothing, in whatever order or pieces" {
@@ -81,7 +87,7 @@ fn load_both(edit db: Store, edit expected: Model, load: [Edit]) {
   }
 
   for part in all_parts() { expect_same_part(edit db, expected, part) }
-  expect_same_indexes(db, expected)
+  expect_same_indexes(edit db, expected)
 }
 
 fn refusal_of(edit db: Store, wanted: [Change]) -> Refusal? {
@@ -106,7 +112,7 @@ fn expect_same_part(edit db: Store, expected: Model, part: PartId) {
   }
 }
 
-fn expect_same_indexes(db: Store, expected: Model) {
+fn expect_same_indexes(edit db: Store, expected: Model) {
   for day in 0..model.day_count {
     vehicles = all_parts().filter(part => expected.is_vehicle(part, day))
     missing = all_parts().filter(part => expected.is_missing(part, day))
@@ -115,14 +121,13 @@ fn expect_same_indexes(db: Store, expected: Model) {
   }
 
   for spelling in Spelling.all {
-    var sources = List<(Text, Int)>()
+    var sources = List<(Text, Text)>()
     for part in all_parts() {
       milligrams = expected.milligrams(part, spelling.substance) else 0
-      if milligrams > 0 { sources.push((name_of(part), milligrams)) }
+      if milligrams > 0 { sources.push((name_of(part), "{milligrams}")) }
     }
 
-    expect catalog.parts_containing(db, spelling.written).map(((name, mg)) => (name, Int(mg)))
-      == sources
+    expect indexed(edit db, spelling.written) == sources
   }
 }
 

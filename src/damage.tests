@@ -8,10 +8,11 @@ import ./query { Question, VehicleTotal }
 import ./samples { lead, link, store_with }
 import ./storage/runs { Damaged }
 import ./storage/store
+import ./substances { Substance }
 
 with Fs, Disk, FileInfo, FileControl = FakeDisk.new()
 
-const scope = Scope { substance: "lead", day: 0 }
+const scope = Scope { substance: Substance("lead"), day: 0 }
 
 // Long names make a few parts fill several blocks.
 fn part_name(n: Int) -> Text { "part{n}".pad_end(400, '-') }

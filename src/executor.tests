@@ -3,10 +3,11 @@ import ./changes { Change }
 import ./planner { Direction }
 import ./query { Question }
 import ./samples { lead, link, store_with }
+import ./substances { Substance }
 
 with Fs, Disk, FileInfo, FileControl = FakeDisk.new()
 
-const scope = Scope { substance: "lead", day: 0 }
+const scope = Scope { substance: Substance("lead"), day: 0 }
 
 fn cars() -> List<Change> {
   [

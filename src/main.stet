@@ -13,6 +13,7 @@ import ./report
 import ./rollup { Milligrams, Quantity }
 import ./storage/runs
 import ./storage/store
+import ./substances { Substance }
 
 // No command can store a link without the search for cycles.
 claim never uses store.Store.commit except [changes.apply]
@@ -137,10 +138,10 @@ fn show(folder: Path, name: Str) -> Text {
   report.of_part(name, catalog.part(edit opened, name), catalog.users(edit opened, name))
 }
 
-fn total(folder: Path, substance: Str, vehicles: [Name], options: TotalOptions) -> Text {
+fn total(folder: Path, spelling: Str, vehicles: [Name], options: TotalOptions) -> Text {
   date = options.on else time.date(Clock.now())
   question = query.Question {
-    scope: catalog.Scope { substance, day: date.day_number() },
+    scope: catalog.Scope { substance: Substance(spelling), day: date.day_number() },
     vehicles: vehicles.map(vehicle => Text(vehicle)),
     direction: options.plan,
     path_count: options.paths,
@@ -148,7 +149,7 @@ fn total(folder: Path, substance: Str, vehicles: [Name], options: TotalOptions) 
 
   var opened = store.open(folder, if options.no_save { :reading } else { :writing })
   answer = query.answer(edit opened, question)
-  text = report.of_answer(question.scope, answer)
+  text = report.of_answer(spelling, question.scope.day, answer)
   if options.explain { text + report.of_work(answer.work) } else { text }
 }
 

@@ -179,14 +179,16 @@ test "a second file or date is refused, and doesn't silently replace the first" 
 test "a mistyped substance doesn't pass unremarked for an absent one" with scenarios {
   with_car(() => {
     _ = succeed("db declare seal zinc=1")
-    expect succeed("db total Lead --on 2027-01-07") == """
-      Lead on 2027-01-07
-      note: no part is declared to contain Lead, so check its spelling
+    expect succeed("db total Laed --on 2027-01-07") == """
+      Laed on 2027-01-07
+      note: no part is declared to contain Laed, so check its spelling
       car: 0 mg, complete
 
       """
-    expect succeed("db total lead seal --on 2027-01-07")
-      == "lead on 2027-01-07\nseal: 0 mg, complete\n"
+    for typed in ["lead", "Lead"] {
+      expect succeed("db total {typed} seal --on 2027-01-07")
+        == "{typed} on 2027-01-07\nseal: 0 mg, complete\n"
+    }
   })
 }
 

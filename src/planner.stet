@@ -1,6 +1,5 @@
 // Finds the parts that decide a query's answer, by working down from the vehicles or up from the
 // substance.
-import big { Nat }
 import ./catalog { Scope }
 import ./dates { Day }
 import ./rollup { Node, Quantity, Use }
@@ -28,7 +27,7 @@ pub fn in_effect(links: catalog.Links, day: Day) -> List<(Text, Quantity)> {
 // Unless one is `forced`, both walks are tried: the one that has read less takes the next step, and
 // the first to finish is the plan. That reads about twice as much as the better one would alone.
 pub fn plan(edit store: Store, scope: Scope, vehicles: [Text], forced: Direction? = none) -> Plan {
-  var down = Walk {}, up = Walk { cost: catalog.estimate_sources(store, scope.substance) }
+  var down = Walk {}, up = Walk { cost: catalog.estimate_sources(edit store, scope.substance) }
   for vehicle in vehicles { _ = down.parts.reach(vehicle) }
 
   var has_up_started = false
@@ -38,7 +37,7 @@ pub fn plan(edit store: Store, scope: Scope, vehicles: [Text], forced: Direction
       :down if down.is_done() => return Plan { direction, parts: down.parts }
       :down => down.step_down(edit store, scope)
       :up if not has_up_started => {
-        up.start_up(store, scope)
+        up.start_up(edit store, scope)
         has_up_started = true
       }
       :up if up.is_done() => {
@@ -79,7 +78,8 @@ fn node_for(part: catalog.Part, scope: Scope, uses: fn([(Text, Quantity)]) -> Li
   // Only a declaration gives a part an amount of its own.
   claim (result is :declared(_)) == (part is :declared(_)) and result is not :finished(_)
   claim if part is :declared(declaration) {
-    result is :declared(amount) and amount.value() == (declaration.get(scope.substance) else 0)
+    result is :declared(amount)
+      and amount.value() == catalog.declared_amount(declaration, scope.substance)
   }
 
   // Any other part is unknown, unless it has a component on the day.
@@ -88,7 +88,7 @@ fn node_for(part: catalog.Part, scope: Scope, uses: fn([(Text, Quantity)]) -> Li
 
   match part {
     :undeclared => :undeclared
-    :declared(declaration) => :declared(Nat.from_u64(u64(declaration.get(scope.substance) else 0)))
+    :declared(declaration) => :declared(catalog.amount_of(declaration, scope.substance))
     :assembly(links) => {
       // A parts list that has nothing for the day says nothing about what's in the part.
       components = in_effect(links, scope.day)
@@ -99,10 +99,10 @@ fn node_for(part: catalog.Part, scope: Scope, uses: fn([(Text, Quantity)]) -> Li
 
 // An undeclared part may hold any substance, so the walk up starts from those too. Whatever it
 // doesn't reach is then known to be clean.
-fn Walk.start_up(edit self, store: Store, scope: Scope) {
-  for (name, milligrams) in catalog.parts_containing(store, scope.substance) {
+fn Walk.start_up(edit self, edit store: Store, scope: Scope) {
+  for name, milligrams in take catalog.parts_containing(edit store, scope.substance) {
     number = @parts.reach(name)
-    @parts.nodes[number] = :declared(Nat.from_u64(u64(milligrams)))
+    @parts.nodes[number] = :declared(milligrams)
   }
 
   for name in catalog.undeclared_parts(store, scope.day) { _ = @parts.reach(name) }

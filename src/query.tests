@@ -4,10 +4,12 @@ import ./changes { Change }
 import ./dates { Period }
 import ./model { DayId, Edit, Model, PartId, Spelling, name_of }
 import ./samples { change_for, lead, likely_contents, link, store_with }
+import ./storage/store
+import ./substances { Substance }
 
 with Fs, Disk, FileInfo, FileControl = FakeDisk.new()
 
-const lead_today = Scope { substance: "lead", day: 0 }
+const lead_today = Scope { substance: Substance("lead"), day: 0 }
 
 // changes.tests compares the reasons for a refusal, and the rows that are stored.
 fn load_both(edit db: Store, edit expected: Model, load: [Edit]) {
@@ -30,7 +32,7 @@ data Ask {
 
 fn ask_both(edit db: Store, expected: Model, ask: Ask) {
   question = Question {
-    scope: Scope { substance: ask.spelling.written, day: ask.day },
+    scope: Scope { substance: Substance(ask.spelling.written), day: ask.day },
     vehicles: ask.parts.map(name_of),
     direction: ask.direction,
     path_count: ask.path_count,
@@ -215,7 +217,7 @@ test "each milligram counts once, however it was spelled and however it's asked 
   for direction in [first, Direction.all[rng.below(2)]] {
     for name in near_misses {
       expected = 2 * in_part.values().sum(amounts => amounts.get(name) else 0)
-      scope = Scope { substance: respelled(edit rng, name), day: 0 }
+      scope = Scope { substance: Substance(respelled(edit rng, name)), day: 0 }
       found = answer(edit db, Question { scope, direction })
       expect found.totals.map(total => total.milligrams.decimal()) == ["{expected}"]
       expect found.is_substance_known == (expected > 0)
@@ -318,12 +320,29 @@ fn fleet() -> List<Change> {
 
 test "the planner goes up from a rare substance, and down from a small vehicle" {
   var db = store_with(fleet())
-  rare = answer(edit db, Question { scope: Scope { substance: "mercury", day: 0 } })
+  rare = answer(edit db, Question { scope: Scope { substance: Substance("mercury"), day: 0 } })
   expect rare.work == Work { direction: :up, evaluated: 3, reused: 0, levels: 2 }
   expect rare.totals.map(total => total.milligrams.decimal()) == ["0", "18"]
 
   common = answer(edit db, Question { scope: lead_today, vehicles: ["cart"] })
   expect common.work == Work { direction: :down, evaluated: 2, reused: 0, levels: 2 }
+}
+
+// The index is 250 blocks long, and the other substances start as the rare one does.
+test "a rare substance's spellings are found without reading through the index" {
+  var all: List<Change> = [link("car", "switch", 2), link("car", "bulb", 1)]
+  all.push(:declare("switch", Map.of_pairs([("mercury", 9)])))
+  all.push(:declare("bulb", Map.of_pairs([("MERCURY", 1)])))
+  for n in 0..1000 {
+    other = "{if n % 2 == 0 { "mercury" } else { "Mercury" }} salt {n}".pad_end(1000, '-')
+    all.extend([link("car", "part{n}", 1), :declare("part{n}", Map.of_pairs([(other, 1)]))])
+  }
+
+  _ = store_with(all)
+  var db = store.open("db", :reading)
+  Fs.failing_calls = [30]
+  question = Question { scope: Scope { substance: Substance("Mercury"), day: 0 }, direction: :up }
+  expect answer(edit db, question).totals.map(total => total.milligrams.decimal()) == ["19"]
 }
 
 test "2^80 paths that tie are listed at once, and the same way in both directions" {

@@ -1,14 +1,15 @@
 // The text that the commands print.
-import ./catalog { Links, Part, Scope }
-import ./dates
+import ./catalog { Links, Part }
+import ./dates { Day }
 import ./query { Answer, VehicleTotal, Work }
 
-pub fn of_answer(scope: Scope, answer: Answer) -> Text {
+// `spelling` is the substance's name as it was typed.
+pub fn of_answer(spelling: Str, day: Day, answer: Answer) -> Text {
   claim every total in answer.totals { result.contains(headline(total)) }
 
-  var text = "{scope.substance} on {dates.day_text(scope.day)}\n"
+  var text = "{spelling} on {dates.day_text(day)}\n"
   if not answer.is_substance_known {
-    text.add("note: no part is declared to contain {scope.substance}, so check its spelling\n")
+    text.add("note: no part is declared to contain {spelling}, so check its spelling\n")
   }
 
   if answer.totals.is_empty() { text.add("there are no vehicles on this date\n") }

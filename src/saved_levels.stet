@@ -12,7 +12,9 @@ import ./storage/store { Batch, Store }
 data SavedSummary { milligrams: List<u8>, undeclared_pieces: List<u8>, heaviest_path: List<u8> }
 SavedSummary is Bytes { is_saved = true }
 
-fn key(scope: Scope, part: Str) -> Text { "{scope.substance}\t{scope.day}\t{part}" }
+// An older store's levels each count just one spelling. None of their keys starts with a tab, so
+// they're never read, and are discarded with the rest.
+fn key(scope: Scope, part: Str) -> Text { "\t{scope.substance.key}\t{scope.day}\t{part}" }
 
 pub fn add(edit batch: Batch, scope: Scope, part: Str, summary: Summary) {
   batch[key(scope, part)] = encoded(summary)

@@ -15,7 +15,8 @@ awk 'BEGIN {
   for (i = 0; i < sizes[6]; i++) {
     lead[6, i] = i % 50
     mercury[6, i] = (i % 50000 == 3) ? 5 : 0
-    printf "p6-%d,lead,%d\np6-%d,mercury,%d\n", i, lead[6, i], i, mercury[6, i] > "declarations.csv"
+    printf "p6-%d,%s,%d\n", i, (i % 3) ? "lead" : "Lead", lead[6, i] > "declarations.csv"
+    printf "p6-%d,%s,%d\n", i, (i % 3) ? "mercury" : "MERCURY", mercury[6, i] > "declarations.csv"
   }
   for (level = 5; level >= 1; level--) for (i = 0; i < sizes[level]; i++) for (n = 0; n < 10; n++) {
     j = (i * 7 + n * 251) % sizes[level + 1]
