@@ -274,6 +274,20 @@ test "spellings are totaled together and shown as declared, but parts keep their
   })
 }
 
+test "two spellings for one part are refused, in a declare or a file, and nothing is stored"
+    with scenarios {
+  with_car(() => {
+    before = succeed("db show seal")
+    expect run_command("db declare seal lead=1 LEAD=2") == failure(2, "lead is given twice")
+
+    rows = "seal,zinc oxide,1\nBolt,lead,2\nseal,Zinc  Oxide,1\n"
+    write_file("twice", "part,substance,milligrams\n{rows}")
+    expect run_command("db load --declarations twice")
+      == failure(2, "twice, line 4: an earlier row has zinc oxide in seal")
+    expect succeed("db show seal") == before and run_command("db show Bolt").exit_code == 1
+  })
+}
+
 // This was written by a build that compared spellings exactly. Its bolt has lead=3, and its seal
 // has Lead=500 and LEAD=20. It has saved levels for lead and for Lead on 2027-01-07.
 const old_store = embed "golden/old_store/"
