@@ -3,6 +3,7 @@ import server/scenarios {
   CommandResult, check_all_or_nothing, check_concurrent, move_clock, read_file_bytes, run_command,
   write_file,
 }
+import ./model { Spelling }
 
 fn succeed(arguments: Str) -> Text {
   outcome = run_command(arguments)
@@ -285,6 +286,30 @@ test "two spellings for one part are refused, in a declare or a file, and nothin
     expect run_command("db load --declarations twice")
       == failure(2, "twice, line 4: an earlier row has zinc oxide in seal")
     expect succeed("db show seal") == before and run_command("db show Bolt").exit_code == 1
+  })
+}
+
+test "two names for one part are refused just when they're one substance" with scenarios {
+  with_car(() => {
+    first = each(Spelling.all)
+    for at, second in Spelling.all {
+      (a, b, amount) = (first.written, second.written, at % 2)
+      write_file("one", "part,substance,milligrams\npin,{a},{amount}\nclip,{a},1\npin,{b},1\n")
+      write_file("two", "part,substance,milligrams\npin,{a},1\nPin,{b},1\n")
+      code = if first.substance == second.substance { 2 } else { 0 }
+      expect run_command("db declare seal '{a}={amount}' iron=1 '{b}=1'").exit_code == code
+      expect run_command("db load --declarations one").exit_code == code
+      expect run_command("db load --declarations two").exit_code == 0
+    }
+  })
+}
+
+test "declaring a part again stores a new spelling, and show keeps its order" with scenarios {
+  with_car(() => {
+    _ = succeed("db declare bolt lead=3 Zinc=40")
+    expect succeed("db show bolt")
+      .starts_with("bolt: declared\n  contains 40 mg of Zinc\n  contains 3 mg of lead\n  used by")
+    expect succeed("db total zinc --paths 0").contains("car: at least 1360 mg")
   })
 }
 
