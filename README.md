@@ -49,7 +49,8 @@ one file.
 **Two names mean one substance** if they differ only in the case of the letters A to Z, or in how their
 words are spaced: any run of white space, no-break spaces included, counts as one space. So `Co` and
 `CO` are one. Nothing else is matched. `Pb`, `lead oxide` and `leadoxide` are three substances, and none
-of them is `lead`. `total` counts every spelling, and `show` prints each as it was declared.
+of them is `lead`. `total` counts every spelling, and `show` prints each as it was declared. Two
+spellings for one part, in one `declare` or one file, are refused.
 
 ## How it works
 - **The store** (src/storage) is a log-structured merge tree of checksummed files. It indexes links

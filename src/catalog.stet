@@ -45,6 +45,21 @@ pub fn amount_of(declaration: Declaration, substance: Substance) -> Nat {
   amount
 }
 
+// A declaration that's being read, which can't have a substance twice.
+pub type NewDeclaration { entries: Map<Substance, (Text, Milligrams)> }
+
+pub data GivenTwice { first_spelling: Text }
+
+pub fn NewDeclaration.new() -> NewDeclaration { NewDeclaration { entries: Map() } }
+
+pub fn NewDeclaration.add(edit self, spelling: Str, milligrams: Milligrams) {
+  substance = Substance(spelling)
+  if @entries.get(substance) is some((first_spelling, _)) { fail GivenTwice { first_spelling } }
+  @entries[substance] = (spelling, milligrams)
+}
+
+pub fn NewDeclaration.finish(take self) -> Declaration { Map.of_pairs(@entries.values()) }
+
 pub type Part = undeclared | declared(Declaration) | assembly(Links)
 Part is Bytes { is_saved = true }
 

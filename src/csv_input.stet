@@ -1,7 +1,7 @@
 // Reads links and declarations from CSV.
 import csv
 import time
-import ./catalog { Declaration, NewName }
+import ./catalog { NewDeclaration, NewName }
 import ./changes { Change, LinkChange }
 import ./dates { Period }
 import ./rollup { Milligrams, Quantity }
@@ -52,17 +52,17 @@ pub fn links(text: Str) -> List<Change> {
 
 // A part's rows together are its whole declaration, wherever they are in the file.
 pub fn declarations(text: Str) -> List<Change> {
-  var by_part = Map<Text, Declaration>()
+  var by_part = Map<Text, NewDeclaration>()
   each_row<DeclarationRow>(text, (row, line) => {
-    edit declaration = by_part.get_or_insert(row.part, Declaration())
-    if declaration.has(row.substance) {
-      fail BadRow { line, message: "an earlier row has {row.substance} in {row.part}" }
+    edit declaration = by_part.get_or_insert(row.part, NewDeclaration())
+    declaration.add(row.substance, row.milligrams) catch twice {
+      fail BadRow { line, message: "an earlier row has {twice.first_spelling} in {row.part}" }
     }
-
-    declaration[row.substance] = row.milligrams
   })
 
-  by_part.map((part, declaration) => Change.declare(part, declaration))
+  var found = List<Change>()
+  for part, declaration in take by_part { found.push(:declare(part, declaration.finish())) }
+  found
 }
 
 // Passes each row on with its line number.

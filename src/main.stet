@@ -3,7 +3,7 @@ import cli
 import io
 import system
 import time
-import ./catalog { Declaration, Name, NewName }
+import ./catalog { Declaration, Name, NewDeclaration, NewName }
 import ./changes { Change, LinkChange }
 import ./csv_input
 import ./dates { Period }
@@ -99,15 +99,16 @@ fn parse_content(text: Str) -> (NewName, Milligrams)? {
 }
 
 fn parse_declaration(contents: [Text]) -> Declaration {
-  var declaration = Declaration()
+  var declaration = NewDeclaration()
   for text in contents {
     (substance, milligrams) = parse_content(text)
       else fail BadArgument { message: "expected SUBSTANCE=MG, in whole milligrams: {text}" }
-    if declaration.has(substance) { fail BadArgument { message: "{substance} is given twice" } }
-    declaration[substance] = milligrams
+    declaration.add(substance, milligrams) catch twice {
+      fail BadArgument { message: "{twice.first_spelling} is given twice" }
+    }
   }
 
-  declaration
+  declaration.finish()
 }
 
 fn read_changes(file: Path, parse: fn(Str) -> List<Change> fails csv_input.BadRow) -> List<Change> {
