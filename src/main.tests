@@ -451,6 +451,22 @@ test "a damaged file gives an error or the right answer" (file: u8, position: u1
   })
 }
 
+const cure =
+  "That file holds only saved levels, and none of your data. Run compact to discard them."
+
+test "damaged saved levels are called that, and compact mends them" with scenarios {
+  with_car(() => {
+    query = "db total lead --on 2027-01-07"
+    right = succeed(query)
+    var contents = read_file_bytes("db/run-5") else panic("the five changes wrote runs 0 to 4")
+    contents[10] ^= 1
+    write_file("db/run-5", contents)
+    expect run_command(query) == failure(3, "db/run-5 is damaged. {cure}")
+    _ = succeed("db compact")
+    expect succeed(query) == right
+  })
+}
+
 // Between them, these read every kind of row.
 const reads: List<Text> = [
   "db show door",
