@@ -53,9 +53,12 @@
 - Paths that contribute 0 mg aren't listed. Paths that tie come in an order that depends only on the
   data. Missing declarations are all listed, by name, with their number of pieces in the vehicle.
 - Levels are saved whenever the finished ones have 10,000 unsaved parts, and at the end. Any change
-  discards them all, and so does `compact`, which is the cure if one of their files is damaged. Until
-  then they add up, for each substance and date that's asked about.
-- If levels can't be saved, as on a full disk, the query warns and still answers.
+  discards them all, and so does `compact`. Until then they add up, for each substance and date that's
+  asked about.
+- An error about a damaged, missing or unreadable file names `compact` just when that file holds only
+  saved levels. The exit code is still 3.
+- If levels can't be saved, as on a full disk, the query warns and still answers. If that's because
+  earlier levels can't be read, the warning names `compact` too.
 - Commands on one store wait their turn. Only `show` and `total --no-save` run alongside each other.
 - If a store's folder is moved or replaced, a command that has already started stays with the old
   folder. To copy the files of a store that's in use, hold its lock, as `flock STORE cp …` does.

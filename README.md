@@ -40,7 +40,8 @@ Build it with `stet build`, which writes tmp/main. Here that's called `rollup`.
 | `compact` | Merges the store's files, checks every row, and discards the saved levels |
 
 It exits with 1 if a change is refused or a part is unknown, 2 for bad arguments or input, and 3 if
-the store or the output fails. An incomplete total is still an answer, and exits with 0.
+the store or the output fails. An incomplete total is still an answer, and exits with 0. If a file of
+saved levels is damaged, missing or unreadable, the error says so, and `compact` puts it right.
 
 **A declaration replaces the old one whole,** on every date, and what it leaves out counts as 0 mg. So
 loading a file of zinc after a file of lead wipes those parts' lead. Put all of a part's substances in

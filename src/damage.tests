@@ -7,7 +7,7 @@ import ./planner { Direction }
 import ./query { Question, VehicleTotal }
 import ./samples { lead, link, store_with }
 import ./storage/runs { Damaged }
-import ./storage/store
+import ./storage/store { DerivedFault }
 import ./substances { Substance }
 
 with Fs, Disk, FileInfo, FileControl = FakeDisk.new()
@@ -52,8 +52,13 @@ test "damage to any block gives an error or the right answer, and compact doesn'
     flipped[at] ^= 1
     Fs.files["db/{name}"] = flipped
     for direction in Direction.all {
-      found = totals(direction) catch Damaged(damaged) {
-        expect damaged.file == "db/{name}"
+      found = totals(direction) catch failure {
+        match failure {
+          Damaged(damaged) => expect damaged.file == "db/{name}" and name != "run-2"
+          DerivedFault(:damaged(damaged)) => expect damaged.file == "db/{name}" and name == "run-2"
+          else => panic("the failure is for damage")
+        }
+
         continue
       }
 
@@ -75,9 +80,15 @@ test "a run that's missing, or has another's contents, is an error" {
   name = each("run-0", "run-1", "run-2")
   other = if name == "run-0" { "run-1" } else { "run-0" }
   Fs.files["db/{name}"] = io.read("db/{other}")
-  expect totals(:down) fails Damaged { .. }
-  io.remove("db/{name}")
-  expect totals(:down) fails io.Error { reason: :missing, .. }
+  if name == "run-2" {
+    expect totals(:down) fails DerivedFault.damaged(_)
+    io.remove("db/{name}")
+    expect totals(:down) fails DerivedFault.unreadable(io.Error { reason: :missing, .. })
+  } else {
+    expect totals(:down) fails Damaged { .. }
+    io.remove("db/{name}")
+    expect totals(:down) fails io.Error { reason: :missing, .. }
+  }
 }
 
 test "a read that fails is an error, and never a smaller total" {
@@ -86,7 +97,11 @@ test "a read that fails is an error, and never a smaller total" {
   right = totals(direction)
   for failing in 0..200 {
     Fs.failing_calls = [failing]
-    found = totals(direction) catch io.Error(_) { continue }
+    found = totals(direction) catch failure {
+      expect failure is io.Error(_) | DerivedFault(:unreadable(_))
+      continue
+    }
+
     expect found == right
 
     // The query ended before the call that was to fail, so each of its calls has been tried.

@@ -1,10 +1,11 @@
 // Evaluates a plan's parts a level at a time, and saves the levels as they're finished, so that a
 // query that's interrupted or repeated carries on from there.
 import io
+import system
 import ./catalog { Scope }
 import ./rollup { Rollup, Summary, is_sum_over, routes_from }
 import ./saved_levels
-import ./storage/store { Batch, Store }
+import ./storage/store { Batch, DerivedFault, Store }
 import ./subgraph { Levels, are_distinct }
 
 // A save takes several syncs, so small levels are saved together once they have this many parts.
@@ -69,8 +70,14 @@ pub fn execute(
 
 // The answer doesn't depend on saving, so a full disk needn't stop it.
 fn try_to_save(edit store: Store, take summaries: Batch) -> Bool {
-  store.add_derived(summaries) catch io.Error(e) {
-    Log.line("rollup: going on without saving levels: {e}")
+  store.add_derived(summaries) catch failure {
+    reason = match failure {
+      io.Error(e) => "{e}"
+      DerivedFault(fault) if fault is :damaged(_) => fail fault
+      DerivedFault(fault) => saved_levels.describe(fault)
+    }
+
+    Log.line("rollup: going on without saving levels: {system.unquoted_line(reason)}")
     return false
   }
 

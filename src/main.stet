@@ -11,6 +11,7 @@ import ./planner
 import ./query
 import ./report
 import ./rollup { Milligrams, Quantity }
+import ./saved_levels
 import ./storage/runs
 import ./storage/store
 import ./substances { Substance }
@@ -204,7 +205,8 @@ fn main() -> u8 {
       store.FolderProblem(:has_other_files) => {
         stop(:storage_failed, "{options.folder} has files in it, but no store")
       }
-      runs.Damaged(damaged) => stop(:storage_failed, "{damaged.file} is damaged")
+      store.DerivedFault(fault) => stop(:storage_failed, saved_levels.describe(fault))
+      runs.Damaged(damaged) => stop(:storage_failed, damaged.describe())
       io.Error(e) => stop(:storage_failed, e.unquoted())
     }
   }

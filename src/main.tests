@@ -480,7 +480,7 @@ type Harm = flipped | emptied | removed | denied
 test "whatever happens to a file, compact is named just when it's the cure" with scenarios {
   with_car(() => {
     query = "db total lead --on 2027-01-07 --plan {each("down", "up")}"
-    right = CommandResult { stdout: succeed(query) }
+    stdout = succeed(query)
     name = each(store_files())
     var contents = read_file_bytes(name) else panic("the file is there")
     contents[contents.size - 1] ^= 1
@@ -501,6 +501,10 @@ test "whatever happens to a file, compact is named just when it's the cure" with
 
     compacted = run_command("db compact")
     expect not compacted.stderr.contains("compact")
+
+    // The fake won't remove a file that it denies, either.
+    left = "rollup: an unused file is left until the next change: \"{name}\": access is denied\n"
+    right = CommandResult { stdout, stderr: if harm is :denied { left } else { "" } }
     expect (compacted.exit_code == 0 and run_command(query) == right) == (name == levels_file)
   })
 }

@@ -6,7 +6,7 @@ import big { Nat }
 import bytes { Bytes }
 import ./catalog { Scope }
 import ./rollup { Summary }
-import ./storage/store { Batch, Store }
+import ./storage/store { Batch, DerivedFault, Store }
 
 // The numbers are in binary, which unlike decimal is quick to write however long they are.
 data SavedSummary { milligrams: List<u8>, undeclared_pieces: List<u8>, heaviest_path: List<u8> }
@@ -22,6 +22,16 @@ pub fn add(edit batch: Batch, scope: Scope, part: Str, summary: Summary) {
 
 pub fn get(edit store: Store, scope: Scope, part: Str) -> Summary? {
   decoded(try store.get_derived(key(scope, part)))
+}
+
+// Saved levels are the store's only derived rows.
+pub fn describe(fault: DerivedFault) -> Text {
+  problem = match fault {
+    :damaged(damaged) => damaged.describe()
+    :unreadable(e) => e.unquoted()
+  }
+
+  "{problem}. That file holds only saved levels, and none of your data. Run compact to discard them."
 }
 
 // A summary reads back exactly, however large its numbers are.

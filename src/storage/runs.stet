@@ -24,6 +24,8 @@ Index is Bytes { is_saved = true }
 
 pub data Damaged { file: Text }
 
+pub fn Damaged.describe(self) -> Text { "{@file} is damaged" }
+
 // Saves the rows that `fill` adds, which have to be in order. Returns where the index is.
 pub fn write<E>(
   folder: io.Folder,
@@ -84,6 +86,8 @@ pub fn open(folder: io.Folder, name: Str, index_extent: Extent) -> Run {
     else fail Damaged { file: file.name }
   Run { file, blocks: index.blocks }
 }
+
+pub fn Run.file_name(self) -> Text { @file.name }
 
 fn read_checked(file: io.File, extent: Extent) -> List<u8> {
   // Only bytes that match their checksum are used.

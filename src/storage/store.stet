@@ -41,6 +41,9 @@ fn Manifest.replacing(self, layer: Layer, take entries: List<RunEntry>) -> Manif
 
 pub type FolderProblem = no_store | has_other_files
 
+// The trouble is with a file that holds only derived rows, which `compact` discards unread.
+pub type DerivedFault = damaged(Damaged) | unreadable(io.Error)
+
 // Readers share the store, and a writer has it alone, from when it's opened until it's dropped.
 pub type Access = reading | writing
 
@@ -116,9 +119,18 @@ fn save_manifest(folder: io.Folder, manifest: Manifest) {
   folder.save(manifest_name, concat([crc.crc32c(0, encoded).le_bytes(), encoded]))
 }
 
+fn reading_derived<T: Owned>(action: fn() -> T fails Damaged | io.Error) -> T {
+  action() catch failure {
+    match failure {
+      Damaged(damaged) => fail DerivedFault.damaged(damaged)
+      io.Error(e) => fail DerivedFault.unreadable(e)
+    }
+  }
+}
+
 fn Store.open_derived(edit self) {
   if @derived is none {
-    @derived = @manifest.derived.map(entry => open_run(@folder, entry))
+    @derived = reading_derived(() => @manifest.derived.map(entry => open_run(@folder, entry)))
   }
 }
 
@@ -133,7 +145,7 @@ pub fn Store.get(edit self, key: Str) -> List<u8>? { newest_value(edit @facts, k
 
 pub fn Store.get_derived(edit self, key: Str) -> List<u8>? {
   @open_derived()
-  newest_value(edit @runs(:derived), key)
+  reading_derived(() => newest_value(edit @runs(:derived), key))
 }
 
 fn newest_value(edit sources: [Run], key: Str) -> List<u8>? {
@@ -189,7 +201,16 @@ pub fn Store.commit(edit self, take batch: Batch) {
 // Stores rows that last until the next commit.
 pub fn Store.add_derived(edit self, take batch: Batch) {
   @open_derived()
-  @add_to(:derived, batch)
+
+  // This reads the runs that it merges. A write that fails isn't their fault.
+  files = @runs(:derived).map(run => run.file_name())
+  @add_to(:derived, batch) catch failure {
+    match failure {
+      Damaged(damaged) => fail DerivedFault.damaged(damaged)
+      io.Error(e) if files.has(e.path) => fail DerivedFault.unreadable(e)
+      io.Error(e) => fail e
+    }
+  }
 }
 
 // Merges all the facts into one run, which reads and checks each, and discards the derived rows.

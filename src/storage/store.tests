@@ -119,7 +119,7 @@ test "compacting clears away damaged derived rows" {
   create("db")
   derive("a")
   Fs.files["db/run-0"] = []
-  expect has_derived("a") fails Damaged { file: "db/run-0" }
+  expect has_derived("a") fails DerivedFault.damaged(Damaged { file: "db/run-0" })
 
   var store = open("db", :writing)
   store.compact()
