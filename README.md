@@ -84,9 +84,10 @@ Proved, for every input, of the calls that don't panic:
   below. That the committed rows hold just those changes, and read back, is only tested.
 - **Links and declarations.** Setting a quantity for some dates gives it on just those days, and
   leaves the others alone. That it's the quantity that was typed or loaded is only tested. A declared
-  part's rows include one in the index for each substance that it has more than 0 mg of. When the
+  part's rows include one in the index for each name that it declares more than 0 mg of. When the
   planner reads a part's own row, a part with no declaration and no component on the day is unknown,
-  and never 0 mg.
+  and never 0 mg. A declared one gets the exact sum of its amounts under the names that match the
+  substance. Which names match, and finding and adding them up from the index, is only tested.
 - **The store.** Commands commit only through the one function that searches for cycles. It commits
   once, and succeeds only after a durable save of a manifest that lists no saved levels. A commit
   writes its new file before that, and clears away old files only afterward. A lookup or a scan fails
@@ -106,10 +107,13 @@ Only tested:
   indexes, each refusal and its reason, whether anything changed, finding the right parts and links in
   both directions, reusing saved levels, the heaviest paths, and which declarations are missing. These
   tests also show that valid changes and queries get an answer, and not a panic.
+- With random spellings among near misses: that each milligram counts once, whichever spelling is
+  typed, in both directions and from saved levels.
 - In simulation: that a change is whole or absent after a kill, a power cut or a failing disk, that
   commands at the same time act as if they took turns, that an interrupted query carries on from its
   saved levels, and that a damaged, missing or unreadable file gives an error or the right answer.
+  The error names `compact` just when that's the cure.
 - With examples: the command line, names, today's date, the CSV files, the printed text, the order of
-  paths that tie, and a store that's replaced while in use. test/large.sh runs the built program on a
-  million links and on a chain of 100,000 assemblies, and test/fleet.sh on 50,000 vehicles that share
-  their parts.
+  paths that tie, refusing two spellings for one part, a store that an older build wrote, and a store
+  that's replaced while in use. test/large.sh runs the built program on a million links and on a chain
+  of 100,000 assemblies, and test/fleet.sh on 50,000 vehicles that share their parts.
