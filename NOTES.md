@@ -1,16 +1,13 @@
 # Notes
 
 ## Open questions about the spec
-- **Is `lead` with a no-break space after it still `lead`?** The rule speaks of white space inside a
-  name. We assume so, since the words are the same, and leaving it out would give a short total that
-  says "complete". Such a name can be typed in a query, and an older store may have one. A character
-  with no width isn't white space, so with one of those it's another substance.
+None.
 
 ## Rules that must always hold
 1. A total is the exact sum, in whole milligrams, over every path that's in effect on the date, with
    the quantities multiplied along each.
-2. An undeclared part is never counted as clean. Every assembly above it is incomplete, and the
-   answer names it.
+2. A part whose amount is unknown on the date is never counted as clean. Every assembly above it is
+   incomplete, and the answer names it.
 3. No assembly contains itself on any date. A link that would make one do so is refused, and a link
    that wouldn't is never refused for that reason.
 4. The answer is the same whether the planner works down or up, and whether or not levels were saved.
@@ -20,11 +17,22 @@
 7. A total counts every declared milligram of the substance exactly once, however it was spelled.
 8. Apart from the name that it repeats, the answer is the same for every spelling that's typed, in
    older stores too.
+9. A change for some days alters no total on any other day. A partial declaration alters no other
+   substance's total, nor whether it's complete.
+10. A part's amount counts as known only if that day's declaration is whole or names the substance,
+    for either plan, with or without saved levels.
 
 ## Other rules
-- A declaration replaces the old one whole, on every date, and what it leaves out counts as 0 mg.
-- A part is never both declared and an assembly, even in different years. The second of the two is
-  refused.
+- `declare` and `withdraw` change just their days, and `withdraw` removes both kinds of declaration. A
+  part that has none left on any date is undeclared again.
+- A whole declaration replaces everything on its days, and what it leaves out counts as 0 mg. Those in
+  an older store are whole, for all dates.
+- A partial declaration replaces every spelling of the substances that it names, and keeps the others.
+  A day that had a whole declaration stays whole. On any other, only what's been named is known.
+- A declaration's periods are joined if they touch, and have the same kind, spellings and amounts. A
+  substance that's named at 0 mg is kept and shown, so it differs from one that's left out.
+- A part is never both declared, in either kind, and an assembly, even in different years. The second
+  of the two is refused.
 - A cycle is judged on one date. So A may use B in one year, and B use A in the next.
 - A vehicle is an assembly that has components on the date, and that no other uses on it. One whose
   parts list has run out is left out of the report on all vehicles. Any part can be asked about by name.
@@ -34,24 +42,32 @@
 - Part names are compared exactly, including their case. No name can be empty, have a control character
   such as a tab, or start or end with a space of any kind or another invisible character. If an older
   store has a name with such an end, it can still be shown, totaled, unlinked and withdrawn.
+- `lead` with a no-break space at an end is `lead`. Such a name can be typed in a query, and an older
+  store may have one. A character with no width isn't white space, so it makes another substance.
 - Declaring a part again with only a spelling changed stores the new spelling.
 - Where an older store has two spellings of a substance in one declaration, their amounts add up, and
   make one path. Levels that were saved for a single spelling are never used.
-- A total for a substance that no part is declared to contain, under any spelling, comes with a note,
-  as it may be a typo. The heading and the note repeat the name as it was typed.
+- A total for a substance that no part has more than 0 mg of, on any date and under any spelling, comes
+  with a note, as it may be a typo. The heading and the note repeat the name as it was typed.
 - One quantity or declared amount can be up to 2^63 - 1. Totals have no limit.
 - A later `link` replaces the quantity on its days, and doesn't add to it. Its period is joined
   to any that touch it and have the same quantity.
 - In a CSV file, two rows for the same link on the same day are refused, and so are two for the same
-  part and substance. Every column has to be there once, and other columns are ignored.
+  part and substance on the same day. Every column has to be there once, and other columns are ignored.
+  A file of declarations may leave out `from` and `through` together, and is then for all dates.
 - In a CSV file, an empty date is open, a quantity of 0 ends the link for its days, and an empty amount
-  is refused. A part's rows together replace its declaration. Links are applied before declarations,
-  and cycles are judged on the result of the whole load.
+  is refused. Links are applied before declarations, and cycles are judged on the result of the whole
+  load.
+- Without `--partial`, a part's rows with the same dates are one whole declaration, and two that share a
+  day but have different dates are refused. Days that a part's rows don't cover are left alone.
+  `load --partial` needs `--declarations`, and makes no difference to a file of links beside it.
 - An option that's given twice is refused, so a load takes one file of each kind.
 - A change that alters nothing succeeds, and says so on standard error.
 - A change that exits with 3 may still have been stored whole. It's safe to run it again.
 - Paths that contribute 0 mg aren't listed. Paths that tie come in an order that depends only on the
-  data. Missing declarations are all listed, by name, with their number of pieces in the vehicle.
+  data. Missing declarations are all listed, in one list by name, with their number of pieces in the
+  vehicle. A basic part's reason is "undeclared" if it has no declaration on any date, "no declaration
+  on this date" if it has one only on others, and else "not declared for this substance".
 - Levels are saved whenever the finished ones have 10,000 unsaved parts, and at the end. Any change
   discards them all, and so does `compact`. Until then they add up, for each substance and date that's
   asked about.
