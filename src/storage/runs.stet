@@ -129,15 +129,17 @@ fn Run.first_from(self, block: Size, key: Str) -> read Row? {
   rows.get(rows.partition_point(each => each.key < key))
 }
 
-// Returns the start and the end of the range of blocks that may have keys with this prefix.
-pub fn Run.blocks_under(self, prefix: Str) -> (Size, Size) {
-  start = @blocks.partition_point(block => block.last_key < prefix)
+// Returns the start and the end of the range of blocks that may have keys with this prefix, leaving
+// out those before `prefix + from`.
+pub fn Run.blocks_under(self, prefix: Str, from: Str = "") -> (Size, Size) {
+  first_key = prefix + from
+  start = @blocks.partition_point(block => block.last_key < first_key)
   inside = @blocks[start..].partition_point(block => block.last_key.starts_with(prefix))
   (start, min(start + inside + 1, @blocks.size))
 }
 
-// Estimates the number of keys with this prefix, to within two blocks, without reading any.
-pub fn Run.estimate_rows(self, prefix: Str) -> Int {
-  (start, end) = @blocks_under(prefix)
+// Estimates the number of those keys, to within two blocks, without reading any.
+pub fn Run.estimate_rows(self, prefix: Str, from: Str = "") -> Int {
+  (start, end) = @blocks_under(prefix, from)
   if end - start <= 2 { 0 } else { @blocks[start + 1..end - 1].sum(block => block.row_count) }
 }

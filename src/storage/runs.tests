@@ -36,6 +36,7 @@ test "the blocks under a prefix hold all of its keys" {
 
   expect found == 1000 and end - start < run.blocks.size
   expect 900 <= run.estimate_rows("1") <= 1000 and run.estimate_rows("2") == 0
+  expect 100 <= run.estimate_rows("1", from: "800") <= 200
 }
 
 fn read_first_block(extent: Extent) -> List<Row> { open(folder(), "run", extent).read_block(0) }

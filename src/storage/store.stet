@@ -159,9 +159,10 @@ fn newest_value(edit sources: [Run], key: Str) -> List<u8>? {
   none
 }
 
-// Visits each fact whose key has the prefix, in order, without the prefix and with its value.
-pub fn Store.scan<E>(self, prefix: Str, visit: fn(Str, [u8]) fails E) {
-  merge.each_row(@facts, [], prefix, row => {
+// Visits each fact whose key has the prefix, in order, without the prefix and with its value. It
+// starts at `prefix + from`.
+pub fn Store.scan<E>(self, prefix: Str, visit: fn(Str, [u8]) fails E, from: Str = "") {
+  merge.each_row(@facts, [], prefix, from, row => {
     if row.value is some(value) { visit(row.key.trim_prefix(prefix), value) }
   })
 }
@@ -179,8 +180,8 @@ pub fn Store.may_have_prefix(edit self, prefix: Str) -> Bool {
 }
 
 // Roughly how many rows a scan would read.
-pub fn Store.estimate_rows(self, prefix: Str) -> Int {
-  @facts.sum(run => run.estimate_rows(prefix))
+pub fn Store.estimate_rows(self, prefix: Str, from: Str = "") -> Int {
+  @facts.sum(run => run.estimate_rows(prefix, from))
 }
 
 // New values by key, where none removes the key.
@@ -277,7 +278,7 @@ fn write_run(
 ) -> RunEntry {
   var byte_count = 0
   index = runs.write(folder, run_name(number), add => {
-    merge.each_row(sources, replace(edit rows, []), "", row => {
+    merge.each_row(sources, replace(edit rows, []), "", "", row => {
       // In the oldest run, a removal has nothing left to hide.
       if row.value is not none or not is_oldest {
         byte_count += row.byte_count()

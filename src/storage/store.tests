@@ -13,9 +13,9 @@ table ValueSize | bytes: Size {
 
 type Step = commit(List<(Digit, Digit, ValueSize?)>) | compact | reopen
 
-fn scanned(store: Store, prefix: Str) -> List<(Text, List<u8>)> {
+fn scanned(store: Store, prefix: Str, from: Str = "") -> List<(Text, List<u8>)> {
   var found = List<(Text, List<u8>)>()
-  store.scan(prefix, (key, value) => found.push((key, value)))
+  store.scan(prefix, (key, value) => found.push((key, value)), from)
   found
 }
 
@@ -50,6 +50,10 @@ fn expect_same(edit store: Store, model: Map<Text, List<u8>>) {
     }
 
     expect scanned(store, "{group}/") == expected
+    for from in ["1", "2x", "4"] {
+      expect scanned(store, "{group}/", from) == expected.filter(row => row.0 >= from)
+    }
+
     expect store.may_have_prefix("{group}/") or expected.is_empty()
     expect not store.may_have_prefix("{group}-") and not store.may_have_prefix("{group}/4")
   }
