@@ -6,6 +6,7 @@ import ./dates { Day, Period, Schedule }
 import ./rollup { Milligrams }
 import ./storage/store { Store }
 import ./substances { Substance }
+import ./declarations { Amounts }
 
 // The name of a part or a substance.
 pub type Name = Text
@@ -25,42 +26,7 @@ fn is_unseen(c: Char) -> Bool { c.is_space() or unicode.category(c) is :format }
 // The parts at the other end of some links. No schedule is empty.
 pub type Links = Map<Text, Schedule>
 
-// The milligrams of each substance in one piece, as the supplier spelled it. An older store may
-// have several spellings of one substance in a declaration.
-pub type Declaration = Map<Text, Milligrams>
-
-pub spec fn declared_amount(declaration: Declaration, substance: Substance) -> Int {
-  declaration.entry_list()
-    .sum(entry => if substance.has_spelling(entry.key) { entry.value } else { 0 })
-}
-
-pub fn amount_of(declaration: Declaration, substance: Substance) -> Nat {
-  claim result.value() == declared_amount(declaration, substance)
-
-  var amount = Nat.zero()
-  for spelling, milligrams in declaration {
-    if substance.has_spelling(spelling) { amount = amount.add(Nat.from_u64(u64(milligrams))) }
-  }
-
-  amount
-}
-
-// A declaration that's being read, which can't have a substance twice.
-pub type NewDeclaration { entries: Map<Substance, (Text, Milligrams)> }
-
-pub data GivenTwice { first_spelling: Text }
-
-pub fn NewDeclaration.new() -> NewDeclaration { NewDeclaration { entries: Map() } }
-
-pub fn NewDeclaration.add(edit self, spelling: Str, milligrams: Milligrams) {
-  substance = Substance(spelling)
-  if @entries.get(substance) is some((first_spelling, _)) { fail GivenTwice { first_spelling } }
-  @entries[substance] = (spelling, milligrams)
-}
-
-pub fn NewDeclaration.finish(take self) -> Declaration { Map.of_pairs(@entries.values()) }
-
-pub type Part = undeclared | declared(Declaration) | assembly(Links)
+pub type Part = undeclared | declared(Amounts) | assembly(Links)
 Part is Bytes { is_saved = true }
 
 // What a total is a total of.

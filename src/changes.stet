@@ -1,16 +1,17 @@
 // Every change to parts lists and declarations goes through `apply`.
 part changes/draft, changes/links_above
 
-import ./catalog { Declaration, Links, Name, Part }
+import ./catalog { Links, Name, Part }
 import ./cycles { Cycle, Link, is_linked }
 import ./dates { Day, Period, Schedule }
 import ./rollup { Quantity }
 import ./storage/store { Batch, Store }
+import ./declarations { Amounts }
 
 // With no quantity, the assembly stops using the component for the period.
 pub data LinkChange { assembly: Name, component: Name, period: Period, quantity: Quantity? }
 
-pub type Change = link(LinkChange) | declare(Name, Declaration) | withdraw(Name)
+pub type Change = link(LinkChange) | declare(Name, Amounts) | withdraw(Name)
 
 pub type Refusal = cycle(Cycle) | is_declared(Text) | is_assembly(Text)
 

@@ -1,10 +1,11 @@
 // Reads links and declarations from CSV.
 import csv
 import time
-import ./catalog { NewDeclaration, NewName }
+import ./catalog { NewName }
 import ./changes { Change, LinkChange }
 import ./dates { Period }
 import ./rollup { Milligrams, Quantity }
+import ./declarations { NewDeclaration }
 
 pub data BadRow { line: Int, message: Text }
 

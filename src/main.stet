@@ -3,7 +3,7 @@ import cli
 import io
 import system
 import time
-import ./catalog { Declaration, Name, NewDeclaration, NewName }
+import ./catalog { Name, NewName }
 import ./changes { Change, LinkChange }
 import ./csv_input
 import ./dates { Period }
@@ -15,6 +15,7 @@ import ./saved_levels
 import ./storage/runs
 import ./storage/store
 import ./substances { Substance }
+import ./declarations { Amounts, NewDeclaration }
 
 // No command can store a link without the search for cycles.
 claim never uses store.Store.commit except [changes.apply]
@@ -99,7 +100,7 @@ fn parse_content(text: Str) -> (NewName, Milligrams)? {
   (try NewName.of(substance), try Milligrams.of(try (try amount).to_int()))
 }
 
-fn parse_declaration(contents: [Text]) -> Declaration {
+fn parse_declaration(contents: [Text]) -> Amounts {
   var declaration = NewDeclaration()
   for text in contents {
     (substance, milligrams) = parse_content(text)

@@ -6,6 +6,7 @@ import ./rollup { Node, Quantity, Use }
 import ./saved_levels
 import ./storage/store { Store }
 import ./subgraph { Subgraph }
+import ./declarations
 
 pub type Direction = down | up
 
@@ -79,7 +80,7 @@ fn node_for(part: catalog.Part, scope: Scope, uses: fn([(Text, Quantity)]) -> Li
   claim (result is :declared(_)) == (part is :declared(_)) and result is not :finished(_)
   claim if part is :declared(declaration) {
     result is :declared(amount)
-      and amount.value() == catalog.declared_amount(declaration, scope.substance)
+      and amount.value() == declarations.declared_amount(declaration, scope.substance)
   }
 
   // Any other part is unknown, unless it has a component on the day.
@@ -88,7 +89,7 @@ fn node_for(part: catalog.Part, scope: Scope, uses: fn([(Text, Quantity)]) -> Li
 
   match part {
     :undeclared => :undeclared
-    :declared(declaration) => :declared(catalog.amount_of(declaration, scope.substance))
+    :declared(declaration) => :declared(declarations.amount_of(declaration, scope.substance))
     :assembly(links) => {
       // A parts list that has nothing for the day says nothing about what's in the part.
       components = in_effect(links, scope.day)

@@ -6,6 +6,7 @@ import ./model { DayId, Edit, Model, PartId, Spelling, name_of }
 import ./samples { change_for, lead, likely_contents, link, store_with }
 import ./storage/store
 import ./substances { Substance }
+import ./declarations { Amounts }
 
 with Fs, Disk, FileInfo, FileControl = FakeDisk.new()
 
@@ -196,7 +197,7 @@ test "each milligram counts once, however it was spelled and however it's asked 
   for count in [40, 10, 2] {
     var load = List<Change>()
     for part in parts[..count] {
-      var declaration = catalog.Declaration(), amounts = Map<Text, Int>()
+      var declaration = Amounts(), amounts = Map<Text, Int>()
       for _ in 0..=rng.below(4) {
         name = near_misses[rng.below(near_misses.size)]
         (spelling, milligrams) = (respelled(edit rng, name), rng.below(1000))

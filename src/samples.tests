@@ -5,7 +5,7 @@ import ./dates { Period }
 import ./model { Edit, Spelling, name_of }
 import ./rollup { Milligrams, Quantity }
 import ./storage/store { Store }
-import ./catalog
+import ./declarations { Amounts }
 
 pub fn link(
   assembly: Str,
@@ -27,7 +27,7 @@ pub fn change_for(wanted: Edit) -> Change {
       link(name_of(assembly), name_of(component), Quantity.of(quantity), period)
     }
     :declare(part, contents) => {
-      var declaration = catalog.Declaration()
+      var declaration = Amounts()
       for (spelling, milligrams) in contents { declaration[spelling.written] = milligrams }
       :declare(name_of(part), declaration)
     }

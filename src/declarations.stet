@@ -1,0 +1,39 @@
+// What a supplier says is in one piece of a basic part.
+import big { Nat }
+import ./rollup { Milligrams }
+import ./substances { Substance }
+
+// The milligrams of each substance in one piece, as the supplier spelled it. An older store may
+// have several spellings of one substance in a declaration.
+pub type Amounts = Map<Text, Milligrams>
+
+pub spec fn declared_amount(declaration: Amounts, substance: Substance) -> Int {
+  declaration.entry_list()
+    .sum(entry => if substance.has_spelling(entry.key) { entry.value } else { 0 })
+}
+
+pub fn amount_of(declaration: Amounts, substance: Substance) -> Nat {
+  claim result.value() == declared_amount(declaration, substance)
+
+  var amount = Nat.zero()
+  for spelling, milligrams in declaration {
+    if substance.has_spelling(spelling) { amount = amount.add(Nat.from_u64(u64(milligrams))) }
+  }
+
+  amount
+}
+
+// A declaration that's being read, which can't have a substance twice.
+pub type NewDeclaration { entries: Map<Substance, (Text, Milligrams)> }
+
+pub data GivenTwice { first_spelling: Text }
+
+pub fn NewDeclaration.new() -> NewDeclaration { NewDeclaration { entries: Map() } }
+
+pub fn NewDeclaration.add(edit self, spelling: Str, milligrams: Milligrams) {
+  substance = Substance(spelling)
+  if @entries.get(substance) is some((first_spelling, _)) { fail GivenTwice { first_spelling } }
+  @entries[substance] = (spelling, milligrams)
+}
+
+pub fn NewDeclaration.finish(take self) -> Amounts { Map.of_pairs(@entries.values()) }
