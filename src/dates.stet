@@ -25,6 +25,12 @@ pub fn Period.overlaps(self, other: Period) -> Bool {
   @first <= other.last and other.first <= @last
 }
 
+// Returns those of the period's days that are from `first` through `last`, if there are any.
+pub fn Period.within(self, first: Int, last: Int) -> Period? {
+  (from, through) = (max(@first, first), min(@last, last))
+  if from <= through { Period { first: from, last: through } } else { none }
+}
+
 pub fn Period.describe(self) -> Text {
   match (@first == first_day, @last == last_day) {
     (true, true) => "always"

@@ -7,6 +7,22 @@ import ./substances { Substance }
 // have several spellings of one substance in a declaration.
 pub type Amounts = Map<Text, Milligrams>
 
+// What a whole declaration leaves out is 0 mg, and what a partial one leaves out is unknown.
+pub type Kind = whole | partial
+
+pub data Declaration { kind: Kind, amounts: Amounts }
+
+// Returns what's declared for a day once this is laid over what it had.
+pub fn Declaration.over(self, earlier: Declaration) -> Declaration {
+  if @kind is :whole { return self }
+
+  named = Set.of(@amounts.keys().map(spelling => Substance(spelling)))
+  var amounts = earlier.amounts
+  amounts.retain((spelling, _) => not named.has(Substance(spelling)))
+  for spelling, milligrams in @amounts { amounts[spelling] = milligrams }
+  Declaration { ..earlier, amounts }
+}
+
 pub spec fn declared_amount(declaration: Amounts, substance: Substance) -> Int {
   declaration.entry_list()
     .sum(entry => if substance.has_spelling(entry.key) { entry.value } else { 0 })
