@@ -6,7 +6,8 @@ import ./dates { Day, Period, Schedule }
 import ./rollup { Milligrams }
 import ./storage/store { Store }
 import ./substances { Substance }
-import ./declarations { Amounts }
+import ./day_index
+import ./histories { History }
 
 // The name of a part or a substance.
 pub type Name = Text
@@ -26,7 +27,8 @@ fn is_unseen(c: Char) -> Bool { c.is_space() or unicode.category(c) is :format }
 // The parts at the other end of some links. No schedule is empty.
 pub type Links = Map<Text, Schedule>
 
-pub type Part = undeclared | declared(Amounts) | assembly(Links)
+// A declared part has a declaration on at least one day.
+pub type Part = undeclared | declared(History) | assembly(Links)
 Part is Bytes { is_saved = true }
 
 // What a total is a total of.
@@ -49,13 +51,25 @@ const vehicle_prefix = "vehicle\t"  // Days on which it has components, and isn'
 fn content_prefix(spelling: Str) -> Text { "{content_index}{spelling}\t" }  // Content, if over 0 mg
 const content_index = "content\t"
 
+// The rows under these prefixes are filed by period, in a day_index.
+const gap_prefix = "gap\t"  // Nothing, while a declared part is used without a whole declaration
+fn dated_prefix(spelling: Str) -> Text { "{content_index}{spelling}\n" }  // Content, for some days
+
+// An amount that never changes has the key that it has in an older store.
+fn content_keys(spelling: Str, period: Period, name: Str) -> List<Text> {
+  if period == Period {} { return [content_prefix(spelling) + name] }
+  day_index.keys(dated_prefix(spelling), period, name)
+}
+
 // Returns all the rows for a part. The indexes come from here alone, so they can't drift from it.
 pub fn rows_for(name: Str, part: Part, users: Links) -> Map<Text, List<u8>> {
   // The walk up can start from every substance that the part is declared to contain.
-  claim if part is :declared(declaration) {
-    every substance, milligrams in declaration {
-      if milligrams > 0 {
-        result.get(content_prefix(substance) + name) == bytes.encode(Content { milligrams })
+  claim if part is :declared(history) {
+    every spelling, schedule in history.contents() {
+      every span in schedule.spans {
+        every key in content_keys(spelling, span.period, name) {
+          result.get(key) == bytes.encode(Content { milligrams: span.quantity })
+        }
       }
     }
   }
@@ -66,16 +80,23 @@ pub fn rows_for(name: Str, part: Part, users: Links) -> Map<Text, List<u8>> {
     rows[users_prefix + name] = bytes.encode(Users { assemblies: users })
   }
 
-  if part is :declared(declaration) {
-    for substance, milligrams in declaration {
-      if milligrams == 0 { continue }
-      rows[content_prefix(substance) + name] = bytes.encode(Content { milligrams })
+  used = periods_of(users)
+  if part is :declared(history) {
+    for period in dates.subtract(used, history.whole_periods()) {
+      for key in day_index.keys(gap_prefix, period, name) { rows[key] = [] }
+    }
+
+    for spelling, schedule in history.contents() {
+      for span in schedule.spans {
+        for key in content_keys(spelling, span.period, name) {
+          rows[key] = bytes.encode(Content { milligrams: span.quantity })
+        }
+      }
     }
 
     return rows
   }
 
-  used = periods_of(users)
   listed = if part is :assembly(components) { periods_of(components) } else { [] }
   missing = Days { periods: dates.subtract(used, listed) }
   on_top = Days { periods: dates.subtract(listed, used) }
@@ -109,32 +130,64 @@ pub fn has(edit store: Store, name: Str) -> Bool {
 }
 
 // The index has each substance as it was declared, so its rows may be under several prefixes.
-fn content_prefixes(edit store: Store, substance: Substance) -> List<Text> {
-  substance.spellings(start => store.may_have_prefix(content_index + start)).map(content_prefix)
+fn spellings(edit store: Store, substance: Substance) -> List<Text> {
+  substance.spellings(start => store.may_have_prefix(content_index + start))
 }
 
-// Returns the basic parts that are declared to contain a substance, and how much of it.
-pub fn parts_containing(edit store: Store, substance: Substance) -> Map<Text, Nat> {
+// Returns the basic parts that are declared to contain a substance on a day, and how much of it.
+pub fn parts_containing(edit store: Store, scope: Scope) -> Map<Text, Nat> {
   var found = Map<Text, Nat>()
-  for prefix in content_prefixes(edit store, substance) {
-    store.scan(prefix, (name, row) => {
-      edit amount = found.get_or_insert(name, Nat.zero())
-      amount = amount.add(Nat.from_u64(u64(decoded<Content>(row).milligrams)))
+  for spelling in spellings(edit store, scope.substance) {
+    store.scan(content_prefix(spelling), (name, row) => add_content(edit found, name, row))
+    day_index.scan(edit store, dated_prefix(spelling), scope.day, (name, row) => {
+      add_content(edit found, name, row)
     })
   }
 
   found
 }
 
-// Returns the parts that are used on a day, and have neither a declaration nor a component on it.
+fn add_content(edit amounts: Map<Text, Nat>, name: Str, row: [u8]) {
+  edit amount = amounts.get_or_insert(name, Nat.zero())
+  amount = amount.add(Nat.from_u64(u64(decoded<Content>(row).milligrams)))
+}
+
+// Whether any part has more than 0 mg of a substance on any day.
+pub fn is_in_any_part(edit store: Store, substance: Substance) -> Bool {
+  spellings(edit store, substance).any(spelling => {
+    has_rows(store, content_prefix(spelling)) or has_rows(store, dated_prefix(spelling))
+  })
+}
+
+data RowFound {}
+
+fn has_rows(store: Store, prefix: Str) -> Bool {
+  store.scan(prefix, (_, _) => fail RowFound {}) catch RowFound(_) { return true }
+  false
+}
+
+// Returns the parts that are used on a day and have no component on it, and that aren't declared.
 pub fn undeclared_parts(store: Store, day: Day) -> List<Text> {
   names_on(store, missing_prefix, day)
 }
 
-// Roughly how many rows `parts_containing` and `undeclared_parts` would read together.
-pub fn estimate_sources(edit store: Store, substance: Substance) -> Int {
-  prefixes = content_prefixes(edit store, substance) + [missing_prefix]
-  prefixes.sum(prefix => store.estimate_rows(prefix))
+// Returns the declared parts that are used on a day, and have no whole declaration on it.
+pub fn parts_with_gaps(edit store: Store, day: Day) -> List<Text> {
+  var names = List<Text>()
+  day_index.scan(edit store, gap_prefix, day, (name, _) => names.push(name))
+  names
+}
+
+// Roughly how many rows `parts_containing`, `undeclared_parts` and `parts_with_gaps` would read.
+pub fn estimate_sources(edit store: Store, scope: Scope) -> Int {
+  var rows = store.estimate_rows(missing_prefix)
+  rows += day_index.estimate_rows(edit store, gap_prefix, scope.day)
+  for spelling in spellings(edit store, scope.substance) {
+    rows += store.estimate_rows(content_prefix(spelling))
+    rows += day_index.estimate_rows(edit store, dated_prefix(spelling), scope.day)
+  }
+
+  rows
 }
 
 // Returns the assemblies that have components on a day, and that no other uses on it.

@@ -6,12 +6,13 @@ import ./cycles { Cycle, Link, is_linked }
 import ./dates { Day, Period, Schedule }
 import ./rollup { Quantity }
 import ./storage/store { Batch, Store }
-import ./declarations { Amounts }
+import ./declarations { Declaration }
+import ./histories { History }
 
 // With no quantity, the assembly stops using the component for the period.
 pub data LinkChange { assembly: Name, component: Name, period: Period, quantity: Quantity? }
 
-pub type Change = link(LinkChange) | declare(Name, Amounts) | withdraw(Name)
+pub type Change = link(LinkChange) | declare(Name, Period, Declaration) | withdraw(Name, Period)
 
 pub type Refusal = cycle(Cycle) | is_declared(Text) | is_assembly(Text)
 

@@ -1,7 +1,10 @@
 import random
 import system { FakeDisk }
 import ./model { Edit, Model, PartId, Spelling, all_parts, name_of }
-import ./samples { change_for, lead, likely_contents, link, store_with }
+import ./rollup
+import ./samples {
+  change_for, declare, lead, likely_declaration, likely_withdrawal, link, store_with, withdraw,
+}
 import ./substances { Substance }
 
 with Fs, Disk, FileInfo, FileControl = FakeDisk.new()
@@ -34,7 +37,7 @@ test "a part is declared or has components, but not both" {
   expect apply(edit db, [lead("door", 1)]) fails Refusal.is_assembly("door")
   expect apply(edit db, [link("bolt", "head", 1)]) fails Refusal.is_declared("bolt")
   expect apply(edit db, [link("door", "bolt", none), lead("door", 1)])
-  expect apply(edit db, [:withdraw("bolt"), link("bolt", "head", 1)])
+  expect apply(edit db, [withdraw("bolt"), link("bolt", "head", 1)])
 }
 
 test "an assembly is undeclared on the days when it's used and has no components" {
@@ -44,8 +47,8 @@ test "an assembly is undeclared on the days when it's used and has no components
   expect apply(edit db, [lead("bolt", 2)]) and catalog.undeclared_parts(db, 9).is_empty()
 }
 
-fn indexed(edit db: Store, spelling: Str) -> List<(Text, Text)> {
-  parts = catalog.parts_containing(edit db, Substance(spelling))
+fn indexed(edit db: Store, spelling: Str, day: Day = 0) -> List<(Text, Text)> {
+  parts = catalog.parts_containing(edit db, catalog.Scope { substance: Substance(spelling), day })
   parts.map((name, milligrams) => (name, milligrams.decimal())).sorted()
 }
 
@@ -53,17 +56,15 @@ test "a new declaration replaces the whole of the old one" {
   var db = store_with([lead("bolt", 2)])
   expect indexed(edit db, "lead") == [("bolt", "2")]
   expect not apply(edit db, [lead("bolt", 2)])
-  expect apply(edit db, [:declare("bolt", Map.of_pairs([("lead oxide", 3)]))])
+  expect apply(edit db, [declare("bolt", Map.of_pairs([("lead oxide", 3)]))])
   expect indexed(edit db, "lead").is_empty()
 }
 
 test "saying again what's stored alters nothing, in whatever order or pieces" {
-  var db = store_with([
-    link("door", "bolt", 4),
-    :declare("bolt", Map.of_pairs([("lead", 1), ("zinc", 2)])),
-  ])
+  var db =
+    store_with([link("door", "bolt", 4), declare("bolt", Map.of_pairs([("lead", 1), ("zinc", 2)]))])
   expect not apply(edit db, [link("door", "bolt", 4, Period { first: 5, last: 9 })])
-  expect not apply(edit db, [:declare("bolt", Map.of_pairs([("zinc", 2), ("lead", 1)]))])
+  expect not apply(edit db, [declare("bolt", Map.of_pairs([("zinc", 2), ("lead", 1)]))])
 }
 
 fn load_both(edit db: Store, edit expected: Model, load: [Edit]) {
@@ -101,7 +102,17 @@ fn expect_same_part(edit db: Store, expected: Model, part: PartId) {
   users = catalog.users(edit db, name_of(part))
   components = if stored is :assembly(links) { links } else { Links() }
   expect catalog.has(edit db, name_of(part)) == expected.has(part)
-  expect (stored is :declared(_)) == expected.declarations.has(part)
+  expect (stored is :declared(_)) == expected.is_declared(part)
+  history = if stored is :declared(declared) { declared } else { History() }
+  for day in 0..model.day_count {
+    expect history.on(day) == expected.declarations.get((part, day)).map(declared => Declaration {
+      kind: if declared.is_whole { :whole } else { :partial },
+      amounts: Map.of_pairs(
+        declared.amounts.map((spelling, mg) => (Text(spelling.written), rollup.Milligrams(mg)))
+      ),
+    })
+  }
+
   for other in all_parts() {
     for day in 0..model.day_count {
       expect (components.get(name_of(other))?.quantity_on(day) else 0)
@@ -118,16 +129,22 @@ fn expect_same_indexes(edit db: Store, expected: Model) {
     missing = all_parts().filter(part => expected.is_missing(part, day))
     expect catalog.vehicles(db, day) == vehicles.map(name_of)
     expect catalog.undeclared_parts(db, day) == missing.map(name_of)
+    expect catalog.parts_with_gaps(edit db, day).sorted()
+      == all_parts().filter(part => expected.has_gap(part, day)).map(name_of)
   }
 
   for spelling in Spelling.all {
-    var sources = List<(Text, Text)>()
-    for part in all_parts() {
-      milligrams = expected.milligrams(part, spelling.substance) else 0
-      if milligrams > 0 { sources.push((name_of(part), "{milligrams}")) }
-    }
+    expect catalog.is_in_any_part(edit db, Substance(spelling.written))
+      == expected.is_in_any_part(spelling.substance)
+    for day in 0..model.day_count {
+      var sources = List<(Text, Text)>()
+      for part in all_parts() {
+        milligrams = expected.milligrams(part, spelling.substance, day) else 0
+        if milligrams > 0 { sources.push((name_of(part), "{milligrams}")) }
+      }
 
-    expect indexed(edit db, spelling.written) == sources
+      expect indexed(edit db, spelling.written, day) == sources
+    }
   }
 }
 
@@ -146,8 +163,8 @@ fn likely_load(edit rng: random.Rng) -> List<Edit> {
     a = rng.below(model.part_count)
     b = (a + 1 + rng.below(model.part_count - 1)) % model.part_count
     load.push(match rng.below(10) {
-      0 => :withdraw(a)
-      1 => :declare(a, likely_contents(edit rng))
+      0 => likely_withdrawal(edit rng, a)
+      1 => likely_declaration(edit rng, a)
       2..=3 => :link(a, b, 0, 0, model.day_count - 1)
       else => :link(a, b, rng.below(4), rng.below(model.day_count), rng.below(model.day_count))
     })

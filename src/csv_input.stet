@@ -62,7 +62,10 @@ pub fn declarations(text: Str) -> List<Change> {
   })
 
   var found = List<Change>()
-  for part, declaration in take by_part { found.push(:declare(part, declaration.finish())) }
+  for part, declaration in take by_part {
+    found.push(:declare(part, Period {}, declaration.finish(:whole)))
+  }
+
   found
 }
 

@@ -1,4 +1,4 @@
-import ./samples { lead, link }
+import ./samples { declare, lead, link }
 
 const link_header = "assembly,component,quantity,from,through\n"
 const declaration_header = "part,substance,milligrams\n"
@@ -16,7 +16,7 @@ test "links have open or closed dates, and a quantity of 0 ends one" {
 
 test "a part's rows make one declaration" {
   expect declarations(declaration_header + "bolt,lead,3\npin,lead,0\nbolt,zinc,4\n")
-    == [:declare("bolt", Map.of_pairs([("lead", 3), ("zinc", 4)])), lead("pin", 0)]
+    == [declare("bolt", Map.of_pairs([("lead", 3), ("zinc", 4)])), lead("pin", 0)]
 }
 
 test "a bad link is refused with its line" {

@@ -5,7 +5,7 @@ import ./catalog { Scope }
 import ./changes { Change }
 import ./planner { Direction }
 import ./query { Question, VehicleTotal }
-import ./samples { lead, link, store_with }
+import ./samples { lead, link, store_with, withdraw }
 import ./storage/runs { Damaged }
 import ./storage/store { DerivedFault }
 import ./substances { Substance }
@@ -27,7 +27,7 @@ fn set_up() {
   }
 
   var db = store_with(first)
-  _ = changes.apply(edit db, [lead(part_name(17), 100), :withdraw(part_name(18))])
+  _ = changes.apply(edit db, [lead(part_name(17), 100), withdraw(part_name(18))])
   _ = query.answer(edit db, Question { scope, vehicles: ["door"], direction: :down })
   expect io.list_names("db") == ["manifest", "run-0", "run-1", "run-2"]
 }

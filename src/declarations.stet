@@ -23,20 +23,28 @@ pub fn Declaration.over(self, earlier: Declaration) -> Declaration {
   Declaration { ..earlier, amounts }
 }
 
-pub spec fn declared_amount(declaration: Amounts, substance: Substance) -> Int {
-  declaration.entry_list()
+pub spec fn Declaration.speaks_for(self, substance: Substance) -> Bool {
+  @kind is :whole or any spelling, _ in @amounts { substance.has_spelling(spelling) }
+}
+
+pub spec fn Declaration.declared_amount(self, substance: Substance) -> Int {
+  @amounts.entry_list()
     .sum(entry => if substance.has_spelling(entry.key) { entry.value } else { 0 })
 }
 
-pub fn amount_of(declaration: Amounts, substance: Substance) -> Nat {
-  claim result.value() == declared_amount(declaration, substance)
+// Returns none if the amount is unknown.
+pub fn Declaration.amount_of(self, substance: Substance) -> Nat? {
+  claim (result is not none) == @speaks_for(substance)
+  claim if result is some(amount) { amount.value() == @declared_amount(substance) }
 
-  var amount = Nat.zero()
-  for spelling, milligrams in declaration {
-    if substance.has_spelling(spelling) { amount = amount.add(Nat.from_u64(u64(milligrams))) }
+  var amount = Nat.zero(), is_known = @kind is :whole
+  for spelling, milligrams in @amounts {
+    if not substance.has_spelling(spelling) { continue }
+    amount = amount.add(Nat.from_u64(u64(milligrams)))
+    is_known = true
   }
 
-  amount
+  if is_known { amount } else { none }
 }
 
 // A declaration that's being read, which can't have a substance twice.
@@ -52,4 +60,6 @@ pub fn NewDeclaration.add(edit self, spelling: Str, milligrams: Milligrams) {
   @entries[substance] = (spelling, milligrams)
 }
 
-pub fn NewDeclaration.finish(take self) -> Amounts { Map.of_pairs(@entries.values()) }
+pub fn NewDeclaration.finish(take self, kind: Kind) -> Declaration {
+  Declaration { kind, amounts: Map.of_pairs(@entries.values()) }
+}

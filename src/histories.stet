@@ -1,6 +1,7 @@
 // How a part's declaration varies over the days.
-import ./dates { Day, Period, first_day, last_day }
-import ./declarations { Declaration }
+import bytes { Bytes }
+import ./dates { Day, Period, Schedule, first_day, last_day }
+import ./declarations { Amounts, Declaration }
 
 pub data Span { period: Period, declaration: Declaration }
 
@@ -8,11 +9,48 @@ pub data Span { period: Period, declaration: Declaration }
 // joined, so the same days give equal spans.
 pub type History { pub readonly spans: List<Span> }
 
+// An older store has just the amounts, which are a whole declaration for all dates.
+pub History is Bytes {
+  version = 2
+  fn upgrade(take old: Amounts) -> History {
+    declaration = Declaration { kind: :whole, amounts: old }
+    History { spans: [Span { period: Period {}, declaration }] }
+  }
+}
+
 pub fn History.new() -> History { History { spans: [] } }
 
 pub fn History.on(self, day: Day) -> read Declaration? {
   span = try @spans.first_where(each => each.period.has(day))
   span.declaration
+}
+
+// Returns the amounts, if there's one whole declaration for all dates.
+pub fn History.undated(self) -> read Amounts? {
+  [span] = @spans else return none
+  if span.period == Period {} and span.declaration.kind is :whole {
+    span.declaration.amounts
+  } else {
+    none
+  }
+}
+
+pub fn History.whole_periods(self) -> List<Period> {
+  @spans.filter_map(span => if span.declaration.kind is :whole { span.period } else { none })
+}
+
+// Returns each spelling's milligrams, for the days when they're over 0.
+pub fn History.contents(self) -> Map<Text, Schedule> {
+  var contents = Map<Text, Schedule>()
+  for span in @spans {
+    for spelling, milligrams in span.declaration.amounts {
+      if milligrams == 0 { continue }
+      edit schedule = contents.get_or_insert(spelling, Schedule {})
+      schedule.push(dates.Span { period: span.period, quantity: milligrams })
+    }
+  }
+
+  contents
 }
 
 // Lays a declaration over each day of `period`, and leaves the other days alone. With none, it

@@ -15,7 +15,7 @@ import ./saved_levels
 import ./storage/runs
 import ./storage/store
 import ./substances { Substance }
-import ./declarations { Amounts, NewDeclaration }
+import ./declarations { Declaration, NewDeclaration }
 
 // No command can store a link without the search for cycles.
 claim never uses store.Store.commit except [changes.apply]
@@ -100,7 +100,7 @@ fn parse_content(text: Str) -> (NewName, Milligrams)? {
   (try NewName.of(substance), try Milligrams.of(try (try amount).to_int()))
 }
 
-fn parse_declaration(contents: [Text]) -> Amounts {
+fn parse_declaration(contents: [Text]) -> Declaration {
   var declaration = NewDeclaration()
   for text in contents {
     (substance, milligrams) = parse_content(text)
@@ -110,7 +110,7 @@ fn parse_declaration(contents: [Text]) -> Amounts {
     }
   }
 
-  declaration.finish()
+  declaration.finish(:whole)
 }
 
 fn read_changes(file: Path, parse: fn(Str) -> List<Change> fails csv_input.BadRow) -> List<Change> {
@@ -173,8 +173,9 @@ fn run(folder: Path, command: Command) -> Text {
       link = LinkChange { assembly, component, period: days.period(), quantity: none }
       change(folder, [:link(link)])
     }
-    :declare(part, contents) => change(folder, [:declare(part, parse_declaration(contents))])
-    :withdraw(part) => change(folder, [:withdraw(part)])
+    :declare(part, contents) =>
+      change(folder, [:declare(part, Period {}, parse_declaration(contents))])
+    :withdraw(part) => change(folder, [:withdraw(part, Period {})])
     :load(files) => change(folder, files.read())
     :show(part) => return show(folder, part)
     :total(substance, vehicles, options) => return total(folder, substance, vehicles, options)

@@ -1,5 +1,6 @@
-// The spec, written out slowly and plainly. It keeps a quantity for each pair of parts on each day,
-// and follows every path separately. It calls nothing of the program's.
+// The spec, written out slowly and plainly. It keeps a quantity for each pair of parts and a
+// declaration for each part on each day, and follows every path separately. It calls nothing of the
+// program's.
 
 pub const part_count = 6
 pub const day_count = 3
@@ -26,15 +27,17 @@ pub type Contents = List<(Spelling, Amount)>
 // A link with a quantity of 0 ends the use.
 pub type Edit =
   | link(assembly: PartId, component: PartId, quantity: Amount, first: DayId, last: DayId)
-  | declare(part: PartId, contents: Contents)
-  | withdraw(part: PartId)
+  | declare(part: PartId, contents: Contents, is_partial: Bool, first: DayId, last: DayId)
+  | withdraw(part: PartId, first: DayId, last: DayId)
+
+pub data Declared { is_whole: Bool, amounts: Map<Spelling, Amount> }
 
 pub data Model {
   quantities: Map<(PartId, PartId, DayId), Amount> = Map(),
-  declarations: Map<PartId, Map<Spelling, Amount>> = Map(),
+  declarations: Map<(PartId, DayId), Declared> = Map(),
 }
 
-// `pieces` is the product of the quantities. `milligrams` is none if the last part is undeclared.
+// `pieces` is the product of the quantities. `milligrams` is none if the last part's are unknown.
 pub data Path { parts: List<PartId>, pieces: Int, milligrams: Int? }
 
 pub fn all_parts() -> List<PartId> { List.filled_by(part_count, part => PartId(part)) }
@@ -50,17 +53,32 @@ pub fn Model.after(self, load: [Edit]) -> Outcome {
   for wanted in load {
     match wanted {
       :link(assembly, component, quantity, first, last) => {
-        if quantity > 0 and next.declarations.has(assembly) { return :is_declared(assembly) }
+        if quantity > 0 and next.is_declared(assembly) { return :is_declared(assembly) }
         for day in min(first, last)..=max(first, last) {
           _ = next.quantities.swap_remove((assembly, component, day))
           if quantity > 0 { next.quantities[(assembly, component, day)] = quantity }
         }
       }
-      :declare(part, contents) => {
+      :declare(part, contents, is_partial, first, last) => {
         if next.quantities.keys().any(link => link.0 == part) { return :is_assembly(part) }
-        next.declarations[part] = Map.of_pairs(contents)
+        for day in min(first, last)..=max(first, last) {
+          var declared = Declared { is_whole: not is_partial, amounts: Map.of_pairs(contents) }
+          if is_partial and next.declarations.get((part, day)) is some(earlier) {
+            declared.is_whole = earlier.is_whole
+            for spelling, amount in earlier.amounts {
+              is_named = contents.any(given => given.0.substance == spelling.substance)
+              if not is_named { declared.amounts[spelling] = amount }
+            }
+          }
+
+          next.declarations[(part, day)] = declared
+        }
       }
-      :withdraw(part) => _ = next.declarations.swap_remove(part)
+      :withdraw(part, first, last) => {
+        for day in min(first, last)..=max(first, last) {
+          _ = next.declarations.swap_remove((part, day))
+        }
+      }
     }
   }
 
@@ -79,8 +97,12 @@ fn Model.contains(self, assembly: PartId, part: PartId, day: DayId, depth: Int) 
   })
 }
 
+pub fn Model.is_declared(self, part: PartId) -> Bool {
+  @declarations.keys().any(key => key.0 == part)
+}
+
 pub fn Model.has(self, part: PartId) -> Bool {
-  @declarations.has(part) or @quantities.keys().any(link => link.0 == part or link.1 == part)
+  @is_declared(part) or @quantities.keys().any(link => link.0 == part or link.1 == part)
 }
 
 pub fn Model.is_vehicle(self, part: PartId, day: DayId) -> Bool {
@@ -93,13 +115,26 @@ pub fn Model.is_missing(self, part: PartId, day: DayId) -> Bool {
   links = @quantities.keys().filter(link => link.2 == day)
   links.any(link => link.1 == part)
     and not links.any(link => link.0 == part)
-    and not @declarations.has(part)
+    and not @is_declared(part)
 }
 
-// Returns none if the part is undeclared.
-pub fn Model.milligrams(self, part: PartId, substance: Substance) -> Int? {
-  given = try @declarations.get(part)
-  given
+// Whether the part is declared, and is used on a day when it has no whole declaration.
+pub fn Model.has_gap(self, part: PartId, day: DayId) -> Bool {
+  @is_declared(part)
+    and @quantities.keys().any(link => link.1 == part and link.2 == day)
+    and @declarations.get((part, day))?.is_whole != true
+}
+
+pub fn Model.is_in_any_part(self, substance: Substance) -> Bool {
+  @declarations.keys().any(((part, day)) => (@milligrams(part, substance, day) else 0) > 0)
+}
+
+// Returns none if the amount is unknown.
+pub fn Model.milligrams(self, part: PartId, substance: Substance, day: DayId) -> Int? {
+  given = try @declarations.get((part, day))
+  is_named = given.amounts.keys().any(spelling => spelling.substance == substance)
+  if not given.is_whole and not is_named { return none }
+  given.amounts
     .map((spelling, amount) => if spelling.substance == substance { Int(amount) } else { 0 })
     .sum()
 }
@@ -115,5 +150,5 @@ pub fn Model.paths(self, part: PartId, substance: Substance, day: DayId) -> List
   }
 
   if not found.is_empty() { return found }
-  [Path { parts: [part], pieces: 1, milligrams: @milligrams(part, substance) }]
+  [Path { parts: [part], pieces: 1, milligrams: @milligrams(part, substance, day) }]
 }

@@ -6,7 +6,6 @@ import ./rollup { Node, Quantity, Use }
 import ./saved_levels
 import ./storage/store { Store }
 import ./subgraph { Subgraph }
-import ./declarations
 
 pub type Direction = down | up
 
@@ -28,7 +27,7 @@ pub fn in_effect(links: catalog.Links, day: Day) -> List<(Text, Quantity)> {
 // Unless one is `forced`, both walks are tried: the one that has read less takes the next step, and
 // the first to finish is the plan. That reads about twice as much as the better one would alone.
 pub fn plan(edit store: Store, scope: Scope, vehicles: [Text], forced: Direction? = none) -> Plan {
-  var down = Walk {}, up = Walk { cost: catalog.estimate_sources(edit store, scope.substance) }
+  var down = Walk {}, up = Walk { cost: catalog.estimate_sources(edit store, scope) }
   for vehicle in vehicles { _ = down.parts.reach(vehicle) }
 
   var has_up_started = false
@@ -76,11 +75,16 @@ fn Walk.step_down(edit self, edit store: Store, scope: Scope) {
 }
 
 fn node_for(part: catalog.Part, scope: Scope, uses: fn([(Text, Quantity)]) -> List<Use>) -> Node {
-  // Only a declaration gives a part an amount of its own.
-  claim (result is :declared(_)) == (part is :declared(_)) and result is not :finished(_)
-  claim if part is :declared(declaration) {
-    result is :declared(amount)
-      and amount.value() == declarations.declared_amount(declaration, scope.substance)
+  // A part only has an amount of its own if the day's declaration is whole or names the substance.
+  claim result is not :finished(_)
+  claim (result is :declared(_))
+    == (part is :declared(history)
+      and history.on(scope.day) is some(declaration)
+      and declaration.speaks_for(scope.substance))
+  claim if part is :declared(history)
+      and history.on(scope.day) is some(declaration)
+      and result is :declared(amount) {
+    amount.value() == declaration.declared_amount(scope.substance)
   }
 
   // Any other part is unknown, unless it has a component on the day.
@@ -89,7 +93,11 @@ fn node_for(part: catalog.Part, scope: Scope, uses: fn([(Text, Quantity)]) -> Li
 
   match part {
     :undeclared => :undeclared
-    :declared(declaration) => :declared(declarations.amount_of(declaration, scope.substance))
+    :declared(history) => {
+      declaration = history.on(scope.day) else return :undeclared
+      amount = declaration.amount_of(scope.substance) else return :undeclared
+      :declared(amount)
+    }
     :assembly(links) => {
       // A parts list that has nothing for the day says nothing about what's in the part.
       components = in_effect(links, scope.day)
@@ -101,12 +109,18 @@ fn node_for(part: catalog.Part, scope: Scope, uses: fn([(Text, Quantity)]) -> Li
 // An undeclared part may hold any substance, so the walk up starts from those too. Whatever it
 // doesn't reach is then known to be clean.
 fn Walk.start_up(edit self, edit store: Store, scope: Scope) {
-  for name, milligrams in take catalog.parts_containing(edit store, scope.substance) {
+  for name, milligrams in take catalog.parts_containing(edit store, scope) {
     number = @parts.reach(name)
     @parts.nodes[number] = :declared(milligrams)
   }
 
   for name in catalog.undeclared_parts(store, scope.day) { _ = @parts.reach(name) }
+  for name in catalog.parts_with_gaps(edit store, scope.day) {
+    // It may have a partial declaration that names the substance.
+    if node_for(catalog.part(edit store, name), scope, _ => []) is :undeclared {
+      _ = @parts.reach(name)
+    }
+  }
 }
 
 fn Walk.step_up(edit self, edit store: Store, scope: Scope) {

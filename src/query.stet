@@ -131,6 +131,6 @@ pub fn answer(edit store: Store, question: Question) -> Answer {
   }
 
   is_substance_known = totals.any(total => not total.milligrams.is_zero())
-    or not catalog.parts_containing(edit store, question.scope.substance).is_empty()
+    or catalog.is_in_any_part(edit store, question.scope.substance)
   Answer { totals, is_substance_known, work }
 }

@@ -3,7 +3,9 @@ import system { FakeDisk }
 import ./changes { Change }
 import ./dates { Period }
 import ./model { DayId, Edit, Model, PartId, Spelling, name_of }
-import ./samples { change_for, lead, likely_contents, link, store_with }
+import ./samples {
+  change_for, declare, lead, likely_declaration, likely_withdrawal, link, store_with,
+}
 import ./storage/store
 import ./substances { Substance }
 import ./declarations { Amounts }
@@ -47,8 +49,7 @@ fn ask_both(edit db: Store, expected: Model, ask: Ask) {
   vehicles = model.all_parts().filter(part => expected.is_vehicle(part, ask.day))
   parts = if ask.parts.is_empty() { vehicles } else { ask.parts }
   Answer { totals, is_substance_known, .. } = answer(edit db, question)
-  expect is_substance_known
-    == model.all_parts().any(part => (expected.milligrams(part, ask.spelling.substance) else 0) > 0)
+  expect is_substance_known == expected.is_in_any_part(ask.spelling.substance)
   expect totals.map(total => total.vehicle) == parts.map(name_of)
   for at, part in parts {
     paths = expected.paths(part, ask.spelling.substance, ask.day)
@@ -116,9 +117,9 @@ fn likely_steps(seed: u64) -> List<Step> {
     (a, b) = (rng.below(model.part_count), rng.below(model.part_count))
     (first, last) = (rng.below(model.day_count), rng.below(model.day_count))
     wanted: Edit = match rng.below(10) {
-      0 => :withdraw(a)
+      0 => likely_withdrawal(edit rng, a)
       1 => :link(a, b, rng.below(4), first, last)
-      2..=4 => :declare(3 + rng.below(3), likely_contents(edit rng))
+      2..=4 => likely_declaration(edit rng, 3 + rng.below(3))
       else => :link(min(a, b), max(a, b), rng.below(4), 0, max(first, last))
     }
 
@@ -206,7 +207,7 @@ test "each milligram counts once, however it was spelled and however it's asked 
         amounts.get_or_insert(name, 0) += milligrams
       }
 
-      load.push(:declare(part, declaration))
+      load.push(declare(part, declaration))
       in_part[part] = amounts
     }
 
@@ -230,7 +231,7 @@ test "the largest amounts add up exactly, under several spellings in one declara
   most = Int.max_value()
   var db = store_with([
     link("car", "bolt", 1),
-    :declare("bolt", Map.of_pairs([("lead", most), ("Lead", most), ("LEAD", most)])),
+    declare("bolt", Map.of_pairs([("lead", most), ("Lead", most), ("LEAD", most)])),
   ])
   for totals in totals_every_way(edit db, 9) {
     expect totals[0].milligrams.decimal() == "27670116110564327421"
@@ -240,7 +241,7 @@ test "the largest amounts add up exactly, under several spellings in one declara
 
 test "a substance that's declared after a 0 is found in both directions" {
   var db =
-    store_with([link("car", "bolt", 4), :declare("bolt", Map.of_pairs([("zinc", 0), ("lead", 3)]))])
+    store_with([link("car", "bolt", 4), declare("bolt", Map.of_pairs([("zinc", 0), ("lead", 3)]))])
   question = Question { scope: lead_today, direction: each(Direction.all) }
   expect answer(edit db, question).totals.map(total => total.milligrams.decimal()) == ["12"]
 }
@@ -311,7 +312,7 @@ test "the largest quantities and amounts multiply exactly, even through saved le
 // The truck has 1,000 parts with lead, and a switch with mercury. The cart has one of those parts.
 fn fleet() -> List<Change> {
   var all: List<Change> = [link("cart", "part0", 1), link("truck", "switch", 2)]
-  all.push(:declare("switch", Map.of_pairs([("mercury", 9)])))
+  all.push(declare("switch", Map.of_pairs([("mercury", 9)])))
   for n in 0..1000 {
     all.extend([link("truck", "part{n}", 1), lead("part{n}", 1)])
   }
@@ -332,11 +333,11 @@ test "the planner goes up from a rare substance, and down from a small vehicle" 
 // The index is 250 blocks long, and the other substances start as the rare one does.
 test "a rare substance's spellings are found without reading through the index" {
   var all: List<Change> = [link("car", "switch", 2), link("car", "bulb", 1)]
-  all.push(:declare("switch", Map.of_pairs([("mercury", 9)])))
-  all.push(:declare("bulb", Map.of_pairs([("MERCURY", 1)])))
+  all.push(declare("switch", Map.of_pairs([("mercury", 9)])))
+  all.push(declare("bulb", Map.of_pairs([("MERCURY", 1)])))
   for n in 0..1000 {
     other = "{if n % 2 == 0 { "mercury" } else { "Mercury" }} salt {n}".pad_end(1000, '-')
-    all.extend([link("car", "part{n}", 1), :declare("part{n}", Map.of_pairs([(other, 1)]))])
+    all.extend([link("car", "part{n}", 1), declare("part{n}", Map.of_pairs([(other, 1)]))])
   }
 
   _ = store_with(all)

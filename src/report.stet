@@ -1,6 +1,8 @@
 // The text that the commands print.
 import ./catalog { Links, Part }
 import ./dates { Day }
+import ./declarations { Amounts }
+import ./histories { History }
 import ./query { Answer, VehicleTotal, Work }
 
 // `spelling` is the substance's name as it was typed.
@@ -56,11 +58,9 @@ pub fn of_part(name: Str, part: Part, users: Links) -> Text {
   var text = ""
   match part {
     :undeclared => text.add("{name}: undeclared\n")
-    :declared(declaration) => {
+    :declared(history) => {
       text.add("{name}: declared\n")
-      for entry in declaration.entry_list().sorted_by(each => each.key[..]) {
-        text.add("  contains {entry.value} mg of {entry.key}\n")
-      }
+      add_history(edit text, history)
     }
     :assembly(components) => {
       text.add("{name}: assembly\n")
@@ -70,6 +70,24 @@ pub fn of_part(name: Str, part: Part, users: Links) -> Text {
 
   add_links(edit text, "used by", users)
   text
+}
+
+fn add_history(edit text: Text, history: History) {
+  if history.undated() is some(amounts) {
+    add_amounts(edit text, "  ", amounts)
+    return
+  }
+
+  for span in history.spans {
+    text.add("  {span.declaration.kind.name} {span.period.describe()}:\n")
+    add_amounts(edit text, "    ", span.declaration.amounts)
+  }
+}
+
+fn add_amounts(edit text: Text, indent: Str, amounts: Amounts) {
+  for entry in amounts.entry_list().sorted_by(each => each.key[..]) {
+    text.add("{indent}contains {entry.value} mg of {entry.key}\n")
+  }
 }
 
 fn add_links(edit text: Text, label: Str, links: Links) {

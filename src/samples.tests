@@ -2,10 +2,10 @@
 import random
 import ./changes { Change, LinkChange }
 import ./dates { Period }
-import ./model { Edit, Spelling, name_of }
+import ./model { DayId, Edit, PartId, Spelling, name_of }
 import ./rollup { Milligrams, Quantity }
 import ./storage/store { Store }
-import ./declarations { Amounts }
+import ./declarations { Amounts, Declaration, Kind }
 
 pub fn link(
   assembly: Str,
@@ -16,8 +16,28 @@ pub fn link(
   :link(LinkChange { assembly, component, period, quantity })
 }
 
-pub fn lead(part: Str, milligrams: Milligrams) -> Change {
-  :declare(part, Map.of_pairs([("lead", milligrams)]))
+pub fn declare(
+  part: Str,
+  amounts: Amounts,
+  period: Period = Period {},
+  kind: Kind = :whole,
+) -> Change {
+  :declare(part, period, Declaration { kind, amounts })
+}
+
+pub fn lead(part: Str, milligrams: Milligrams, period: Period = Period {}) -> Change {
+  declare(part, Map.of_pairs([("lead", milligrams)]), period)
+}
+
+pub fn withdraw(part: Str, period: Period = Period {}) -> Change { :withdraw(part, period) }
+
+// The model's days are the calendar's day 0 and those after it. A link stays within them, but a
+// declaration that reaches the first or the last has an open end there, as most real ones do.
+fn open_period(a: DayId, b: DayId) -> Period {
+  Period {
+    first: if min(a, b) == 0 { dates.first_day } else { min(a, b) },
+    last: if max(a, b) == model.day_count - 1 { dates.last_day } else { max(a, b) },
+  }
 }
 
 pub fn change_for(wanted: Edit) -> Change {
@@ -26,17 +46,34 @@ pub fn change_for(wanted: Edit) -> Change {
       period = Period { first: min(first, last), last: max(first, last) }
       link(name_of(assembly), name_of(component), Quantity.of(quantity), period)
     }
-    :declare(part, contents) => {
-      var declaration = Amounts()
-      for (spelling, milligrams) in contents { declaration[spelling.written] = milligrams }
-      :declare(name_of(part), declaration)
+    :declare(part, contents, is_partial, first, last) => {
+      var amounts = Amounts()
+      for (spelling, milligrams) in contents { amounts[spelling.written] = milligrams }
+      kind: Kind = if is_partial { :partial } else { :whole }
+      declare(name_of(part), amounts, open_period(first, last), kind)
     }
-    :withdraw(part) => :withdraw(name_of(part))
+    :withdraw(part, first, last) => withdraw(name_of(part), open_period(first, last))
   }
 }
 
+// Half of these are for all dates, and a third are partial.
+pub fn likely_declaration(edit rng: random.Rng, part: PartId) -> Edit {
+  (first, last) = likely_days(edit rng)
+  :declare(part, likely_contents(edit rng), rng.below(3) == 0, first, last)
+}
+
+pub fn likely_withdrawal(edit rng: random.Rng, part: PartId) -> Edit {
+  (first, last) = likely_days(edit rng)
+  :withdraw(part, first, last)
+}
+
+fn likely_days(edit rng: random.Rng) -> (DayId, DayId) {
+  if rng.below(2) == 0 { return (0, model.day_count - 1) }
+  (rng.below(model.day_count), rng.below(model.day_count))
+}
+
 // One to four spellings in any order, where any of the amounts may be 0.
-pub fn likely_contents(edit rng: random.Rng) -> model.Contents {
+fn likely_contents(edit rng: random.Rng) -> model.Contents {
   var spellings = copy Spelling.all[..], contents = model.Contents()
   rng.shuffle(edit spellings)
   for spelling in spellings[..1 + rng.below(4)] { contents.push((spelling, rng.below(4))) }

@@ -84,16 +84,23 @@ fn Draft.make(edit self, edit store: Store, change: Change) {
       set_link(edit @entry(link.component).users, link.assembly, link)
       if link.quantity is not none { @extended.add(link.assembly) }
     }
-    :declare(name, declaration) => {
+    :declare(name, period, declaration) => {
       @load(edit store, name)
       if @entry(name).part is :assembly(_) { fail Refusal.is_assembly(name) }
-      @entry(name).part = :declared(declaration)
+      @entry(name).change_history(period, declaration)
     }
-    :withdraw(name) => {
+    :withdraw(name, period) => {
       @load(edit store, name)
-      if @entry(name).part is :declared(_) { @entry(name).part = :undeclared }
+      @entry(name).change_history(period, none)
     }
   }
+}
+
+fn Entry.change_history(edit self, period: Period, declaration: Declaration?) {
+  if @part is :undeclared { @part = :declared(History()) }
+  :declared(history) = edit @part else return
+  history.change(period, declaration)
+  if history.spans.is_empty() { @part = :undeclared }
 }
 
 fn Entry.set_component(edit self, link: LinkChange) {
