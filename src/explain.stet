@@ -2,6 +2,7 @@
 // declarations it lacks. The summaries show which components are worth entering.
 import big { Nat }
 import ./catalog { Scope }
+import ./dates { Day }
 import ./piece_counts
 import ./planner
 import ./rollup { Quantity, Summary, Use, times }
@@ -14,15 +15,26 @@ pub data Step { part: Text, quantity: Quantity }
 // The steps lead from the vehicle, which isn't among them, down to a basic part.
 pub data Contribution { steps: List<Step>, milligrams: Nat }
 
-// `pieces` is how many the whole vehicle has. An assembly counts as undeclared on a day when its
-// parts list has nothing.
-pub data Missing { part: Text, pieces: Nat, is_assembly: Bool }
+// `pieces` is how many the whole vehicle has.
+pub data Missing { part: Text, pieces: Nat, reason: Reason }
+
+// An assembly counts as undeclared on a day when its parts list has nothing.
+pub type Reason = undeclared | no_parts_list | other_dates | other_substances
+
+// Says why a part's amount is unknown on a day, supposing that it is.
+fn reason_for(part: catalog.Part, day: Day) -> Reason {
+  match part {
+    :undeclared => :undeclared
+    :assembly(_) => :no_parts_list
+    :declared(history) => if history.on(day) is none { :other_dates } else { :other_substances }
+  }
+}
 
 // `heaviest` is the most that a path through this step contributes to one piece of the assembly.
 data Branch { step: Step, heaviest: Nat, is_complete: Bool }
 
 // A part's components that aren't clean, heaviest first, and then in order of name.
-data Expansion { is_assembly: Bool, branches: List<Branch> }
+data Expansion { is_assembly: Bool, reason_if_missing: Reason, branches: List<Branch> }
 
 // Vehicles share the `expansions`, so that a part is read once.
 pub type Explainer {
@@ -63,7 +75,11 @@ fn Explainer.expand(edit self, edit store: Store, name: Str) {
   }
 
   branches.sort_with(is_heavier)
-  @expansions[name] = Expansion { is_assembly: part is :assembly(_), branches }
+  @expansions[name] = Expansion {
+    is_assembly: part is :assembly(_),
+    reason_if_missing: reason_for(part, @scope.day),
+    branches,
+  }
 }
 
 fn is_heavier(a: Branch, b: Branch) -> Bool {
@@ -183,7 +199,7 @@ pub fn Explainer.missing(self, unknowns: Unknowns, vehicle: Str) -> List<Missing
     invariant all_pieces.value() == missing.sum(each => each.pieces.value())
 
     part = unknowns.parts[at]
-    missing.push(Missing { part, pieces, is_assembly: @expansion(part).is_assembly })
+    missing.push(Missing { part, pieces, reason: @expansion(part).reason_if_missing })
     all_pieces = all_pieces.add(pieces)
   }
 

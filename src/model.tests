@@ -139,6 +139,12 @@ pub fn Model.milligrams(self, part: PartId, substance: Substance, day: DayId) ->
     .sum()
 }
 
+pub fn Model.why_unknown(self, part: PartId, day: DayId) -> Str {
+  if @quantities.keys().any(link => link.0 == part) { return "no_parts_list" }
+  if @declarations.has((part, day)) { return "other_substances" }
+  if @is_declared(part) { "other_dates" } else { "undeclared" }
+}
+
 pub fn Model.paths(self, part: PartId, substance: Substance, day: DayId) -> List<Path> {
   var found = List<Path>()
   for (assembly, component, on), quantity in @quantities {

@@ -53,12 +53,12 @@ fn ask_both(edit db: Store, expected: Model, ask: Ask) {
   expect totals.map(total => total.vehicle) == parts.map(name_of)
   for at, part in parts {
     paths = expected.paths(part, ask.spelling.substance, ask.day)
-    check_total(totals[at], paths, expected)
+    check_total(totals[at], paths, expected, ask.day)
     check_paths(totals[at], paths, ask.path_count)
   }
 }
 
-fn check_total(total: VehicleTotal, paths: [model.Path], expected: Model) {
+fn check_total(total: VehicleTotal, paths: [model.Path], expected: Model, day: DayId) {
   expect total.milligrams.decimal() == "{paths.sum(path => path.milligrams else 0)}"
 
   unknown = paths.filter(path => path.milligrams is none)
@@ -69,11 +69,12 @@ fn check_total(total: VehicleTotal, paths: [model.Path], expected: Model) {
   for part in 0..model.part_count {
     ending_here = unknown.filter(path => path.parts.last() == part)
     pieces = ending_here.sum(path => path.pieces)
-    is_assembly = expected.quantities.keys().any(link => link.0 == part)
-    if pieces > 0 { missing.push("{pieces} {name_of(part)} {is_assembly}") }
+    if pieces > 0 {
+      missing.push("{pieces} {name_of(part)} {expected.why_unknown(part, day)}")
+    }
   }
 
-  expect total.missing.map(each => "{each.pieces} {each.part} {each.is_assembly}") == missing
+  expect total.missing.map(each => "{each.pieces} {each.part} {each.reason.name}") == missing
 }
 
 // The spec doesn't say which of several equal paths to list.
@@ -133,7 +134,7 @@ fn likely_steps(seed: u64) -> List<Step> {
       steps.push(:ask(Ask {
         parts,
         spelling: likely[rng.below(likely.size)],
-        day: rng.below(2),
+        day: rng.below(model.day_count),
         direction,
         path_count: u8(rng.below(6)),
       }))
@@ -145,6 +146,60 @@ fn likely_steps(seed: u64) -> List<Step> {
 
 test "deep and shared assemblies agree with the model" (seed: u64) {
   compare_with_model(likely_steps(seed))
+}
+
+// Each part's total of each substance on each day, and whether it's complete.
+fn all_totals(
+  edit db: Store,
+  direction: Direction,
+) -> Map<(Text, model.Substance, DayId), (Nat, Bool)> {
+  var found = Map<(Text, model.Substance, DayId), (Nat, Bool)>()
+  vehicles = model.all_parts().map(name_of).filter(name => catalog.has(edit db, name))
+  for spelling in [Spelling.lead, Spelling.zinc, Spelling.tin, Spelling.lead_oxide] {
+    for day in 0..model.day_count {
+      scope = Scope { substance: Substance(spelling.written), day }
+      for total in answer(edit db, Question { scope, vehicles, direction }).totals {
+        found[(total.vehicle, spelling.substance, day)] = (total.milligrams, total.is_complete())
+      }
+    }
+  }
+
+  found
+}
+
+// This compares the program's answers before and after, so it doesn't rest on the model's rules.
+test "a change alters no total on another day, nor a partial one another substance's" (seed: u64) {
+  var rng = random.new(seed), initial = List<Change>()
+  for (assembly, component) in [(0, 1), (0, 3), (1, 2), (1, 4), (2, 3), (2, 5)] {
+    initial.push(link(name_of(assembly), name_of(component), 2))
+  }
+
+  var db = store_with(initial), before = all_totals(edit db, :down)
+  for _ in 0..6 {
+    part = 3 + rng.below(3)
+    wanted = if rng.below(4) == 0 {
+      likely_withdrawal(edit rng, part)
+    } else {
+      likely_declaration(edit rng, part)
+    }
+
+    _ = changes.apply(edit db, [change_for(wanted)])
+    after = all_totals(edit db, Direction.all[rng.below(2)])
+    for (name, substance, day), total in before {
+      if not may_alter(wanted, substance, day) { expect after.get((name, substance, day)) == total }
+    }
+
+    before = after
+  }
+}
+
+fn may_alter(wanted: Edit, substance: model.Substance, day: DayId) -> Bool {
+  match wanted {
+    :declare(_, contents, true, _, _)
+      if not contents.any(given => given.0.substance == substance) => false
+    :declare(_, _, _, a, b) | :withdraw(_, a, b) | :link(_, _, _, a, b) =>
+      min(a, b) <= day <= max(a, b)
+  }
 }
 
 // No two of these are one substance, though each is close to another.
@@ -255,7 +310,7 @@ test "an assembly whose parts list has run out isn't clean" {
   for name in ["car", "door"] {
     question = Question { scope: lead_today, vehicles: [name], direction: each(Direction.all) }
     missing = answer(edit db, question).totals[0].missing
-    expect missing.map(each => (each.part, each.is_assembly)) == [("door", true)]
+    expect missing.map(each => (each.part, each.reason)) == [("door", :no_parts_list)]
   }
 }
 

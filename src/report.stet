@@ -2,6 +2,7 @@
 import ./catalog { Links, Part }
 import ./dates { Day }
 import ./declarations { Amounts }
+import ./explain { Reason }
 import ./histories { History }
 import ./query { Answer, VehicleTotal, Work }
 
@@ -42,9 +43,15 @@ fn add_total(edit text: Text, total: VehicleTotal) {
   }
 
   for missing in total.missing {
-    reason = if missing.is_assembly { "no parts list on this date" } else { "undeclared" }
-    text.add("  {reason}: {missing.pieces} x {missing.part}\n")
+    text.add("  {wording(missing.reason)}: {missing.pieces} x {missing.part}\n")
   }
+}
+
+table wording(reason: Reason) -> Str {
+  :undeclared       => "undeclared"
+  :no_parts_list    => "no parts list on this date"
+  :other_dates      => "no declaration on this date"
+  :other_substances => "not declared for this substance"
 }
 
 pub fn of_work(work: Work) -> Text {
