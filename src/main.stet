@@ -15,7 +15,7 @@ import ./saved_levels
 import ./storage/runs
 import ./storage/store
 import ./substances { Substance }
-import ./declarations { Declaration, NewDeclaration }
+import ./declarations { Declaration, Kind, NewDeclaration }
 
 // No command can store a link without the search for cycles.
 claim never uses store.Store.commit except [changes.apply]
@@ -56,8 +56,8 @@ type Command =
   | init  // make an empty store
   | link(assembly: NewName, component: NewName, quantity: Quantity, Dates)  // set a quantity
   | unlink(assembly: Name, component: Name, Dates)  // stop using a component
-  | declare(part: NewName, contents: Contents)  // give all of a part's contents, as SUBSTANCE=MG
-  | withdraw(part: Name)  // remove a declaration
+  | declare(part: NewName, contents: Contents, Terms)  // give a part's contents, as SUBSTANCE=MG
+  | withdraw(part: Name, Dates)  // remove a declaration
   | load(Files)  // read links and declarations from CSV files, as one change
   | show(part: Name)  // print what's stored about a part
   | total(substance: Name, vehicles: List<Name>, TotalOptions)  // total a substance
@@ -69,6 +69,14 @@ data Dates {
 }
 
 Dates is cli.Cli { from as "--from DATE", through as "--through DATE" }
+
+data Terms {
+  from: time.Date?,     // the first day
+  through: time.Date?,  // the last day
+  partial: Bool,        // set only the substances named, and don't count the others as 0 mg
+}
+
+Terms is cli.Cli { from as "--from DATE", through as "--through DATE" }
 
 data Files {
   links: cli.File?,         // with the columns assembly, component, quantity, from and through
@@ -95,12 +103,16 @@ fn Dates.period(self) -> Period {
   Period.between(@from, @through) else fail BadArgument { message: "--through is before --from" }
 }
 
+fn kind_for(is_partial: Bool) -> Kind {
+  if is_partial { :partial } else { :whole }
+}
+
 fn parse_content(text: Str) -> (NewName, Milligrams)? {
   (substance, amount) = text.cut_last('=')
   (try NewName.of(substance), try Milligrams.of(try (try amount).to_int()))
 }
 
-fn parse_declaration(contents: [Text]) -> Declaration {
+fn parse_declaration(contents: [Text], kind: Kind) -> Declaration {
   var declaration = NewDeclaration()
   for text in contents {
     (substance, milligrams) = parse_content(text)
@@ -110,7 +122,7 @@ fn parse_declaration(contents: [Text]) -> Declaration {
     }
   }
 
-  declaration.finish(:whole)
+  declaration.finish(kind)
 }
 
 fn read_changes(file: Path, parse: fn(Str) -> List<Change> fails csv_input.BadRow) -> List<Change> {
@@ -173,9 +185,11 @@ fn run(folder: Path, command: Command) -> Text {
       link = LinkChange { assembly, component, period: days.period(), quantity: none }
       change(folder, [:link(link)])
     }
-    :declare(part, contents) =>
-      change(folder, [:declare(part, Period {}, parse_declaration(contents))])
-    :withdraw(part) => change(folder, [:withdraw(part, Period {})])
+    :declare(part, contents, terms) => {
+      period = Dates { from: terms.from, through: terms.through }.period()
+      change(folder, [:declare(part, period, parse_declaration(contents, kind_for(terms.partial)))])
+    }
+    :withdraw(part, days) => change(folder, [:withdraw(part, days.period())])
     :load(files) => change(folder, files.read())
     :show(part) => return show(folder, part)
     :total(substance, vehicles, options) => return total(folder, substance, vehicles, options)
