@@ -20,16 +20,21 @@ data LinkRow {
 
 type Count = Int where it >= 0
 
-data DeclarationRow { part: NewName, substance: NewName, milligrams: Milligrams }
+data DeclarationRow {
+  part: NewName,
+  substance: NewName,
+  milligrams: Milligrams,
+  from: time.Date?,
+  through: time.Date?,
+}
 
 LinkRow is csv.Csv
 DeclarationRow is csv.Csv
 
 pub fn links(text: Str) -> List<Change> {
   var found = List<Change>(), periods = Map<(Text, Text), List<Period>>()
-  each_row<LinkRow>(text, (row, line) => {
-    period = Period.between(row.from, row.through)
-      else fail BadRow { line, message: "through is before from" }
+  each_row<LinkRow>(text, [], (row, line) => {
+    period = period_of(row.from, row.through, line)
 
     // Such rows might be meant to add up, and letting the later one win would then count too
     // little.
@@ -51,26 +56,46 @@ pub fn links(text: Str) -> List<Change> {
   found
 }
 
-// A part's rows together are its whole declaration, wherever they are in the file.
+fn period_of(from: time.Date?, through: time.Date?, line: Int) -> Period {
+  Period.between(from, through) else fail BadRow { line, message: "through is before from" }
+}
+
+// A part's rows with the same dates are one declaration, wherever they are in the file.
 pub fn declarations(text: Str) -> List<Change> {
-  var by_part = Map<Text, NewDeclaration>()
-  each_row<DeclarationRow>(text, (row, line) => {
-    edit declaration = by_part.get_or_insert(row.part, NewDeclaration())
+  var groups = Map<(Text, Period), NewDeclaration>(), taken = Map<Text, List<Period>>()
+  each_row<DeclarationRow>(text, ["from", "through"], (row, line) => {
+    period = period_of(row.from, row.through, line)
+    is_new = not groups.has((row.part, period))
+    edit declaration = groups.get_or_insert((row.part, period), NewDeclaration())
     declaration.add(row.substance, row.milligrams) catch twice {
       fail BadRow { line, message: "an earlier row has {twice.first_spelling} in {row.part}" }
+    }
+
+    // On the days that they share, one whole declaration would wipe out the other.
+    if is_new and not add_apart(edit taken.get_or_insert(row.part, []), period) {
+      message = "an earlier row has {row.part} on some of the same days, but with other dates"
+      fail BadRow { line, message }
     }
   })
 
   var found = List<Change>()
-  for part, declaration in take by_part {
-    found.push(:declare(part, Period {}, declaration.finish(:whole)))
+  for (part, period), declaration in take groups {
+    found.push(:declare(part, period, declaration.finish(:whole)))
   }
 
   found
 }
 
-// Passes each row on with its line number.
-fn each_row<T: csv.Csv + Owned>(text: Str, visit: fn(T, Int) fails BadRow) {
+// Adds a period to some that are in order. Returns false if it shares a day with one of them.
+fn add_apart(edit periods: List<Period>, period: Period) -> Bool {
+  at = periods.partition_point(other => other.last < period.first)
+  if periods.get(at) is some(next) and next.overlaps(period) { return false }
+  periods.insert(at, period)
+  true
+}
+
+// Passes each row on with its line number. The file has all of the `optional` columns, or none.
+fn each_row<T: csv.Csv + Owned>(text: Str, optional: [Str], visit: fn(T, Int) fails BadRow) {
   header_rules = csv.HeaderRules { duplicate_names: :first }
   var reader =
     csv.named_line_reader_with(csv.Options { header_rules, max_row_bytes: Size.max_items() })
@@ -79,12 +104,12 @@ fn each_row<T: csv.Csv + Owned>(text: Str, visit: fn(T, Int) fails BadRow) {
     outcome = reader.add_line(line)
     if outcome is :invalid(kind) { fail malformed(reader, kind) }
     if not is_header_checked and not reader.names.is_empty() {
-      check_columns<T>(reader.names)
+      check_columns<T>(reader.names, optional)
       is_header_checked = true
     }
 
     if outcome is not :row { continue }
-    row = reader.decode<T>() catch e {
+    row = reader.decode<T>(csv.RecordOptions { allow_missing: optional }) catch e {
       fail BadRow { line: e.line, message: "{e.column} {e.message}" }
     }
 
@@ -92,13 +117,15 @@ fn each_row<T: csv.Csv + Owned>(text: Str, visit: fn(T, Int) fails BadRow) {
   }
 
   if reader.end() is :invalid(kind) { fail malformed(reader, kind) }
-  check_columns<T>(reader.names)  // An empty file has none.
+  check_columns<T>(reader.names, optional)  // An empty file has none.
 }
 
-// Every column has to be there, since a misspelled date column would otherwise put its links in
+// Every column has to be there, since a misspelled date column would otherwise put its rows in
 // effect forever. Only the columns that are ignored can share a name.
-fn check_columns<T: csv.Csv>(names: [Text]) {
+fn check_columns<T: csv.Csv>(names: [Text], optional: [Str]) {
+  has_optional = optional.any(column => names.has(column))
   for column in csv.column_names<T>() {
+    if optional.has(column) and not has_optional { continue }
     match names.count(name => name == column) {
       0 => fail BadRow { line: 1, message: "there's no column named {column}" }
       1 => {}

@@ -1,3 +1,4 @@
+import ./model { Spelling }
 import ./samples { declare, lead, link }
 
 const link_header = "assembly,component,quantity,from,through\n"
@@ -69,4 +70,69 @@ test "a quoted cell can have several lines, but a file that ends inside one is r
   text = "part,substance,milligrams,note\nbolt,lead,3,\"see\npin,lead,4,"
   expect declarations(text + "\"") == [lead("bolt", 3)]
   expect declarations(text) fails BadRow { line: 2, .. }
+}
+
+const dated_header = "part,substance,milligrams,from,through\n"
+
+test "a part's rows with the same dates make one declaration" {
+  rows = "bolt,lead,3,,1970-01-01\nbolt,lead,0,1970-01-02,\npin,lead,1,,\nbolt,zinc,4,,1970-01-01\n"
+  expect declarations(dated_header + rows) == [
+    declare("bolt", Map.of_pairs([("lead", 3), ("zinc", 4)]), Period { last: 0 }),
+    lead("bolt", 0, Period { first: 1 }),
+    lead("pin", 1),
+  ]
+}
+
+test "declarations have both date columns once, or neither" {
+  (columns, message) = each(
+    ("from", "there's no column named through"),
+    ("through", "there's no column named from"),
+    ("from,through,from", "two columns are named from"),
+    ("through,from,through", "two columns are named through"),
+  )
+  _ = declarations("part,substance,milligrams,{columns}\n") catch row {
+    expect row == BadRow { line: 1, message }
+    return
+  }
+
+  panic("the header is refused")
+}
+
+test "a declaration's bad dates are refused with their line" {
+  dates = each("1970-01-02,1970-01-01", "1970-02-30,", ",soon")
+  expect declarations(dated_header + "bolt,lead,3,{dates}\n") fails BadRow { line: 2, .. }
+}
+
+type Digit = Int where 0 <= it <= 9
+
+// The first and the last digit stand for open ends.
+data SampleRow { is_bolt: Bool, spelling: Spelling, a: Digit, b: Digit }
+
+fn SampleRow.days(self) -> (Int, Int) { (min(@a, @b), max(@a, @b)) }
+
+fn SampleRow.line(self) -> Text {
+  (first, last) = @days()
+  from = if first == 0 { "" } else { "2026-01-1{first}" }
+  through = if last == 9 { "" } else { "2026-01-1{last}" }
+  "{if @is_bolt { "bolt" } else { "pin" }},{@spelling.written},1,{from},{through}\n"
+}
+
+fn SampleRow.clashes_with(self, other: SampleRow) -> Bool {
+  shares_a_day = @days().0 <= other.days().1 and other.days().0 <= @days().1
+  is_same_substance = @spelling.substance == other.spelling.substance
+  @is_bolt == other.is_bolt and shares_a_day and (is_same_substance or @days() != other.days())
+}
+
+test "a row is refused just when it clashes with an earlier one" (rows: List<SampleRow>) {
+  var text: Text = dated_header, accepted = List<SampleRow>()
+  for row in rows {
+    if accepted.any(other => row.clashes_with(other)) {
+      expect declarations(text + row.line()) fails BadRow { .. }
+      continue
+    }
+
+    text.add(row.line())
+    accepted.push(row)
+    expect declarations(text).size == Set.of(accepted.map(each => (each.is_bolt, each.days()))).size
+  }
 }

@@ -79,8 +79,9 @@ data Terms {
 Terms is cli.Cli { from as "--from DATE", through as "--through DATE" }
 
 data Files {
-  links: cli.File?,         // with the columns assembly, component, quantity, from and through
-  declarations: cli.File?,  // with the columns part, substance and milligrams
+  links: cli.File?,  // with the columns assembly, component, quantity, from and through
+  // with the columns part, substance, milligrams, and maybe from and through
+  declarations: cli.File?,
 } where links is not none or declarations is not none, "give --links, --declarations or both"
 
 Files is cli.Cli
