@@ -5,7 +5,8 @@ import ./catalog { NewName }
 import ./changes { Change, LinkChange }
 import ./dates { Period }
 import ./rollup { Milligrams, Quantity }
-import ./declarations { NewDeclaration }
+import ./substances { Substance }
+import ./declarations { Kind, NewDeclaration }
 
 pub data BadRow { line: Int, message: Text }
 
@@ -61,8 +62,9 @@ fn period_of(from: time.Date?, through: time.Date?, line: Int) -> Period {
 }
 
 // A part's rows with the same dates are one declaration, wherever they are in the file.
-pub fn declarations(text: Str) -> List<Change> {
-  var groups = Map<(Text, Period), NewDeclaration>(), taken = Map<Text, List<Period>>()
+pub fn declarations(text: Str, kind: Kind = :whole) -> List<Change> {
+  var groups = Map<(Text, Period), NewDeclaration>()
+  var part_days = Map<Text, List<Period>>(), substance_days = Map<(Text, Substance), List<Period>>()
   each_row<DeclarationRow>(text, ["from", "through"], (row, line) => {
     period = period_of(row.from, row.through, line)
     is_new = not groups.has((row.part, period))
@@ -71,16 +73,25 @@ pub fn declarations(text: Str) -> List<Change> {
       fail BadRow { line, message: "an earlier row has {twice.first_spelling} in {row.part}" }
     }
 
-    // On the days that they share, one whole declaration would wipe out the other.
-    if is_new and not add_apart(edit taken.get_or_insert(row.part, []), period) {
-      message = "an earlier row has {row.part} on some of the same days, but with other dates"
-      fail BadRow { line, message }
+    match kind {
+      // On the days that they share, one whole declaration would wipe out the other.
+      :whole => if is_new and not add_apart(edit part_days.get_or_insert(row.part, []), period) {
+        message = "an earlier row has {row.part} on some of the same days, but with other dates"
+        fail BadRow { line, message }
+      }
+      :partial => {
+        edit earlier = substance_days.get_or_insert((row.part, Substance(row.substance)), [])
+        if not add_apart(edit earlier, period) {
+          message = "an earlier row has {row.substance} in {row.part} on some of the same days"
+          fail BadRow { line, message }
+        }
+      }
     }
   })
 
   var found = List<Change>()
   for (part, period), declaration in take groups {
-    found.push(:declare(part, period, declaration.finish(:whole)))
+    found.push(:declare(part, period, declaration.finish(kind)))
   }
 
   found

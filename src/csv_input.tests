@@ -117,22 +117,28 @@ fn SampleRow.line(self) -> Text {
   "{if @is_bolt { "bolt" } else { "pin" }},{@spelling.written},1,{from},{through}\n"
 }
 
-fn SampleRow.clashes_with(self, other: SampleRow) -> Bool {
+fn SampleRow.clashes_with(self, other: SampleRow, kind: Kind) -> Bool {
   shares_a_day = @days().0 <= other.days().1 and other.days().0 <= @days().1
   is_same_substance = @spelling.substance == other.spelling.substance
-  @is_bolt == other.is_bolt and shares_a_day and (is_same_substance or @days() != other.days())
+  @is_bolt == other.is_bolt
+    and shares_a_day
+    and (is_same_substance or (kind is :whole and @days() != other.days()))
 }
 
-test "a row is refused just when it clashes with an earlier one" (rows: List<SampleRow>) {
+test "a row is refused just when it clashes with an earlier one" (
+  rows: List<SampleRow>,
+  kind: Kind,
+) {
   var text: Text = dated_header, accepted = List<SampleRow>()
   for row in rows {
-    if accepted.any(other => row.clashes_with(other)) {
-      expect declarations(text + row.line()) fails BadRow { .. }
+    if accepted.any(other => row.clashes_with(other, kind)) {
+      expect declarations(text + row.line(), kind) fails BadRow { .. }
       continue
     }
 
     text.add(row.line())
     accepted.push(row)
-    expect declarations(text).size == Set.of(accepted.map(each => (each.is_bolt, each.days()))).size
+    expect declarations(text, kind).size
+      == Set.of(accepted.map(each => (each.is_bolt, each.days()))).size
   }
 }

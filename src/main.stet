@@ -82,7 +82,10 @@ data Files {
   links: cli.File?,  // with the columns assembly, component, quantity, from and through
   // with the columns part, substance, milligrams, and maybe from and through
   declarations: cli.File?,
-} where links is not none or declarations is not none, "give --links, --declarations or both"
+  partial: Bool,  // set only the substances named, and don't count the others as 0 mg
+}
+  where links is not none or declarations is not none, "give --links, --declarations or both",
+    declarations is not none or not partial, "--partial needs --declarations"
 
 Files is cli.Cli
 
@@ -137,7 +140,9 @@ fn Files.read(self) -> List<Change> {
   var wanted = List<Change>()
   if @links is some(file) { wanted.append(read_changes(file.path(), csv_input.links)) }
   if @declarations is some(file) {
-    wanted.append(read_changes(file.path(), csv_input.declarations))
+    wanted.append(
+      read_changes(file.path(), text => csv_input.declarations(text, kind_for(@partial)))
+    )
   }
 
   wanted
