@@ -2,7 +2,7 @@
 import big { Nat }
 import bytes { Bytes }
 import unicode
-import ./dates { Day, Period, Schedule }
+import ./dates { Day, Period, Schedule, Span }
 import ./rollup { Milligrams }
 import ./storage/store { Store }
 import ./substances { Substance }
@@ -51,26 +51,25 @@ const vehicle_prefix = "vehicle\t"  // Days on which it has components, and isn'
 fn content_prefix(spelling: Str) -> Text { "{content_index}{spelling}\t" }  // Content, if over 0 mg
 const content_index = "content\t"
 
-// The rows under these prefixes are filed by period, in a day_index.
+// Unless a declared part has one whole declaration for all dates, as in an older store, its rows in
+// the indexes are filed by period, under these prefixes.
 const gap_prefix = "gap\t"  // Nothing, while a declared part is used without a whole declaration
-fn dated_prefix(spelling: Str) -> Text { "{content_index}{spelling}\n" }  // Content, for some days
-
-// An amount that never changes has the key that it has in an older store.
-fn content_keys(spelling: Str, period: Period, name: Str) -> List<Text> {
-  if period == Period {} { return [content_prefix(spelling) + name] }
-  day_index.keys(dated_prefix(spelling), period, name)
-}
+fn dated_prefix(spelling: Str) -> Text { "{content_index}{spelling}\n" }  // Content, if over 0 mg
 
 // Returns all the rows for a part. The indexes come from here alone, so they can't drift from it.
 pub fn rows_for(name: Str, part: Part, users: Links) -> Map<Text, List<u8>> {
   // The walk up can start from every substance that the part is declared to contain.
-  claim if part is :declared(history) {
-    every spelling, schedule in history.contents() {
-      every span in schedule.spans {
-        every key in content_keys(spelling, span.period, name) {
-          result.get(key) == bytes.encode(Content { milligrams: span.quantity })
-        }
+  claim if part is :declared(history) and history.undated() is some(amounts) {
+    every substance, milligrams in amounts {
+      if milligrams > 0 {
+        result.get(content_prefix(substance) + name) == bytes.encode(Content { milligrams })
       }
+    }
+  }
+
+  claim if part is :declared(history) and history.undated() is none {
+    every spelling, schedule in history.contents() {
+      is_filed(result, name, spelling, schedule.spans)
     }
   }
 
@@ -80,29 +79,61 @@ pub fn rows_for(name: Str, part: Part, users: Links) -> Map<Text, List<u8>> {
     rows[users_prefix + name] = bytes.encode(Users { assemblies: users })
   }
 
-  used = periods_of(users)
   if part is :declared(history) {
-    for period in dates.subtract(used, history.whole_periods()) {
-      for key in day_index.keys(gap_prefix, period, name) { rows[key] = [] }
+    amounts = history.undated() else {
+      add_dated_rows(edit rows, name, history, users)
+      return rows
     }
 
-    for spelling, schedule in history.contents() {
-      for span in schedule.spans {
-        for key in content_keys(spelling, span.period, name) {
-          rows[key] = bytes.encode(Content { milligrams: span.quantity })
-        }
-      }
+    for substance, milligrams in amounts {
+      if milligrams == 0 { continue }
+      rows[content_prefix(substance) + name] = bytes.encode(Content { milligrams })
     }
 
     return rows
   }
 
+  used = periods_of(users)
   listed = if part is :assembly(components) { periods_of(components) } else { [] }
   missing = Days { periods: dates.subtract(used, listed) }
   on_top = Days { periods: dates.subtract(listed, used) }
   if not missing.periods.is_empty() { rows[missing_prefix + name] = bytes.encode(missing) }
   if not on_top.periods.is_empty() { rows[vehicle_prefix + name] = bytes.encode(on_top) }
   rows
+}
+
+spec fn is_filed(rows: Map<Text, List<u8>>, name: Str, spelling: Str, spans: [Span]) -> Bool {
+  every span in spans {
+    every key in day_index.keys(dated_prefix(spelling), span.period, name) { rows.has(key) }
+  }
+}
+
+fn add_dated_rows(edit rows: Map<Text, List<u8>>, name: Str, history: History, users: Links) {
+  claim every spelling, schedule in history.contents() {
+    is_filed(rows, name, spelling, schedule.spans)
+  }
+
+  for period in dates.subtract(periods_of(users), history.whole_periods()) {
+    put_all(edit rows, day_index.keys(gap_prefix, period, name), [])
+  }
+
+  for spelling, schedule in history.contents() { add_amounts(edit rows, name, spelling, schedule) }
+}
+
+fn add_amounts(edit rows: Map<Text, List<u8>>, name: Str, spelling: Str, schedule: Schedule) {
+  claim is_filed(rows, name, spelling, schedule.spans)
+  claim every key, _ in old rows { rows.has(key) }
+
+  for span in schedule.spans {
+    keys = day_index.keys(dated_prefix(spelling), span.period, name)
+    put_all(edit rows, keys, bytes.encode(Content { milligrams: span.quantity }))
+  }
+}
+
+fn put_all(edit rows: Map<Text, List<u8>>, keys: [Text], row: [u8]) {
+  claim every key: Text { rows.has(key) == (keys.has(key) or (old rows).has(key)) }
+
+  for key in keys { rows[key] = row }
 }
 
 fn periods_of(links: Links) -> List<Period> {
