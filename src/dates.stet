@@ -115,7 +115,13 @@ pub fn Schedule.set(edit self, period: Period, quantity: Quantity?) {
 }
 
 // Adds a span that's later than all the others.
-pub fn Schedule.push(edit self, span: Span) { push_joined(edit @spans, span) }
+pub fn Schedule.push(edit self, span: Span) {
+  claim every day: Day {
+    @covers(day) == ((old self).covers(day) or span.period.has(day))
+  }
+
+  push_joined(edit @spans, span)
+}
 
 // Adds a span, or lengthens the last one if this carries on from it.
 fn push_joined(edit spans: List<Span>, span: Span) {

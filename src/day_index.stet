@@ -12,12 +12,39 @@ import ./storage/store { Store }
 const after_last_day = last_day + 1
 
 fn pivot_of(period: Period) -> Int {
+  // Each of the period's days looks under this pivot.
+  claim every day: Day {
+    if period.has(day) { is_pivot_for(result, day) }
+  }
+
   if period.first == first_day { return first_day }
   if period.last == last_day { return after_last_day }
   first_tried(period, first_day + 1, last_day)
 }
 
+spec fn is_pivot_for(pivot: Int, day: Day) -> Bool {
+  pivot == first_day or pivot == after_last_day or is_tried(pivot, day, first_day + 1, last_day)
+}
+
+spec fn is_tried(pivot: Int, day: Int, low: Int, high: Int) -> Bool {
+  decreases max(high - low + 1, 0)
+
+  middle = low + (high - low) / 2
+  low <= day <= high
+    and (pivot == middle
+      or if day < middle {
+        is_tried(pivot, day, low, middle - 1)
+      } else {
+        is_tried(pivot, day, middle + 1, high)
+      })
+}
+
 fn first_tried(period: Period, low: Int, high: Int) -> Int {
+  proved require low <= period.first and period.last <= high
+  claim every day: Day {
+    if period.has(day) { is_tried(result, day, low, high) }
+  }
+
   middle = low + (high - low) / 2
   if period.last < middle { return first_tried(period, low, middle - 1) }
   if period.first > middle { return first_tried(period, middle + 1, high) }
@@ -26,10 +53,14 @@ fn first_tried(period: Period, low: Int, high: Int) -> Int {
 
 // Returns the pivots of all the periods that have a day, once each.
 fn pivots_for(day: Day) -> List<Int> {
+  claim every pivot: Int { result.has(pivot) == is_pivot_for(pivot, day) }
+
   all_tried(day, first_day + 1, last_day) + [first_day, after_last_day]
 }
 
 fn all_tried(day: Day, low: Int, high: Int) -> List<Int> {
+  claim every pivot: Int { result.has(pivot) == is_tried(pivot, day, low, high) }
+
   if day < low or day > high { return [] }
   middle = low + (high - low) / 2
   rest = if day < middle {

@@ -14,12 +14,45 @@ pub data Declaration { kind: Kind, amounts: Amounts }
 
 // Returns what's declared for a day once this is laid over what it had.
 pub fn Declaration.over(self, earlier: Declaration) -> Declaration {
+  claim if @kind is :whole { result == self }
+
+  // A partial declaration replaces the spellings of the substances that it names, and nothing else.
+  claim if @kind is :partial { result.kind == earlier.kind }
+  claim every spelling: Text {
+    if @kind is :partial {
+      is_named = any own, _ in @amounts { Substance(own) == Substance(spelling) }
+      result.amounts.get(spelling)
+        == if is_named { @amounts.get(spelling) } else { earlier.amounts.get(spelling) }
+    }
+  }
+
   if @kind is :whole { return self }
 
   named = Set.of(@amounts.keys().map(spelling => Substance(spelling)))
   var amounts = earlier.amounts
   amounts.retain((spelling, _) => not named.has(Substance(spelling)))
-  for spelling, milligrams in @amounts { amounts[spelling] = milligrams }
+  spec kept = amounts
+  prove every name: Text {
+    named.has(Substance(name)) == any own, _ in @amounts { Substance(own) == Substance(name) }
+  }
+
+  prove every name: Text {
+    kept.get(name) == if named.has(Substance(name)) { none } else { earlier.amounts.get(name) }
+  }
+
+  for spelling, milligrams in @amounts {
+    invariant every name: Text {
+      amounts.get(name)
+        == if @amounts.has(name) and not _rest.has(name) {
+          @amounts.get(name)
+        } else {
+          kept.get(name)
+        }
+    }
+
+    amounts[spelling] = milligrams
+  }
+
   Declaration { ..earlier, amounts }
 }
 

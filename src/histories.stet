@@ -5,9 +5,9 @@ import ./declarations { Amounts, Declaration }
 
 pub data Span { period: Period, declaration: Declaration }
 
-// The spans are in order, and don't overlap. Those that touch and have equal declarations are
-// joined, so the same days give equal spans.
+// Spans that touch and have equal declarations are joined, so the same days give equal spans.
 pub type History { pub readonly spans: List<Span> }
+  claim every at in 1..@spans.size { @spans[at - 1].period.last < @spans[at].period.first }
 
 // An older store has just the amounts, which are a whole declaration for all dates.
 pub History is Bytes {
@@ -20,7 +20,31 @@ pub History is Bytes {
 
 pub fn History.new() -> History { History { spans: [] } }
 
+spec fn is_in_order(spans: [Span]) -> Bool {
+  every at in 0..spans.size {
+    every earlier in 0..at { spans[earlier].period.last < spans[at].period.first }
+  }
+}
+
+// The type's claim compares only neighbors, since it's checked each time that a history is read.
+proof fn neighbors_suffice(spans: [Span]) {
+  require every at in 1..spans.size { spans[at - 1].period.last < spans[at].period.first }
+  claim is_in_order(spans)
+
+  if spans.size > 0 { neighbors_suffice(spans[..spans.size - 1]) }
+}
+
+spec fn declared_on(spans: [Span], day: Day) -> Declaration? {
+  spans.first_where(span => span.period.has(day))?.declaration
+}
+
+spec fn laid_on(given: Declaration, earlier: Declaration?) -> Declaration {
+  if earlier is some(had) { given.over(had) } else { given }
+}
+
 pub fn History.on(self, day: Day) -> read Declaration? {
+  claim result == declared_on(@spans, day)
+
   span = try @spans.first_where(each => each.period.has(day))
   span.declaration
 }
@@ -41,6 +65,16 @@ pub fn History.whole_periods(self) -> List<Period> {
 
 // Returns each spelling's milligrams, for the days when they're over 0.
 pub fn History.contents(self) -> Map<Text, Schedule> {
+  claim every span in @spans {
+    every spelling, milligrams in span.declaration.amounts {
+      every day: Day {
+        if milligrams > 0 and span.period.has(day) {
+          result.get(spelling) is some(schedule) and schedule.covers(day)
+        }
+      }
+    }
+  }
+
   var contents = Map<Text, Schedule>()
   for span in @spans {
     for spelling, milligrams in span.declaration.amounts {
@@ -56,24 +90,160 @@ pub fn History.contents(self) -> Map<Text, Schedule> {
 // Lays a declaration over each day of `period`, and leaves the other days alone. With none, it
 // withdraws whatever those days have.
 pub fn History.change(edit self, period: Period, given: Declaration?) {
+  claim every day: Day {
+    declared_on(@spans, day) == after_change(declared_on(old @spans, day), day, period, given)
+  }
+
+  proof neighbors_suffice(@spans)
+
   // Only the spans that overlap or touch the period are rebuilt, so a long history loads quickly.
   start = @spans.partition_point(span => span.period.last + 1 < period.first)
   end = @spans.partition_point(span => span.period.first <= period.last + 1)
-  near = @spans[start..end]
+  prove every span in @spans[..start] { span.period.last + 1 < period.first }
+  prove every span in @spans[end..] { span.period.first > period.last + 1 }
+  prove start <= end
+  rebuilt = joined(changed(@spans[start..end], period, given))
+  spec (front, near, back) = (@spans[..start], @spans[start..end], @spans[end..])
+  prove identical(@spans, front + near + back)
+  proof splice_is_right(front, near, back, rebuilt, period, given)
+  spec spliced = front + rebuilt + back
+  @spans.replace_range(start, end, rebuilt)
+  prove identical(@spans, spliced)
+}
 
-  var spans = near.filter_map(span => span.within(first_day, period.first - 1))
-  if given is some(declaration) {
-    append_joined(edit spans, laid_over(near, period, declaration))
+// What a day has after a change, if it `had` this before.
+spec fn after_change(
+  had: Declaration?,
+  day: Day,
+  period: Period,
+  given: Declaration?,
+) -> Declaration? {
+  if not period.has(day) { return had }
+  declaration = try given
+  laid_on(declaration, had)
+}
+
+spec fn covers(spans: [Span], day: Int) -> Bool {
+  any span in spans { span.period.has(day) }
+}
+
+proof fn first_decides(first: [Span], second: [Span], day: Day) {
+  claim identical(
+    declared_on(first + second, day),
+    if covers(first, day) { declared_on(first, day) } else { declared_on(second, day) },
+  )
+}
+
+proof fn splice_is_right(
+  front: [Span],
+  near: [Span],
+  back: [Span],
+  rebuilt: [Span],
+  period: Period,
+  given: Declaration?,
+) {
+  require is_in_order(front + near + back), is_in_order(rebuilt)
+  require every span in front { span.period.last < period.first }
+  require every span in back { span.period.first > period.last }
+  require every day: Day {
+    declared_on(rebuilt, day) == after_change(declared_on(near, day), day, period, given)
   }
 
-  append_joined(edit spans, near.filter_map(span => span.within(period.last + 1, last_day)))
-  @spans.replace_range(start, end, spans)
+  claim is_in_order(front + rebuilt + back)
+  claim every day: Day {
+    declared_on(front + rebuilt + back, day)
+      == after_change(declared_on(front + near + back, day), day, period, given)
+  } by {
+    first_decides(front, near, day)
+    first_decides(front + near, back, day)
+    first_decides(front, rebuilt, day)
+    first_decides(front + rebuilt, back, day)
+  }
+
+  prove every span in rebuilt {
+    declared_on(rebuilt, span.period.first) is not none
+      and declared_on(rebuilt, span.period.last) is not none
+  }
+
+  prove every span in rebuilt {
+    period.has(span.period.first) or covers(near, span.period.first)
+  }
+
+  prove every span in rebuilt {
+    period.has(span.period.last) or covers(near, span.period.last)
+  }
+
+  prove every a in front {
+    every b in near { a.period.last < b.period.first }
+  }
+
+  prove every a in near {
+    every b in back { a.period.last < b.period.first }
+  }
+
+  prove every a in front {
+    every b in rebuilt { a.period.last < b.period.first }
+  }
+
+  prove every a in rebuilt {
+    every b in back { a.period.last < b.period.first }
+  }
+}
+
+fn changed(spans: [Span], period: Period, given: Declaration?) -> List<Span> {
+  proved require is_in_order(spans)
+  claim is_in_order(result)
+  claim every day: Day {
+    declared_on(result, day) == after_change(declared_on(spans, day), day, period, given)
+  }
+
+  before = cut_to(spans, first_day, period.first - 1)
+  during = if given is some(declaration) { laid_over(spans, period, declaration) } else { [] }
+  after = cut_to(spans, period.last + 1, last_day)
+  prove every day: Day {
+    declared_on(before + during + after, day)
+      == after_change(declared_on(spans, day), day, period, given)
+  } by {
+    first_decides(before, during, day)
+    first_decides(before + during, after, day)
+  }
+
+  before + during + after
 }
 
 // Returns spans for just the days of `period`, with `given` laid over what each had.
 fn laid_over(earlier: [Span], period: Period, given: Declaration) -> List<Span> {
+  proved require is_in_order(earlier)
+  claim is_in_order(result)
+  claim every span in result {
+    period.first <= span.period.first and span.period.last <= period.last
+  }
+
+  claim every day: Day {
+    if period.has(day) {
+      declared_on(result, day) == laid_on(given, declared_on(earlier, day))
+    }
+  }
+
   var spans = List<Span>(), next = Int(period.first)
-  for span in earlier {
+  for at, span in earlier {
+    invariant period.first <= next <= period.last + 1
+    invariant is_in_order(spans)
+    invariant every done in spans {
+      period.first <= done.period.first and done.period.last < next
+    }
+
+    invariant every done in earlier[..at] {
+      done.period.last < next or done.period.first > period.last or next > period.last
+    }
+
+    invariant next == period.first or every later in earlier[at..] { next <= later.period.first }
+    invariant every day: Day {
+      if period.first <= day < next {
+        declared_on(spans, day) == laid_on(given, declared_on(earlier, day))
+      }
+    }
+
     shared = span.period.within(period.first, period.last) else continue
     if period.within(next, shared.first - 1) is some(gap) {
       spans.push(Span { period: gap, declaration: given })
@@ -90,20 +260,66 @@ fn laid_over(earlier: [Span], period: Period, given: Declaration) -> List<Span> 
   spans
 }
 
-fn Span.within(self, first: Int, last: Int) -> Span? {
-  period = try @period.within(first, last)
-  Span { period, declaration: @declaration }
+// Returns what the spans have from `first` through `last`.
+fn cut_to(spans: [Span], first: Int, last: Int) -> List<Span> {
+  proved require is_in_order(spans)
+  claim is_in_order(result)
+  claim every cut in result {
+    first <= cut.period.first and cut.period.last <= last and any span in spans {
+      span.period.first <= cut.period.first and cut.period.last <= span.period.last
+    }
+  }
+
+  claim every day: Day {
+    if first <= day <= last { declared_on(result, day) == declared_on(spans, day) }
+  }
+
+  spans.filter_map(span => Span {
+    period: try span.period.within(first, last),
+    declaration: span.declaration,
+  })
 }
 
-// Adds each span, or lengthens the last one if it carries on from that.
-fn append_joined(edit spans: List<Span>, take later: List<Span>) {
-  for span in take later {
-    if spans.last() is some(last)
-        and last.period.last + 1 == span.period.first
-        and last.declaration == span.declaration {
-      spans[spans.size - 1].period = Period { first: last.period.first, last: span.period.last }
-    } else {
-      spans.push(span)
+// Joins the spans that touch and have equal declarations.
+fn joined(take pieces: List<Span>) -> List<Span> {
+  proved require is_in_order(pieces)
+  claim is_in_order(result)
+  claim every day: Day { declared_on(result, day) == declared_on(old pieces, day) }
+
+  var spans = List<Span>()
+  for at, span in take pieces {
+    invariant is_in_order(spans)
+    invariant every done in spans {
+      every later in (old pieces)[at..] { done.period.last < later.period.first }
     }
+
+    invariant every day: Day {
+      declared_on(spans, day) == declared_on((old pieces)[..at], day)
+    }
+
+    push_joined(edit spans, span)
+  }
+
+  spans
+}
+
+fn push_joined(edit spans: List<Span>, take span: Span) {
+  proved require is_in_order(spans), every done in spans { done.period.last < span.period.first }
+  claim is_in_order(spans) and every done in spans { done.period.last <= (old span).period.last }
+  claim every day: Day {
+    declared_on(spans, day)
+      == if (old span).period.has(day) {
+        (old span).declaration
+      } else {
+        declared_on(old spans, day)
+      }
+  }
+
+  if spans.last() is some(last)
+      and last.period.last + 1 == span.period.first
+      and last.declaration == span.declaration {
+    spans[spans.size - 1].period = Period { first: last.period.first, last: span.period.last }
+  } else {
+    spans.push(span)
   }
 }
