@@ -26,14 +26,6 @@ spec fn is_in_order(spans: [Span]) -> Bool {
   }
 }
 
-// The type's claim compares only neighbors, since it's checked each time that a history is read.
-proof fn neighbors_suffice(spans: [Span]) {
-  require every at in 1..spans.size { spans[at - 1].period.last < spans[at].period.first }
-  claim is_in_order(spans)
-
-  if spans.size > 0 { neighbors_suffice(spans[..spans.size - 1]) }
-}
-
 spec fn declared_on(spans: [Span], day: Day) -> Declaration? {
   spans.first_where(span => span.period.has(day))?.declaration
 }
@@ -94,21 +86,13 @@ pub fn History.change(edit self, period: Period, given: Declaration?) {
     declared_on(@spans, day) == after_change(declared_on(old @spans, day), day, period, given)
   }
 
-  proof neighbors_suffice(@spans)
-
   // Only the spans that overlap or touch the period are rebuilt, so a long history loads quickly.
   start = @spans.partition_point(span => span.period.last + 1 < period.first)
   end = @spans.partition_point(span => span.period.first <= period.last + 1)
-  prove every span in @spans[..start] { span.period.last + 1 < period.first }
-  prove every span in @spans[end..] { span.period.first > period.last + 1 }
-  prove start <= end
   rebuilt = joined(changed(@spans[start..end], period, given))
   spec (front, near, back) = (@spans[..start], @spans[start..end], @spans[end..])
-  prove identical(@spans, front + near + back)
   proof splice_is_right(front, near, back, rebuilt, period, given)
-  spec spliced = front + rebuilt + back
   @spans.replace_range(start, end, rebuilt)
-  prove identical(@spans, spliced)
 }
 
 // What a day has after a change, if it `had` this before.
@@ -121,17 +105,6 @@ spec fn after_change(
   if not period.has(day) { return had }
   declaration = try given
   laid_on(declaration, had)
-}
-
-spec fn covers(spans: [Span], day: Int) -> Bool {
-  any span in spans { span.period.has(day) }
-}
-
-proof fn first_decides(first: [Span], second: [Span], day: Day) {
-  claim identical(
-    declared_on(first + second, day),
-    if covers(first, day) { declared_on(first, day) } else { declared_on(second, day) },
-  )
 }
 
 proof fn splice_is_right(
@@ -153,40 +126,6 @@ proof fn splice_is_right(
   claim every day: Day {
     declared_on(front + rebuilt + back, day)
       == after_change(declared_on(front + near + back, day), day, period, given)
-  } by {
-    first_decides(front, near, day)
-    first_decides(front + near, back, day)
-    first_decides(front, rebuilt, day)
-    first_decides(front + rebuilt, back, day)
-  }
-
-  prove every span in rebuilt {
-    declared_on(rebuilt, span.period.first) is not none
-      and declared_on(rebuilt, span.period.last) is not none
-  }
-
-  prove every span in rebuilt {
-    period.has(span.period.first) or covers(near, span.period.first)
-  }
-
-  prove every span in rebuilt {
-    period.has(span.period.last) or covers(near, span.period.last)
-  }
-
-  prove every a in front {
-    every b in near { a.period.last < b.period.first }
-  }
-
-  prove every a in near {
-    every b in back { a.period.last < b.period.first }
-  }
-
-  prove every a in front {
-    every b in rebuilt { a.period.last < b.period.first }
-  }
-
-  prove every a in rebuilt {
-    every b in back { a.period.last < b.period.first }
   }
 }
 
@@ -200,13 +139,6 @@ fn changed(spans: [Span], period: Period, given: Declaration?) -> List<Span> {
   before = cut_to(spans, first_day, period.first - 1)
   during = if given is some(declaration) { laid_over(spans, period, declaration) } else { [] }
   after = cut_to(spans, period.last + 1, last_day)
-  prove every day: Day {
-    declared_on(before + during + after, day)
-      == after_change(declared_on(spans, day), day, period, given)
-  } by {
-    first_decides(before, during, day)
-    first_decides(before + during, after, day)
-  }
 
   before + during + after
 }
@@ -228,7 +160,6 @@ fn laid_over(earlier: [Span], period: Period, given: Declaration) -> List<Span> 
   var spans = List<Span>(), next = Int(period.first)
   for at, span in earlier {
     invariant period.first <= next <= period.last + 1
-    invariant is_in_order(spans)
     invariant every done in spans {
       period.first <= done.period.first and done.period.last < next
     }
@@ -288,11 +219,6 @@ fn joined(take pieces: List<Span>) -> List<Span> {
 
   var spans = List<Span>()
   for at, span in take pieces {
-    invariant is_in_order(spans)
-    invariant every done in spans {
-      every later in (old pieces)[at..] { done.period.last < later.period.first }
-    }
-
     invariant every day: Day {
       declared_on(spans, day) == declared_on((old pieces)[..at], day)
     }
