@@ -1,7 +1,7 @@
 # rollup
 
-Keeps dated parts lists and suppliers' declarations in a folder, and says how much of a substance
-each vehicle contains: the total, the paths that contribute most, and the missing declarations.
+Keeps parts lists and suppliers' declarations, both with dates, in a folder, and says how much of a
+substance each vehicle contains: the total, the paths that contribute most, and the missing declarations.
 
 ## Running it
 Build it with `stet build`, which writes tmp/main. Here that's called `rollup`.
@@ -32,42 +32,76 @@ Build it with `stet build`, which writes tmp/main. Here that's called `rollup`.
 | `init` | Makes an empty store |
 | `link ASSEMBLY COMPONENT QUANTITY` | Sets the quantity for the days `--from` one date `--through` another. Both are included, and an end that's left out is open |
 | `unlink ASSEMBLY COMPONENT` | Stops using the component, on the same terms |
-| `declare PART SUBSTANCE=MG...` | Replaces a basic part's whole declaration. For a clean part, give a 0, as in `lead=0` |
-| `withdraw PART` | Makes the part undeclared again |
-| `load --links FILE --declarations FILE` | Reads either CSV file or both, as one change. Links have the columns `assembly,component,quantity,from,through`, and declarations have `part,substance,milligrams` |
+| `declare PART SUBSTANCE=MG...` | Replaces a basic part's whole declaration, on the same terms. For a clean part, give a 0, as in `lead=0`. With `--partial`, it sets only the substances named |
+| `withdraw PART` | Removes the part's declarations, whole or partial, on the same terms |
+| `load --links FILE --declarations FILE` | Reads either CSV file or both, as one change. Links have the columns `assembly,component,quantity,from,through`, and declarations have `part,substance,milligrams`, with both `from,through` or neither. An empty date is open. With `--partial`, the declarations set only the substances named |
 | `total SUBSTANCE [VEHICLE...]` | Totals the named parts, or all vehicles, `--on` a date or today in UTC. It also takes `--paths N` (5 by default), `--plan down` or `up`, `--no-save` and `--explain` |
-| `show PART` | Prints a part's declaration or components, and where it's used |
+| `show PART` | Prints a part's declarations or components, and where it's used |
 | `compact` | Merges the store's files, checks every row, and discards the saved levels |
 
 It exits with 1 if a change is refused or a part is unknown, 2 for bad arguments or input, and 3 if
 the store or the output fails. An incomplete total is still an answer, and exits with 0. If a file of
 saved levels is damaged, missing or unreadable, the error says so, and `compact` puts it right.
 
-**A declaration replaces the old one whole,** on every date, and what it leaves out counts as 0 mg. So
-loading a file of zinc after a file of lead wipes those parts' lead. Put all of a part's substances in
-one file.
+**To record a supplier's change,** declare all of the new contents `--from` its first day. The totals
+for earlier days stay as they were. A declaration is *whole* by default: on its days it replaces
+everything, and what it leaves out counts as 0 mg.
+
+    $ rollup fleet declare bolt lead=0 zinc=40 --from 2026-07-01
+    $ rollup fleet show bolt
+    bolt: declared
+      whole through 2026-06-30:
+        contains 3 mg of lead
+        contains 40 mg of zinc
+      whole from 2026-07-01:
+        contains 0 mg of lead
+        contains 40 mg of zinc
+      used by car x10 always
+      used by door x6 from 2026-01-01
+
+**To load one substance's answers safely, give `--partial`.** Without it, a file of zinc wipes those
+parts' lead, and makes a part that nobody asked about lead look clean. With it, other substances keep
+their amounts. On a day when a part has no whole declaration, only the substances named so far are known.
+
+    $ cat zinc.csv
+    part,substance,milligrams,from,through
+    bolt,zinc,45,2026-10-01,
+    clip,zinc,7,,
+    $ rollup fleet link car clip 2
+    $ rollup fleet load --declarations zinc.csv --partial
+    $ rollup fleet total lead --on 2026-06-30 --paths 0
+    lead on 2026-06-30
+    car: at least 102 mg, INCOMPLETE
+      not declared for this substance: 2 x clip
+
+A part that's declared only for other dates is listed with "no declaration on this date". A file can't
+have two rows for one part and substance that share a day. Without `--partial`, a part's rows with the
+same dates are one whole declaration, and its rows with different dates can't share a day.
 
 **Two names mean one substance** if they differ only in the case of the letters A to Z, or in how their
 words are spaced: any run of white space, no-break spaces included, counts as one space. So `Co` and
 `CO` are one. Nothing else is matched. `Pb`, `lead oxide` and `leadoxide` are three substances, and none
 of them is `lead`. `total` counts every spelling, and `show` prints each as it was declared. Two
-spellings for one part, in one `declare` or one file, are refused.
+spellings for one part and day, in one `declare` or one file, are refused.
 
 ## How it works
 - **The store** (src/storage) is a log-structured merge tree of checksummed files. It indexes links
   in both directions, and parts by substance, so a query reads only what it reaches. A substance is
-  indexed as it was spelled, and a query finds its spellings there a character at a time.
+  indexed as it was spelled, and a query finds its spellings there a character at a time. Dated
+  amounts, and the days when a part lacks a whole declaration, are indexed by period, so a query reads
+  only those for its date.
 - **The planner** walks down from the vehicles and up from the substance by turns, and keeps the walk
-  that finishes first. The walk up starts from the undeclared parts too.
+  that finishes first. The walk up starts from the parts whose amounts are unknown too.
 - **The executor** evaluates each part once, from the lowest level up, with integers of any size. It
   saves finished levels, where later queries for that substance and date pick them up.
 - **Missing declarations** are counted for all vehicles together, down from the vehicles and up from
   the undeclared parts by turns, so a large fleet doesn't repeat the work on what it shares.
 
-With a million links among 300,000 parts, loading took 4 s and 790 MB of memory, and the store was
-81 MB. Totaling every vehicle took 0.1 s for a rare substance. For one that's in nearly every part it
-took 2.3 s, and 0.4 s the second time. A load, and the parts that a query reaches, have to fit in
-memory.
+With a million links among 300,000 parts, loading took 4 s and 830 MB of memory, and the store was
+89 MB. Totaling every vehicle took 0.02 s for a rare substance, with dated declarations or without. For
+one that's in nearly every part it took 2.3 s, and 0.4 s the second time. After a load that declares
+most of the parts in an existing store, a rare substance can take 0.25 s until the next `compact`. A
+load, and the parts that a query reaches, have to fit in memory.
 
 ## What's proved, and what isn't
 Proved, for every input, of the calls that don't panic:
@@ -76,18 +110,24 @@ Proved, for every input, of the calls that don't panic:
   evaluating them, and giving each named vehicle its own result. A saved part is taken at its saved
   value, and encoding a summary to save it loses nothing. Finding the parts and links is only tested.
 - **"complete".** The report has a line for each total, which says "complete" just when none of those
-  paths ends at an undeclared part, or at a saved one that was incomplete. Otherwise it says
-  "INCOMPLETE". The numbers as printed, and the rest of the text, are only tested.
+  paths ends at a part that the planner found to be unknown, or at a saved one that was incomplete.
+  Otherwise it says "INCOMPLETE". The numbers as printed, and the rest of the text, are only tested.
 - **Cycles.** A change or a whole load is never committed if it would make a new cycle, on any day.
   One that's refused for a cycle really would leave that cycle on that day. Both start from the
   changes and from what the store says uses each part, and rest on the two checks of the search
   below. That the committed rows hold just those changes, and read back, is only tested.
-- **Links and declarations.** Setting a quantity for some dates gives it on just those days, and
-  leaves the others alone. That it's the quantity that was typed or loaded is only tested. A declared
-  part's rows include one in the index for each name that it declares more than 0 mg of. When the
-  planner reads a part's own row, a part with no declaration and no component on the day is unknown,
-  and never 0 mg. A declared one gets the exact sum of its amounts under the names that match the
-  substance. Which names match, and finding and adding them up from the index, is only tested.
+- **Links.** Setting a quantity for some dates gives it on just those days, and leaves the others
+  alone. That it's the quantity that was typed or loaded is only tested.
+- **Declarations.** Declaring or withdrawing for some dates changes a part's declaration on just those
+  days. A whole declaration replaces what a day had. A partial one replaces every spelling of the
+  substances that it names, keeps all other amounts, and leaves a whole day whole and a partial one
+  partial. That the dates and amounts are those that were typed or loaded is only tested.
+- **Known amounts.** When the planner reads a basic part's own row, its amount is known just when the
+  day's declaration is whole or names the substance. It's then the exact sum under the names that
+  match. Otherwise it's unknown, and never 0 mg, and so is an assembly with no component on the day.
+  Which names match is only tested. The walk up starts from the indexes instead. A declared part's rows
+  include one there for each name and period with more than 0 mg. What a dated row holds, the index of
+  unknown parts, and finding and adding up the rows are only tested.
 - **The store.** Commands commit only through the one function that searches for cycles. It commits
   once, and succeeds only after a durable save of a manifest that lists no saved levels. A commit
   writes its new file before that, and clears away old files only afterward. A lookup or a scan fails
@@ -105,8 +145,11 @@ The checksums of the manifest and of each block are checked as they're read, and
 Only tested:
 - Against a model that follows every path, on single changes and whole loads: the stored rows and
   indexes, each refusal and its reason, whether anything changed, finding the right parts and links in
-  both directions, reusing saved levels, the heaviest paths, and which declarations are missing. These
-  tests also show that valid changes and queries get an answer, and not a panic.
+  both directions, reusing saved levels, the heaviest paths, and which declarations are missing and
+  why. These tests also show that valid changes and queries get an answer, and not a panic.
+- On random changes: that no total alters on another day, nor another substance's after a partial
+  declaration, that equal periods are joined, and that a day finds just its own rows in an index. On
+  random rows: which of them a file of declarations refuses.
 - With random spellings among near misses: that each milligram counts once, whichever spelling is
   typed, in both directions and from saved levels.
 - In simulation: that a change is whole or absent after a kill, a power cut or a failing disk, that
@@ -116,4 +159,5 @@ Only tested:
 - With examples: the command line, names, today's date, the CSV files, the printed text, the order of
   paths that tie, refusing two spellings for one part, a store that an older build wrote, and a store
   that's replaced while in use. test/large.sh runs the built program on a million links and on a chain
-  of 100,000 assemblies, and test/fleet.sh on 50,000 vehicles that share their parts.
+  of 100,000 assemblies, test/fleet.sh on 50,000 vehicles that share their parts, and test/dated.sh on
+  200,000 parts with dated declarations.
