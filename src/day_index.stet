@@ -81,6 +81,8 @@ const reach_digits = 7  // The calendar has 3,652,425 days.
 
 // Returns the keys to store a row under. Each day of the period finds one, and other days none.
 pub fn keys(prefix: Str, period: Period, name: Str) -> List<Text> {
+  claim not result.is_empty()
+
   pivot = pivot_of(period)
   var ends = List<Day>()
   if period.first < pivot { ends.push(period.first) }

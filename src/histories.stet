@@ -5,7 +5,8 @@ import ./declarations { Amounts, Declaration }
 
 pub data Span { period: Period, declaration: Declaration }
 
-// Spans that touch and have equal declarations are joined, so the same days give equal spans.
+// Spans that touch and have equal declarations are joined, so the same days give equal spans. The
+// claim compares only neighbors, since it's checked each time that a history is read.
 pub type History { pub readonly spans: List<Span> }
   claim every at in 1..@spans.size { @spans[at - 1].period.last < @spans[at].period.first }
 
@@ -107,6 +108,7 @@ spec fn after_change(
   laid_on(declaration, had)
 }
 
+// The spans in front and at the back have none of the period's days, so they can stay as they are.
 proof fn splice_is_right(
   front: [Span],
   near: [Span],
@@ -139,7 +141,6 @@ fn changed(spans: [Span], period: Period, given: Declaration?) -> List<Span> {
   before = cut_to(spans, first_day, period.first - 1)
   during = if given is some(declaration) { laid_over(spans, period, declaration) } else { [] }
   after = cut_to(spans, period.last + 1, last_day)
-
   before + during + after
 }
 
