@@ -7,7 +7,7 @@ None.
 1. A total is the exact sum, in whole milligrams, over every path that's in effect on the date, with
    the quantities multiplied along each.
 2. A part whose amount is unknown on the date is never counted as clean. Every assembly above it is
-   incomplete, and the answer names it.
+   incomplete, and the answer names it. So no limit clears such an assembly, or the part itself.
 3. No assembly contains itself on any date. A link that would make one do so is refused, and a link
    that wouldn't is never refused for that reason.
 4. The answer is the same whether the planner works down or up, and whether or not levels were saved.
@@ -21,6 +21,9 @@ None.
    substance's total, nor whether it's complete.
 10. A part's amount counts as known only if that day's declaration is whole or names the substance,
     for either plan, with or without saved levels.
+11. With `--limit`, the command exits with 0 only if the printed verdict clears every vehicle in the
+    report.
+12. A limit changes nothing in the report above the verdict.
 
 ## Other rules
 - `declare` and `withdraw` change just their days, and `withdraw` removes both kinds of declaration. A
@@ -68,6 +71,14 @@ None.
   data. Missing declarations are all listed, in one list by name, with their number of pieces in the
   vehicle. A basic part's reason is "undeclared" if it has no declaration on any date, "no declaration
   on this date" if it has one only on others, and else "not declared for this substance".
+- A vehicle is cleared just when its total is complete and no more than the limit. An incomplete total
+  is only a lower bound, so it's listed as "not cleared" even if it's under the limit (rule 2).
+- The verdict counts and lists vehicles as the report does, so one that's named twice counts twice. A
+  check of no vehicles exits with 4. The note about spelling changes no verdict.
+- A limit is written like a declared amount, so `+35` and `035` are 35, and the verdict prints 35.
+- `--help` or `-h` beside `--limit` is refused with 2, since it would exit with 0 and check nothing
+  (rule 11).
+- If the reader of the output closes its pipe, the command ends with 141, whatever the verdict.
 - Levels are saved whenever the finished ones have 10,000 unsaved parts, and at the end. Any change
   discards them all, and so does `compact`. Until then they add up, for each substance and date that's
   asked about.
