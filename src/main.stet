@@ -15,6 +15,7 @@ import ./saved_levels
 import ./storage/runs
 import ./storage/store
 import ./substances { Substance }
+import ./verdicts
 import ./declarations { Declaration, Kind, NewDeclaration }
 
 // No command can store a link without the search for cycles.
@@ -92,16 +93,20 @@ Files is cli.Cli
 data TotalOptions {
   on: time.Date?,            // the date of the parts lists, if it isn't today in UTC
   paths: Size = 5,           // how many of each vehicle's heaviest paths to list
+  limit: Milligrams?,        // exit with 4 unless every total is complete and at most this
   plan: planner.Direction?,  // work in this direction, and not the cheaper one
   no_save: Bool,             // save no levels, and let other such queries run meanwhile
   explain: Bool,             // say how the answer was worked out
 }
 
-TotalOptions is cli.Cli { on as "--on DATE", plan as "--plan" }
+TotalOptions is cli.Cli { on as "--on DATE", limit as "--limit MG", plan as "--plan" }
 
 type Contents = List<Text> where it.size > 0
 
 data BadArgument { message: Text }
+
+// What a command prints, and how it exits once that has been written.
+data Output { text: Text = "", exit: Exit = :done }
 
 fn Dates.period(self) -> Period {
   Period.between(@from, @through) else fail BadArgument { message: "--through is before --from" }
@@ -159,7 +164,7 @@ fn show(folder: Path, name: Str) -> Text {
   report.of_part(name, catalog.part(edit opened, name), catalog.users(edit opened, name))
 }
 
-fn total(folder: Path, spelling: Str, vehicles: [Name], options: TotalOptions) -> Text {
+fn total(folder: Path, spelling: Str, vehicles: [Name], options: TotalOptions) -> Output {
   date = options.on else time.date(Clock.now())
   question = query.Question {
     scope: catalog.Scope { substance: Substance(spelling), day: date.day_number() },
@@ -170,8 +175,15 @@ fn total(folder: Path, spelling: Str, vehicles: [Name], options: TotalOptions) -
 
   var opened = store.open(folder, if options.no_save { :reading } else { :writing })
   answer = query.answer(edit opened, question)
-  text = report.of_answer(spelling, question.scope.day, answer)
-  if options.explain { text + report.of_work(answer.work) } else { text }
+  var output = Output { text: report.of_answer(spelling, question.scope.day, answer) }
+  if options.limit is some(limit) {
+    verdict = verdicts.judge(answer.totals, limit)
+    output.text.add(report.of_verdict(verdict))
+    if not verdict.passes() { output.exit = :not_cleared }
+  }
+
+  if options.explain { output.text.add(report.of_work(answer.work)) }
+  output
 }
 
 fn compact(folder: Path) {
@@ -181,7 +193,7 @@ fn compact(folder: Path) {
 
 // Returns the output, so that it's printed once the store is closed, and a slow reader holds up no
 // other command.
-fn run(folder: Path, command: Command) -> Text {
+fn run(folder: Path, command: Command) -> Output {
   match command {
     :init => store.create(folder)
     :link(assembly, component, quantity, days) => {
@@ -197,18 +209,20 @@ fn run(folder: Path, command: Command) -> Text {
     }
     :withdraw(part, days) => change(folder, [:withdraw(part, days.period())])
     :load(files) => change(folder, files.read())
-    :show(part) => return show(folder, part)
+    :show(part) => return Output { text: show(folder, part) }
     :total(substance, vehicles, options) => return total(folder, substance, vehicles, options)
     :compact => compact(folder)
   }
 
-  ""
+  Output {}
 }
 
 table Exit       | code: u8 {
+  done           | 0
   refused        | 1
   bad_input      | 2
   storage_failed | 3
+  not_cleared    | 4
 }
 
 fn stop(exit: Exit, message: Str) -> u8 {
@@ -233,9 +247,9 @@ fn main() -> u8 {
     }
   }
 
-  io.with_stdout(add => add(output)) catch e {
+  io.with_stdout(add => add(output.text)) catch e {
     return stop(:storage_failed, "the output is incomplete: {e.unquoted()}")
   }
 
-  0
+  output.exit.code
 }

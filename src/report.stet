@@ -5,6 +5,7 @@ import ./declarations { Amounts }
 import ./explain { Reason }
 import ./histories { History }
 import ./query { Answer, VehicleTotal, Work }
+import ./verdicts { Verdict }
 
 // `spelling` is the substance's name as it was typed.
 pub fn of_answer(spelling: Str, day: Day, answer: Answer) -> Text {
@@ -52,6 +53,13 @@ table wording(reason: Reason) -> Str {
   :no_parts_list    => "no parts list on this date"
   :other_dates      => "no declaration on this date"
   :other_substances => "not declared for this substance"
+}
+
+pub fn of_verdict(verdict: Verdict) -> Text {
+  checked = verdict.cleared_count + verdict.not_cleared.size
+  var text = "limit {verdict.limit} mg: {verdict.cleared_count} of {checked} cleared\n"
+  for vehicle in verdict.not_cleared { text.add("  not cleared: {vehicle}\n") }
+  text
 }
 
 pub fn of_work(work: Work) -> Text {

@@ -69,6 +69,13 @@ for shape in wide nested woven; do
     expect_lines 250000 '^  [0-9]* mg: .* x p1999[0-9]$'
   done
 
+  # Every vehicle is under this limit, but none is cleared while its bolts are undeclared.
+  code=0
+  timeout 30 "$PROGRAM" db total lead --limit 9223372036854775807 > out || code=$?
+  [ "$code" = 4 ] || { echo "$shape: expected a limit to exit with 4, but got $code"; exit 1; }
+  expect_lines 1 '^limit 9223372036854775807 mg: 0 of 50000 cleared$'
+  expect_lines 50000 '^  not cleared: v'
+
   # Now there are more undeclared parts than vehicles.
   "$PROGRAM" db load --links badges.csv
   total

@@ -42,6 +42,10 @@ for _ in 1 2; do
 done
 expect_line "p1-0: $lead mg, complete"
 
+# The vehicles are the top level, and the 1,000 assemblies of the next that it doesn't use.
+"$PROGRAM" fleet total lead --on 2027-01-07 --limit 9223372036854775807 > out
+{ cat down; echo 'limit 9223372036854775807 mg: 1200 of 1200 cleared'; } | cmp - out
+
 "$PROGRAM" fleet total mercury --on 2027-01-07 --explain > out
 expect_line "p1-0: $mercury mg, complete"
 grep -q '^plan: worked up' out

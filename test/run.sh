@@ -37,5 +37,15 @@ expect_text err 'would contain itself'
 expect_exit 3 sh -c '"$0" db total lead > /dev/full' "$PROGRAM"
 expect_text err 'the output is incomplete'
 
+# Nor may a verdict that couldn't be written pass for an answer, whether it's a yes or a no.
+expect_exit 0 "$PROGRAM" db declare door lead=3
+expect_exit 0 "$PROGRAM" db total lead --limit 12
+expect_exit 4 "$PROGRAM" db total lead --limit 11
+[ ! -s err ]
+for limit in 11 12; do
+  expect_exit 3 sh -c '"$0" db total lead --limit "$1" > /dev/full' "$PROGRAM" $limit
+  expect_text err 'the output is incomplete'
+done
+
 expect_exit 0 "$PROGRAM" --help
 expect_text out usage
