@@ -229,8 +229,26 @@ fn stop(exit: Exit, message: Str) -> u8 {
   io.report(exit.code, "rollup: {system.unquoted_line(message)}")
 }
 
+// This looks at the arguments themselves, since a request for help leaves them unparsed.
+fn is_limit_given() -> Bool {
+  for argument in Env.args() {
+    if argument == "--" { break }
+    if argument == "--limit" or argument.starts_with("--limit=") { return true }
+  }
+
+  false
+}
+
 fn main() -> u8 {
-  options = cli.read<Options>("rollup", reject_repeats: true) catch e { return cli.report(e) }
+  options = cli.read<Options>("rollup", reject_repeats: true, prints_help: false) catch e {
+    // Help exits with 0, which a script that passed on a vehicle named -h would take for a yes.
+    if e.reason is :help and is_limit_given() {
+      return stop(:bad_input, "--limit can't be given with -h or --help")
+    }
+
+    return cli.report(e)
+  }
+
   output = run(options.folder.path(), options.command) catch failure {
     return match failure {
       changes.Refusal(refusal) => stop(:refused, refusal.describe())

@@ -501,6 +501,18 @@ test "a failure keeps its exit code under a limit, and prints no verdict" with s
   })
 }
 
+test "a request for help can't pass for a cleared check" with scenarios {
+  with_fleet(() => {
+    (help, limit) = (each("-h", "--help"), each("--limit 0", "--limit=0"))
+    for command in ["db total lead {help} {limit}", "db total lead {limit} {help}"] {
+      expect run_command(command) == failure(2, "--limit can't be given with -h or --help")
+    }
+
+    expect succeed("db total {help}").contains("--limit MG")
+    expect succeed("db total {help} -- {limit}") == succeed("db total {help}")
+  })
+}
+
 type SmallLimit = Int where 0 <= it <= 120
 type Asked = bike | bolt | car | door | van | weight
 type AskedParts = List<Asked> where it.size <= 4
