@@ -165,6 +165,31 @@ fn show(folder: Path, name: Str) -> Text {
 }
 
 fn total(folder: Path, spelling: Str, vehicles: [Name], options: TotalOptions) -> Output {
+  // A limit is met just when there are vehicles, and all of them are known to be within it.
+  claim if succeeds {
+    any query.answer(_, _) returned found {
+      is_unmet =
+        options.limit is some(allowed) and not verdicts.all_are_within(found.totals, allowed)
+      result.exit == if is_unmet { Exit.not_cleared } else { Exit.done }
+    }
+  }
+
+  // With a limit or without, the output starts with the whole report.
+  claim if succeeds {
+    any report.of_answer(_, _, _) returned text { result.text.starts_with(text) }
+  }
+
+  // The verdict on those totals comes straight after the report, and only --explain adds more.
+  claim if succeeds and options.limit is some(allowed) {
+    any query.answer(_, _) returned found {
+      any report.of_answer(_, _, reported) returned text {
+        judged = report.of_verdict(verdicts.judge(found.totals, allowed))
+        work = if options.explain { report.of_work(found.work) } else { "" }
+        identical(reported, found) and result.text == text + judged + work
+      }
+    }
+  }
+
   date = options.on else time.date(Clock.now())
   question = query.Question {
     scope: catalog.Scope { substance: Substance(spelling), day: date.day_number() },
@@ -240,6 +265,11 @@ fn is_limit_given() -> Bool {
 }
 
 fn main() -> u8 {
+  // A total exits with 0 only if that was its answer, and all of its text has been written.
+  claim every total returned answer {
+    if result == 0 { answer.exit is :done and io.printed() == answer.text.bytes }
+  }
+
   options = cli.read<Options>("rollup", reject_repeats: true, prints_help: false) catch e {
     // Help exits with 0, which a script that passed on a vehicle named -h would take for a yes.
     if e.reason is :help and is_limit_given() {

@@ -6,8 +6,12 @@ import ./rollup { Milligrams }
 // `not_cleared` is in the report's order, with a vehicle as often as the report has it.
 pub data Verdict { limit: Milligrams, cleared_count: Size, not_cleared: List<Text> }
 
-pub spec fn is_known_to_be_within(total: VehicleTotal, limit: Int) -> Bool {
+spec fn is_known_to_be_within(total: VehicleTotal, limit: Int) -> Bool {
   total.undeclared_pieces.value() == 0 and total.milligrams.value() <= limit
+}
+
+pub spec fn all_are_within(totals: [VehicleTotal], limit: Int) -> Bool {
+  totals.size > 0 and every total in totals { is_known_to_be_within(total, limit) }
 }
 
 // An incomplete total is only a lower bound, so it can't show that a vehicle is within any limit.
@@ -21,8 +25,7 @@ pub fn judge(totals: [VehicleTotal], limit: Milligrams) -> Verdict {
   claim result.limit == limit and result.cleared_count + result.not_cleared.size == totals.size
   claim result.not_cleared
     == totals.filter(total => not is_known_to_be_within(total, limit)).map(total => total.vehicle)
-  claim result.passes()
-    == (totals.size > 0 and every total in totals { is_known_to_be_within(total, limit) })
+  claim result.passes() == all_are_within(totals, limit)
 
   // Nothing is released that could be over the limit, whatever its unknown pieces turn out to hold.
   claim every total in totals {
