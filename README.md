@@ -35,13 +35,36 @@ Build it with `stet build`, which writes tmp/main. Here that's called `rollup`.
 | `declare PART SUBSTANCE=MG...` | Replaces a basic part's whole declaration, on the same terms. For a clean part, give a 0, as in `lead=0`. With `--partial`, it sets only the substances named |
 | `withdraw PART` | Removes the part's declarations, whole or partial, on the same terms |
 | `load --links FILE --declarations FILE` | Reads either CSV file or both, as one change. Links have the columns `assembly,component,quantity,from,through`, and declarations have `part,substance,milligrams`, with both `from,through` or neither. An empty date is open. With `--partial`, the declarations set only the substances named |
-| `total SUBSTANCE [VEHICLE...]` | Totals the named parts, or all vehicles, `--on` a date or today in UTC. It also takes `--paths N` (5 by default), `--plan down` or `up`, `--no-save` and `--explain` |
+| `total SUBSTANCE [VEHICLE...]` | Totals the named parts, or all vehicles, `--on` a date or today in UTC. It also takes `--paths N` (5 by default), `--limit MG`, `--plan down` or `up`, `--no-save` and `--explain` |
 | `show PART` | Prints a part's declarations or components, and where it's used |
 | `compact` | Merges the store's files, checks every row, and discards the saved levels |
 
-It exits with 1 if a change is refused or a part is unknown, 2 for bad arguments or input, and 3 if
-the store or the output fails. An incomplete total is still an answer, and exits with 0. If a file of
-saved levels is damaged, missing or unreadable, the error says so, and `compact` puts it right.
+It exits with 1 if a change is refused or a part is unknown, 2 for bad arguments or input, 3 if the
+store or the output fails, and 4 if a check against `--limit` says no. Without `--limit`, an incomplete
+total is still an answer, and exits with 0. If a file of saved levels is damaged, missing or unreadable,
+the error says so, and `compact` puts it right.
+
+**To check the vehicles against a limit,** give `--limit` in whole milligrams, from 0 to 2^63 - 1. The
+verdict follows the report. The command exits with 0 if there's at least one vehicle and all are
+cleared, and otherwise with 4, which puts no error on standard error.
+
+    $ rollup fleet total lead car door --on 2027-01-07 --paths 0 --limit 35
+    lead on 2027-01-07
+    car: 102 mg, complete
+    door: 18 mg, complete
+    limit 35 mg: 1 of 2 cleared
+      not cleared: car
+    $ echo $?
+    4
+
+A vehicle, or a part that's named, is *cleared* if its total is complete and no more than the limit.
+**An INCOMPLETE vehicle is never cleared,** however low its total, since its unknown parts could hold
+any amount. With no names, only the date's vehicles are checked, which leaves out one whose parts list
+has run out. Name a vehicle to be sure that it's checked.
+
+**A mistyped substance can be cleared.** No part contains `laed`, so `total laed --limit 0` clears every
+vehicle whose parts all have whole declarations, and can exit with 0. The report has a note about the
+spelling, but that changes no verdict, since a banned substance should be in no part either.
 
 **To record a supplier's change,** declare all of the new contents `--from` its first day. The totals
 for earlier days stay as they were. A declaration is *whole* by default: on its days it replaces
@@ -112,6 +135,12 @@ Proved, for every input, of the calls that don't panic:
 - **"complete".** The report has a line for each total, which says "complete" just when none of those
   paths ends at a part that the planner found to be unknown, or at a saved one that was incomplete.
   Otherwise it says "INCOMPLETE". The numbers as printed, and the rest of the text, are only tested.
+- **Limits.** A vehicle is cleared just when its total is complete and no more than the limit, and the
+  verdict lists the others in the report's order. A total with `--limit` exits with 0 only if there's a
+  vehicle, all are cleared, and the whole output was written. That output is the report, then the
+  verdict on the same totals, and then any line of `--explain`. The verdict's wording, reading the
+  limit from the arguments, and refusing `--help` beside it are only tested. So is getting the same
+  report from a run without the limit.
 - **Cycles.** A change or a whole load is never committed if it would make a new cycle, on any day.
   One that's refused for a cycle really would leave that cycle on that day. Both start from the
   changes and from what the store says uses each part, and rest on the two checks of the search
@@ -150,6 +179,8 @@ Only tested:
 - On random changes: that no total alters on another day, nor another substance's after a partial
   declaration, that equal periods are joined, and that a day finds just its own rows in an index. On
   random rows: which of them a file of declarations refuses.
+- With random limits and parts: that a limit adds to the output just the verdict that a reader of the
+  report would reach, and exits accordingly.
 - With random spellings among near misses: that each milligram counts once, whichever spelling is
   typed, in both directions and from saved levels.
 - In simulation: that a change is whole or absent after a kill, a power cut or a failing disk, that
