@@ -127,41 +127,47 @@ most of the parts in an existing store, a rare substance can take 0.25 s until t
 load, and the parts that a query reaches, have to fit in memory.
 
 ## What's proved, and what isn't
-Proved, for every input, of the calls that don't panic:
+Proved, for every input, unless the program panics:
 - **Totals.** Each vehicle's total is the sum over every path through the parts and links that the
-  planner found, with the quantities multiplied along each. That covers sorting them into levels,
-  evaluating them, and giving each named vehicle its own result. A saved part is taken at its saved
-  value, and encoding a summary to save it loses nothing. Finding the parts and links is only tested.
-- **"complete".** The report has a line for each total, which says "complete" just when none of those
-  paths ends at a part that the planner found to be unknown, or at a saved one that was incomplete.
-  Otherwise it says "INCOMPLETE". The numbers as printed, and the rest of the text, are only tested.
-- **Limits.** A vehicle is cleared just when its total is complete and no more than the limit, and the
-  verdict lists the others in the report's order. A total with `--limit` exits with 0 only if there's a
-  vehicle, all are cleared, and the whole output was written. That output is the report, then the
-  verdict on the same totals, and then any line of `--explain`. The verdict's wording, reading the
-  limit from the arguments, and refusing `--help` beside it are only tested. So is getting the same
-  report from a run without the limit.
+  planner found, with the quantities multiplied along each. A part that an earlier query saved is taken
+  at its saved value, and encoding that value loses nothing.
+- **"complete".** The report has a line for each total. It says "complete" just when none of those
+  paths ends at a part that was found to be unknown, or was saved as incomplete. Otherwise it says
+  "INCOMPLETE".
+- **Limits.** A vehicle is cleared just when its total is complete and no more than the limit. A check
+  exits with 0 only if the report has a vehicle, all that it has are cleared, and the whole output was
+  written. That output is the report, then the verdict on the same totals, and then any line of
+  `--explain`. Refusing `--help` beside a limit, and getting the same report without one, are only
+  tested.
 - **Cycles.** A change or a whole load is never committed if it would make a new cycle, on any day.
-  One that's refused for a cycle really would leave that cycle on that day. Both start from the
-  changes and from what the store says uses each part, and rest on the two checks of the search
-  below. That the committed rows hold just those changes, and read back, is only tested.
-- **Links.** Setting a quantity for some dates gives it on just those days, and leaves the others
-  alone. That it's the quantity that was typed or loaded is only tested.
+  One that's refused for a cycle really would leave that cycle on that day. Both take the store's word
+  for what uses each part, and rest on the two checks of the search below.
+- **Links.** Setting a link's quantity for some dates gives it on just those days, and leaves the
+  others alone.
 - **Declarations.** Declaring or withdrawing for some dates changes a part's declaration on just those
   days. A whole declaration replaces what a day had. A partial one replaces every spelling of the
   substances that it names, keeps all other amounts, and leaves a whole day whole and a partial one
-  partial. That the dates and amounts are those that were typed or loaded is only tested.
-- **Known amounts.** When the planner reads a basic part's own row, its amount is known just when the
-  day's declaration is whole or names the substance. It's then the exact sum under the names that
-  match. Otherwise it's unknown, and never 0 mg, and so is an assembly with no component on the day.
-  Which names match is only tested. The walk up starts from the indexes instead. A declared part's rows
-  include one there for each name and period with more than 0 mg. What a dated row holds, the index of
-  unknown parts, and finding and adding up the rows are only tested.
-- **The store.** Commands commit only through the one function that searches for cycles. It commits
-  once, and succeeds only after a durable save of a manifest that lists no saved levels. A commit
-  writes its new file before that, and clears away old files only afterward. A lookup or a scan fails
-  if a block that it reads does. Files are only reached through an open folder, and never by their
-  paths. The locking, that the new file is synced, and what a crash leaves are only tested.
+  partial.
+- **Known amounts, when working down.** A basic part's amount is known just when the day's declaration
+  is whole or names the substance. It's then the exact sum of what's declared under the substance's
+  spellings. Otherwise it's unknown, and never 0 mg, and so is an assembly with no component on the day.
+  The planner may work up instead, from the indexes. There it's only proved that each amount over 0 mg
+  gets an index entry. That it finds the same amounts and unknown parts is only tested.
+- **The store.** Links and declarations are only committed by way of the search for cycles. A change
+  is one commit, which writes its new file, durably saves the list of the store's files, and only then
+  clears away old ones. That list has no saved levels, so none outlives a change. A lookup never skips a
+  block that it can't read. The store's files are only reached through the folder that was opened, even
+  if it has since been moved.
+
+Those proofs don't reach from end to end. These steps between them are only tested:
+- **Reading the input:** that the parts, substance, dates, quantities, amounts, limit and `--partial`
+  that are used are those that were typed or loaded, and which names mean one substance.
+- **Storing it:** that each change is applied to the right parts, is synced and reads back, and that
+  no data is lost to `compact`, to merging files, to a crash or to commands that run at the same time.
+- **Finding it:** that a report or a check with no names has every vehicle, and that the planner finds
+  all of their parts and links, and the right saved levels.
+- **Printing it:** the numbers, the order of the lines and the rest of the text, including the verdict's
+  counts and its list of vehicles.
 
 Checked on every call, with a panic if the check fails:
 - The search for cycles uses a library to rank the parts and to pick out a ring. It checks that no
@@ -171,7 +177,7 @@ Checked on every call, with a panic if the check fails:
 
 The checksums of the manifest and of each block are checked as they're read, and a bad one is an error.
 
-Only tested:
+Only tested, and how:
 - Against a model that follows every path, on single changes and whole loads: the stored rows and
   indexes, each refusal and its reason, whether anything changed, finding the right parts and links in
   both directions, reusing saved levels, the heaviest paths, and which declarations are missing and
