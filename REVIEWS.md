@@ -69,3 +69,86 @@ Each of these follows README.md or NOTES.md, but could hurt.
 - Size: 300,000 vehicles that share two parts, ten years of daily links and declarations, 1,000 levels
   of the largest quantity, 100,000 substances in one part, and parts that swap places on 50 dates.
   No command took over 3 s.
+
+## 2027-01-07, at 92972a7
+A second review of the same code, which looked where the first didn't. It found three more bugs. Bugs 1
+and 2 are still open. As above, each example starts from `rollup s init`.
+
+### Bug 3: a change never gets its turn while `--no-save` queries overlap
+Load a car that uses the 100,000 parts `p0`, `p1`, …, each declared with `zinc=1`. By itself, a total
+then takes 0.2 s, and a `declare` 0.005 s.
+
+    $ for i in 1 2 3 4; do
+    >   bash -c 'while [ $SECONDS -lt 150 ]; do rollup s total zinc --no-save >/dev/null; done' &
+    > done
+    $ sleep 2; rollup s declare p0 lead=5000 &
+    $ sleep 60; rollup s total lead --no-save --limit 0
+
+**The right answer:** "Commands on one store wait their turn" (NOTES.md). So the `declare` waits for the
+queries that are under way, which takes under a second, and the check a minute later exits with 4.
+Running queries side by side is what `--no-save` is for.
+
+**What it did:** the `declare` took 148 s, and got in only once all four loops had ended. Every query
+that started after it went ahead of it, so the check cleared the car and exited with 0. With loops of
+40 s on another store, it took 38.5 s. While it waits, it advises ending the run that has the lock, and
+speaks of WASI and a `.saving~` file.
+
+### Bug 4: a name that ends with some invisible characters is stored, and its lead isn't counted
+The second `lead` ends with U+FE0F, a variation selector, which prints as nothing.
+
+    $ rollup s link car bolt 10
+    $ rollup s link car weight 1
+    $ rollup s declare bolt lead=3
+    $ rollup s declare weight $'lead\xef\xb8\x8f=5000'
+    $ rollup s total lead --limit 30
+
+**The right answer:** that `declare` is refused with 2, and the weight stays undeclared. No name can
+"start or end with a space of any kind or another invisible character" (NOTES.md), and U+200B, U+00AD,
+U+2060 and U+FEFF are refused there.
+
+**What it did:** it stored the name, and `show weight` seems to say `contains 5000 mg of lead`. The check
+printed `car: 30 mg, complete` with no note, and exited with 0. A CSV file does the same. U+034F, U+115F,
+U+1160, U+17B4, U+180B, U+2800, U+3164, U+FE0E, U+FFA0 and U+E0100 are accepted too.
+
+### Bug 5: two fleets that each total in 0.2 s take two minutes together
+In one, many vehicles share a platform that has one undeclared part. In the other, one vehicle's
+assemblies share a kit of undeclared parts. This needs both shapes at a large size, so it's the least
+likely of the three. It has 120,000 links.
+
+    print("assembly,component,quantity,from,through")
+    for i in range(20000):
+      print(f"v{i},platform,1,,\nplatform,a{i},1,,\na{i},bolt,1,,")
+      print(f"new,b{i},1,,\nb{i},kit,1,,\nkit,u{i},1,,")
+
+**The right answer:** after `load --links`, `total lead` takes under a second. The fleets have no part in
+common, and README.md says that a large fleet doesn't repeat the work on what it shares.
+
+**What it did:** it took 128 s to print 1.8 MB, and 29 s at half the size. In the same store,
+`total lead new` took 0.1 s, and naming all of the other 20,000 vehicles took 0.2 s.
+
+### For the owner to decide
+- **Ditto marks in an ignored column drop rows without a word.** The rows `car,nut,10,,,"` and
+  `car,weight,1,,,"` are one row in CSV, with a note of two lines. The load exits with 0, and the car has
+  no weight. In a file of declarations, the lost substance counts as 0 mg, and `--limit 0` cleared the
+  car. Should a cell that spans lines get a warning?
+- **A report of many missing declarations takes seven times its size in memory.** 3,000 vehicles that
+  share 5,000 undeclared parts, as when only the links have been loaded, print 585 MB and take 4.3 GB,
+  even with `--paths 0 --limit 5`. Should there be a way to shorten those lists?
+- **A link with thousands of separate periods loads slowly.** A million rows, for 274 links whose
+  quantity changes daily for ten years, took 20 s, and 60 s to load again. Weekly changes took 5 s and
+  10 s. Is such data expected?
+- **One caller's umask decides who can read the store.** After a `declare` under `umask 077`, a store
+  whose files were all 0644 has a file of data that's 0600. Should new files take the manifest's mode?
+  What another user then sees wasn't tried.
+
+### What else was tried, with no bug found
+- 150 random stores that were written by the builds of 6d8188c, 03a3f51 and 8c69c4c, and then changed by
+  this one. They had saved levels, two spellings in a declaration, and names that are now refused. All
+  7,566 totals matched a separate model, in both directions.
+- About 1,500 runs of `load`, `total`, `compact` and `init`, each with one system call on a file made to
+  fail or to kill the program. A load was whole or absent, and whole if it exited with 0. No total was
+  wrong. Exit codes held with standard error full or closed, and a total answered under `ulimit -f 0`.
+- Every white space character between a substance's words, with both plans. About 40 odd CSV files,
+  such as those with lone CRs, stray quotes, `#` or a repeated header, and 40 odd command lines.
+- Size: 624,000 random links in six levels with 1% of the basic parts undeclared, the same with 1,000
+  pairs that swap places, `--paths 100000`, and 960,000 rows of quarterly declarations. None took 3 s.
