@@ -240,6 +240,18 @@ test "both files are loaded, or nothing is" with scenarios {
   })
 }
 
+test "dates under other headings are refused, and don't wipe a part's history" with scenarios {
+  with_car(() => {
+    before = succeed("db total lead --on 2027-01-07")
+    (from, through) = each(("From", "Through"), (" from", " through"), ("valid from", "valid to"))
+    write_file("dated", "part,substance,milligrams,{from},{through}\nbolt,lead,0,2028-01-01,\n")
+    advice = "Remove it, or have columns named from and through"
+    expect run_command("db load --links links --declarations dated {each("", "--partial")}")
+      == failure(2, "dated, line 1: the column \"{from}\" might hold dates. {advice}")
+    expect succeed("db total lead --on 2027-01-07") == before
+  })
+}
+
 test "one substance's answers are loaded over dated declarations" with scenarios {
   scenarios.run(main, autostart: false, () => {
     write_file(
