@@ -98,6 +98,39 @@ test "declarations have both date columns once, or neither" {
   panic("the header is refused")
 }
 
+type OtherHeading = Text where it != "from" and it != "through"
+type Heading = from | through | other(OtherHeading)
+
+fn Heading.written(self) -> Text {
+  match self {
+    :from => "from"
+    :through => "through"
+    :other(text) => "\"{text.replace("\"", "\"\"")}\""
+  }
+}
+
+test "a row is never loaded without its dates, whatever they're headed and wherever they are" (
+  first: Heading,
+  last: Heading,
+  position: Digit,
+  kind: Kind,
+) {
+  var headings: List<Text> = ["part", "substance", "milligrams"]
+  var cells: List<Text> = ["bolt", "lead", "0"]
+  for (heading, date) in [(last, "1970-01-02"), (first, "1970-01-02")] {
+    headings.insert(position % 4, heading.written())
+    cells.insert(position % 4, date)
+  }
+
+  text = "{headings.join(",")}\n{cells.join(",")}\n"
+  if (first, last) is (:from, :through) | (:through, :from) {
+    expect declarations(text, kind)
+      == declarations(dated_header + "bolt,lead,0,1970-01-02,1970-01-02", kind)
+  } else {
+    expect declarations(text, kind) fails BadRow { .. }
+  }
+}
+
 test "a declaration's bad dates are refused with their line" {
   dates = each("1970-01-02,1970-01-01", "1970-02-30,", ",soon")
   expect declarations(dated_header + "bolt,lead,3,{dates}\n") fails BadRow { line: 2, .. }
