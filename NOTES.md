@@ -24,6 +24,7 @@ None.
 11. With `--limit`, the command exits with 0 only if the printed verdict clears every vehicle in the
     report.
 12. A limit changes nothing in the report above the verdict.
+13. A load that's refused stores nothing, from either file.
 
 ## Other rules
 - `declare` and `withdraw` change just their days, and `withdraw` removes both kinds of declaration. A
@@ -57,7 +58,8 @@ None.
   to any that touch it and have the same quantity.
 - In a CSV file, two rows for the same link on the same day are refused, and so are two for the same
   part and substance on the same day. Every column has to be there once, and other columns are ignored.
-  A file of declarations may leave out `from` and `through` together, and is then for all dates.
+  A file of declarations may leave out `from` and `through` together, and is then for all dates. It can
+  then have no other column, not even one with no heading, as a comma at the end of each line makes.
 - In a CSV file, an empty date is open, a quantity of 0 ends the link for its days, and an empty amount
   is refused. Links are applied before declarations, and cycles are judged on the result of the whole
   load.

@@ -101,6 +101,12 @@ A part that's declared only for other dates is listed with "no declaration on th
 have two rows for one part and substance that share a day. Without `--partial`, a part's rows with the
 same dates are one whole declaration, and its rows with different dates can't share a day.
 
+**Dates have to be headed exactly `from` and `through`.** A file of declarations that has neither is for
+all dates, and may have only its three columns. Any other column might hold dates, as `From` or
+`valid to` would, so the load is refused with 2. Remove that column, or add `from` and `through`, which
+can be empty. A file that has both has its other columns ignored, and so does a file of links. So this
+can't catch dates that are in another column of such a file, or a file whose dates were left out.
+
 **Two names mean one substance** if they differ only in the case of the letters A to Z, or in how their
 words are spaced: any run of white space, no-break spaces included, counts as one space. So `Co` and
 `CO` are one. Nothing else is matched. `Pb`, `lead oxide` and `leadoxide` are three substances, and none

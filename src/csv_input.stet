@@ -143,6 +143,12 @@ fn check_columns<T: csv.Csv>(names: [Text], optional: [Str]) {
       else => fail BadRow { line: 1, message: "two columns are named {column}" }
     }
   }
+
+  // Where the date columns are left out, any other column might be one of them by another name.
+  if optional.is_empty() or has_optional { return }
+  other = names.first_where(name => not csv.column_names<T>().has(name)) else return
+  advice = "Remove it, or have columns named {optional.join(" and ")}"
+  fail BadRow { line: 1, message: "the column \"{other}\" might hold dates. {advice}" }
 }
 
 fn malformed(reader: csv.LineReader, kind: csv.ErrorKind) -> BadRow {

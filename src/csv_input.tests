@@ -39,8 +39,24 @@ test "a row that overlaps any earlier one for its link is refused" {
 }
 
 test "columns can come in any order, among others, as a spreadsheet saves them" {
-  expect declarations("\u{feff}milligrams,supplier,substance,part\r\n3,Acme,lead,bolt\r\n")
-    == [lead("bolt", 3)]
+  text = each(
+    "\u{feff}milligrams,substance,part\r\n3,lead,bolt\r\n",
+    "\u{feff}milligrams,through,supplier,substance,part,from\r\n3,,Acme,lead,bolt,\r\n",
+  )
+  expect declarations(text) == [lead("bolt", 3)]
+}
+
+test "without date columns, the first other column is refused, even with no name or no rows" {
+  (header, other) = each(
+    ("supplier,part,substance,milligrams,note", "supplier"),
+    ("part,substance,milligrams,", ""),
+  )
+  _ = declarations(header) catch row {
+    expect row.line == 1 and row.message.starts_with("the column \"{other}\" might hold dates")
+    return
+  }
+
+  panic("the header is refused")
 }
 
 test "a blank or repeated amount is refused, and not taken for 0" {
@@ -67,7 +83,7 @@ test "other columns are ignored even if two have one name, but a needed one can'
 }
 
 test "a quoted cell can have several lines, but a file that ends inside one is refused" {
-  text = "part,substance,milligrams,note\nbolt,lead,3,\"see\npin,lead,4,"
+  text = "part,substance,milligrams,from,through,note\nbolt,lead,3,,,\"see\npin,lead,4,,,"
   expect declarations(text + "\"") == [lead("bolt", 3)]
   expect declarations(text) fails BadRow { line: 2, .. }
 }
