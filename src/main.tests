@@ -252,6 +252,22 @@ test "dates under other headings are refused, and don't wipe a part's history" w
   })
 }
 
+test "ditto marks are refused, and don't drop rows from either kind of file" with scenarios {
+  with_car(() => {
+    before = succeed("db total lead --on 2027-01-07")
+    (name, columns, rows) = each(
+      ("links", "assembly,component,quantity", ["car,nut,1", "car,pin,10", "car,weight,1"]),
+      ("declarations", "part,substance,milligrams", ["nut,zinc,1", "pin,zinc,2", "pin,lead,5000"]),
+    )
+    header = "{columns},from,through,note"
+    write_file(name, "{header}\n{rows[0]},,,plated\n{rows[1]},,,\"\n{rows[2]},,,\"\n")
+    problem = "a lone quote, such as a ditto mark, would make the next lines part of its cell"
+    expect run_command("db load --links links --declarations declarations")
+      == failure(2, "{name}, line 3: {problem}")
+    expect succeed("db total lead --on 2027-01-07") == before
+  })
+}
+
 test "one substance's answers are loaded over dated declarations" with scenarios {
   scenarios.run(main, autostart: false, () => {
     write_file(
