@@ -88,6 +88,60 @@ test "a quoted cell can have several lines, but a file that ends inside one is r
   expect declarations(text) fails BadRow { line: 2, .. }
 }
 
+table Mark | written: Str {
+  letter   | "a"
+  space    | " "
+  comma    | ","
+  quote    | "\"\""
+  line_end | "\n"
+}
+
+// What someone might type in a column that's ignored.
+type Note = blank | ditto | quoted(List<Mark>)
+
+fn Note.cell(self) -> Text {
+  match self {
+    :blank => ""
+    :ditto => "\""
+    :quoted(marks) => "\"{marks.map(mark => Text(mark.written)).join("")}\""
+  }
+}
+
+fn Note.may_be_ditto(self) -> Bool {
+  self is :ditto
+    or (self is :quoted(marks) and marks.has(:line_end) and marks[0] is :comma | :line_end)
+}
+
+// Each row has a note at both ends, and so does the header.
+test "every row is loaded, or else the first note that may be a ditto mark is refused" (
+  headings: (Note, Note),
+  notes: List<(Note, Note)>,
+  is_links: Bool,
+  has_crs: Bool,
+) {
+  columns = if is_links { "assembly,component,quantity" } else { "part,substance,milligrams" }
+  var text = "", wanted = List<Change>(), refused_line: Int? = none
+  for at, (first, last) in [headings] + notes {
+    cells = if at == 0 { "{columns},from,through" } else { "p{at},lead,1,," }
+    for (note, rest) in [(first, ",{cells},"), (last, "\n")] {
+      if refused_line is none and note.may_be_ditto() { refused_line = text.count("\n") + 1 }
+      text.add(note.cell() + rest)
+    }
+
+    if at > 0 {
+      wanted.push(if is_links { link("p{at}", "lead", 1) } else { lead("p{at}", 1) })
+    }
+  }
+
+  if has_crs { text = text.replace("\n", "\r\n") }
+  found = (if is_links { links(text) } else { declarations(text) }) catch row {
+    expect row.line == refused_line
+    return
+  }
+
+  expect found == wanted and refused_line is none
+}
+
 const dated_header = "part,substance,milligrams,from,through\n"
 
 test "a part's rows with the same dates make one declaration" {
