@@ -60,6 +60,8 @@ None.
   part and substance on the same day. Every column has to be there once, and other columns are ignored.
   A file of declarations may leave out `from` and `through` together, and is then for all dates. It can
   then have no other column, not even one with no heading, as a comma at the end of each line makes.
+- A cell that spans lines and starts with a comma or a line break is refused as a ditto mark, even if
+  it's a heading, or a note that was meant that way.
 - In a CSV file, an empty date is open, a quantity of 0 ends the link for its days, and an empty amount
   is refused. Links are applied before declarations, and cycles are judged on the result of the whole
   load.

@@ -107,6 +107,12 @@ all dates, and may have only its three columns. Any other column might hold date
 can be empty. A file that has both has its other columns ignored, and so does a file of links. So this
 can't catch dates that are in another column of such a file, or a file whose dates were left out.
 
+**Don't use ditto marks.** In CSV a `"` opens a cell that runs to the next one, and takes in the rows
+between them. So in either kind of file, a cell that spans lines is refused with 2 if its opening quote
+is followed directly by a comma or the end of the line. The error gives the line where it opens. Other
+notes of several lines load. So this can't catch a stray quote that has anything else after it, even a
+space. If `"see above` ends one row and `6"` ends a later one, the later row and any between are lost.
+
 **Two names mean one substance** if they differ only in the case of the letters A to Z, or in how their
 words are spaced: any run of white space, no-break spaces included, counts as one space. So `Co` and
 `CO` are one. Nothing else is matched. `Pb`, `lead oxide` and `leadoxide` are three substances, and none

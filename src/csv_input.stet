@@ -111,9 +111,14 @@ fn each_row<T: csv.Csv + Owned>(text: Str, optional: [Str], visit: fn(T, Int) fa
   var reader =
     csv.named_line_reader_with(csv.Options { header_rules, max_row_bytes: Size.max_items() })
   var is_header_checked = false
-  for line in text.lines() {
+  for at, line in text.lines() {
     outcome = reader.add_line(line)
     if outcome is :invalid(kind) { fail malformed(reader, kind) }
+    if reader.is_mid_row() and opens_with_lone_quote(line) {
+      message = "a lone quote, such as a ditto mark, would make the next lines part of its cell"
+      fail BadRow { line: at + 1, message }
+    }
+
     if not is_header_checked and not reader.names.is_empty() {
       check_columns<T>(reader.names, optional)
       is_header_checked = true
@@ -129,6 +134,19 @@ fn each_row<T: csv.Csv + Owned>(text: Str, optional: [Str], visit: fn(T, Int) fa
 
   if reader.end() is :invalid(kind) { fail malformed(reader, kind) }
   check_columns<T>(reader.names, optional)  // An empty file has none.
+}
+
+// Given a line that ends inside a quoted cell, whether that cell opens on it, with a quote that was
+// probably meant to be a cell by itself.
+fn opens_with_lone_quote(line: [u8]) -> Bool {
+  // The cell's own quotes are doubled, so the last one that has no partner opens it.
+  var rest = line
+  while rest.find_last('"') is some(at) {
+    if at == 0 or rest[at - 1] != '"' { return line.get(at + 1) is none | some(',') }
+    rest = rest[..at - 1]
+  }
+
+  false
 }
 
 // Every column has to be there, since a misspelled date column would otherwise put its rows in

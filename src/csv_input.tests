@@ -120,9 +120,13 @@ test "every row is loaded, or else the first note that may be a ditto mark is re
   has_crs: Bool,
 ) {
   columns = if is_links { "assembly,component,quantity" } else { "part,substance,milligrams" }
-  var text = "", wanted = List<Change>(), refused_line: Int? = none
+  var text = "", wanted = List<Change>(), refused_line: Int? = none, is_line_known = true
   for at, (first, last) in [headings] + notes {
     cells = if at == 0 { "{columns},from,through" } else { "p{at},lead,1,," }
+
+    // A quote on the same line closes this ditto mark, so the error may be for a later line.
+    if refused_line is none and first is :ditto and last is :quoted(_) { is_line_known = false }
+
     for (note, rest) in [(first, ",{cells},"), (last, "\n")] {
       if refused_line is none and note.may_be_ditto() { refused_line = text.count("\n") + 1 }
       text.add(note.cell() + rest)
@@ -135,7 +139,8 @@ test "every row is loaded, or else the first note that may be a ditto mark is re
 
   if has_crs { text = text.replace("\n", "\r\n") }
   found = (if is_links { links(text) } else { declarations(text) }) catch row {
-    expect row.line == refused_line
+    expect refused_line is some(line)
+      and (row.line == line or (row.line > line and not is_line_known))
     return
   }
 
