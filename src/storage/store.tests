@@ -1,4 +1,6 @@
+import sim
 import system { FakeDisk }
+import tasks
 
 with Fs, Disk, FileInfo, FileControl = FakeDisk.new()
 
@@ -160,6 +162,47 @@ test "readers share the store" {
   put("a")
   var first = open("db", :reading), second = open("db", :reading)
   expect first.get("a") is not none and second.get("a") is not none
+}
+
+type Tenths = Int where 1 <= it <= 6
+
+// Someone who opens the store `gap` after the visitor before, and keeps it open for `stay`.
+data Visitor { access: Access, gap: Tenths, stay: Tenths }
+type Visitors = List<Visitor> where it.size <= 7
+
+// These count from the start of the test.
+data Visit { arrived: Duration, entered: Duration, left: Duration }
+
+fn visit(visitor: Visitor, start: MonotonicTime, arrived: Duration) -> Visit {
+  _ = tasks.sleep(arrived)
+  _store = open("db", visitor.access)
+  entered = Clock.monotonic() - start
+  _ = tasks.sleep(100ms * visitor.stay)
+  Visit { arrived, entered, left: Clock.monotonic() - start }
+}
+
+test "everyone waits for just those who came earlier, and a reader only for writers" (
+  visitors: Visitors,
+  is_older_store: Bool,
+) {
+  sim.set_max_delay(0ms)  // Then all of the time that's measured is spent waiting for others.
+  create("db")
+  if is_older_store { Fs.files.retain((name, _) => name == "db/manifest") }
+
+  start = Clock.monotonic()
+  visits = tasks.map_index(visitors.size, at => {
+    visit(visitors[at], start, 100ms * visitors[..=at].sum(visitor => visitor.gap))
+  })
+
+  for at, own in visits {
+    var turn = own.arrived
+    for earlier in 0..at {
+      if visitors[at].access is :reading and visitors[earlier].access is :reading { continue }
+      turn = max(turn, visits[earlier].left)
+    }
+
+    expect turn <= own.entered < turn + 50ms
+  }
 }
 
 fn commit_twice(first_failure: Int, second_failure: Int) -> List<Text> {
