@@ -25,6 +25,7 @@ None.
     report.
 12. A limit changes nothing in the report above the verdict.
 13. A load that's refused stores nothing, from either file.
+14. Queries can't keep a change waiting without end, and commands on one store act as if they took turns.
 
 ## Other rules
 - `declare` and `withdraw` change just their days, and `withdraw` removes both kinds of declaration. A
@@ -90,7 +91,12 @@ None.
   saved levels. The exit code is still 3.
 - If levels can't be saved, as on a full disk, the query warns and still answers. If that's because
   earlier levels can't be read, the warning names `compact` too.
-- Commands on one store wait their turn. Only `show` and `total --no-save` run alongside each other.
+- Commands on one store are served in the order in which they ask, which a load does once it has read
+  its files. Only `show` and `total --no-save` run alongside each other. A command that's killed gives up
+  its place, but one that's suspended keeps it. One that has waited for 10 s says so on standard error.
+- The order is kept with locks on the store's empty file `queue`. An older store gets it from its first
+  command that may write. A command that can't use that file, as when its user may not write to it,
+  warns and still works, but may then be served out of turn. So may an older build, or `flock`.
 - If a store's folder is moved or replaced, a command that has already started stays with the old
   folder. To copy the files of a store that's in use, hold its lock, as `flock STORE cp …` does.
 - `init` keeps the data of an existing store, and refuses a folder that has other files in it. A file

@@ -125,6 +125,9 @@ spellings for one part and day, in one `declare` or one file, are refused.
   indexed as it was spelled, and a query finds its spellings there a character at a time. Dated
   amounts, and the days when a part lacks a whole declaration, are indexed by period, so a query reads
   only those for its date.
+- **Commands take turns** in order of arrival, so queries that come later never hold up a change. Only
+  `show` and `total --no-save` run side by side. The order is kept with locks on the store's empty file
+  `queue`, so everyone who changes the store should be allowed to write to that.
 - **The planner** walks down from the vehicles and up from the substance by turns, and keeps the walk
   that finishes first. The walk up starts from the parts whose amounts are unknown too.
 - **The executor** evaluates each part once, from the lowest level up, with integers of any size. It

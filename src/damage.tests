@@ -29,7 +29,7 @@ fn set_up() {
   var db = store_with(first)
   _ = changes.apply(edit db, [lead(part_name(17), 100), withdraw(part_name(18))])
   _ = query.answer(edit db, Question { scope, vehicles: ["door"], direction: :down })
-  expect io.list_names("db") == ["manifest", "run-0", "run-1", "run-2"]
+  expect io.list_names("db") == ["manifest", "queue", "run-0", "run-1", "run-2"]
 }
 
 fn totals(direction: Direction) -> List<VehicleTotal> {

@@ -39,13 +39,16 @@ claim never uses files except [
   io.Folder.open_to_read,
   io.Folder.open_to_edit,
   io.Folder.lock,
+  io.Folder.exists,
   io.Folder.list_names,
   io.Folder.open,
+  io.Folder.open_to_write,
   io.Folder.save,
   io.Folder.save_with,
   io.Folder.remove,
   io.File.read_all,
   io.File.read_exact,
+  system.Disk.lock,
 ]
 
 // Keeps parts lists and suppliers' declarations, and totals a substance for each vehicle.

@@ -9,6 +9,7 @@ import file_trees
 import io
 import ./merge
 import ./runs { Damaged, Row, Run }
+import ./turns
 
 const manifest_name = "manifest"
 const run_prefix = "run-"
@@ -61,7 +62,7 @@ pub type Store {
 // Makes an empty store. If there's one already, it keeps its data.
 pub fn create(path: Path) {
   folder = io.Folder.open_or_create(path)
-  _lock = folder.lock()
+  _lock = wait_for_turn(folder, :writing)
   manifest = read_manifest(folder) catch FolderProblem(_) {
     // This also keeps a store that has lost its manifest from being taken for an empty one.
     if not folder.list_names().all(name => file_trees.is_unfinished(name)) {
@@ -72,6 +73,7 @@ pub fn create(path: Path) {
   }
 
   save_manifest(folder, manifest)
+  turns.make_queue(folder)
 }
 
 pub fn open(path: Path, access: Access) -> Store {
@@ -79,7 +81,7 @@ pub fn open(path: Path, access: Access) -> Store {
     fail FolderProblem.no_store
   }
 
-  lock = folder.lock(shared: access is :reading)
+  lock = wait_for_turn(folder, access)
   manifest = read_manifest(folder)
   facts = manifest.facts.map(entry => open_run(folder, entry))
   Store { folder, lock, access, manifest, facts }
@@ -90,6 +92,15 @@ fn open_folder(path: Path, access: Access) -> io.Folder {
     :reading => io.Folder.open_to_read(path)
     :writing => io.Folder.open_to_edit(path)
   }
+}
+
+// An older store has no queue until its first writer comes. A folder with no store never gets one.
+fn wait_for_turn(folder: io.Folder, access: Access) -> io.Lock {
+  turns.lock(
+    folder,
+    access is :reading,
+    may_make_queue: access is :writing and folder.exists(manifest_name),
+  )
 }
 
 fn run_name(number: Size) -> Text { "{run_prefix}{number}" }

@@ -86,7 +86,7 @@ test "a commit clears away what a crash left behind, and no other file" {
   create("db")
   for name in ["run-7", ".run-8.7a18676a33931f5c.saving~", "notes"] { Fs.files["db/{name}"] = [] }
   put("a")
-  expect io.list_names("db") == ["manifest", "notes", "run-0"]
+  expect io.list_names("db") == ["manifest", "notes", "queue", "run-0"]
 }
 
 fn batch_of(key: Str) -> Batch {

@@ -1,0 +1,77 @@
+// Gives out a folder's lock in order of arrival. By itself, that lock serves its waiters in no
+// order, and readers that keep overlapping would keep a writer out forever.
+//
+// The queue is an empty file, and a place in it is a lock on one byte's position, which is shared
+// if it's a reader's. So waiting writes nothing, and a process that ends leaves nothing behind. The
+// queue only decides the order. It's the folder's lock that keeps the store safe.
+import io
+import system { Disk }
+import tasks
+
+const queue_name = "queue"
+
+// Everyone enters here, behind all of the places.
+const door_bit = 40
+const door = 1 << door_bit
+
+// The queue holds no data, so it needn't survive a crash.
+pub fn make_queue(folder: io.Folder) {
+  _ = folder.open_to_write(queue_name, durable: false) catch e { return warn(e) }
+}
+
+// Locks the folder once all who came earlier have had it, though readers don't wait for each other.
+pub fn lock(folder: io.Folder, shared: Bool, may_make_queue: Bool) -> io.Lock {
+  _front = reach_front(folder, shared, may_make_queue) catch e {
+    if e.reason is not :missing { warn(e) }
+    none
+  }
+
+  folder.lock(shared: shared)
+}
+
+// A command still works without the queue, as it has to on a disk that's full or read-only.
+fn warn(e: io.Error) { Log.line("rollup: commands may be served out of turn: {e}") }
+
+// Those behind wait until the file is closed.
+fn reach_front(folder: io.Folder, shared: Bool, may_make_queue: Bool) -> io.File? {
+  file = if shared {
+    folder.open(queue_name)
+  } else {
+    folder.open_to_write(queue_name, create: may_make_queue, durable: false)
+  }
+
+  mode: system.Lock = if shared { :shared } else { :exclusive }
+
+  // Nobody can get in front of a waiter who holds all the way from its place to the door.
+  wait_to_lock(file, door, 1, mode)
+  var place = door
+  for bit in reverse 0..=door_bit {
+    step = 1 << bit
+    if step <= place and try_lock(file, place - step, step, mode) { place -= step }
+  }
+
+  _ = try_lock(file, place + 1, door, :unlock)
+  if place > 0 { wait_to_lock(file, 0, place, mode) }
+  file
+}
+
+fn try_lock(file: io.File, at: Int, count: Int, mode: system.Lock) -> Bool {
+  match Disk.lock(file.handle, at, count, mode) {
+    :done => true
+    :failed(:busy) => false
+    :failed(reason) => fail file.error(reason)
+  }
+}
+
+fn wait_to_lock(file: io.File, at: Int, count: Int, mode: system.Lock) {
+  var waited = 0ms
+  while not try_lock(file, at, count, mode) {
+    pause = min(1ms + waited / 500, 20ms)
+    if tasks.sleep(pause) is not :woke { fail file.error(:canceled) }
+    if waited < 10s <= waited + pause {
+      Log.line("rollup: waiting for earlier commands in {file.name}")
+    }
+
+    waited += pause
+  }
+}
