@@ -783,6 +783,15 @@ test "lead that's followed by a no-break space isn't stored as another substance
   })
 }
 
+test "lead that's followed by a variation selector isn't stored as another substance"
+    with scenarios {
+  with_car(() => {
+    expect run_command("db declare seal lead\u{fe0f}=5000")
+      == failure(2, "a substance can't start or end with an invisible character: lead\u{fe0f}=5000")
+    expect succeed("db total lead").contains("car: at least 102 mg, INCOMPLETE")
+  })
+}
+
 // Stores a name in each way that there is to give one, and returns the exit codes.
 fn store_each_way(name: Str) -> List<Int> {
   // An assembly can't also be declared, so it gets another name with the same ends.
