@@ -794,6 +794,10 @@ test "lead that's followed by a variation selector isn't stored as another subst
 
 // Stores a name in each way that there is to give one, and returns the exit codes.
 fn store_each_way(name: Str) -> List<Int> {
+  outcomes_of_storing(name).map(outcome => outcome.exit_code)
+}
+
+fn outcomes_of_storing(name: Str) -> List<CommandResult> {
   // An assembly can't also be declared, so it gets another name with the same ends.
   assembly = "{name}-{name}"
   header = "assembly,component,quantity,from,through"
@@ -810,7 +814,7 @@ fn store_each_way(name: Str) -> List<Int> {
     "load --links component",
     "load --declarations part",
     "load --declarations substance",
-  ].map(command => run_command("db {command}").exit_code)
+  ].map(command => run_command("db {command}"))
 }
 
 // Unicode's spaces, and then the characters without a width that come with pasted text.
@@ -822,6 +826,51 @@ test "no name is stored with a character at either end that a reader can't see" 
   with_car(() => {
     for c in unseen.chars {
       for name in ["{c}tin", "tin{c}"] { expect store_each_way(name) == List.filled(8, 2) }
+    }
+  })
+}
+
+// The blank braille pattern, and then the ranges of Unicode's Default_Ignorable_Code_Point.
+const invisible_ranges: List<(u32, u32)> = [
+  (0x2800, 0x2800),
+  (0xad, 0xad),
+  (0x34f, 0x34f),
+  (0x61c, 0x61c),
+  (0x115f, 0x1160),
+  (0x17b4, 0x17b5),
+  (0x180b, 0x180f),
+  (0x200b, 0x200f),
+  (0x202a, 0x202e),
+  (0x2060, 0x206f),
+  (0x3164, 0x3164),
+  (0xfe00, 0xfe0f),
+  (0xfeff, 0xfeff),
+  (0xffa0, 0xffa0),
+  (0xfff0, 0xfff8),
+  (0x1bca0, 0x1bca3),
+  (0x1d173, 0x1d17a),
+  (0xe0000, 0xe0fff),
+]
+
+fn char_at(code: u32) -> Char { Char.of(code) else panic("the code is a character's") }
+
+test "no invisible character can start or end a new name" {
+  for (first, last) in invisible_ranges {
+    for code in first..=last {
+      c = char_at(code)
+      for name in ["{c}tin", "tin{c}", "{c}"] { expect NewName.of(name) is none }
+      expect (NewName.of("t{c}in") is none) == c.is_unsafe_to_print()
+    }
+  }
+}
+
+test "however such a name is given, the error says that it's invisible" with scenarios {
+  with_car(() => {
+    (first, last) = each(invisible_ranges)
+    for name in ["{char_at(first)}tin", "tin{char_at(last)}"] {
+      for outcome in outcomes_of_storing(name) {
+        expect outcome.exit_code == 2 and outcome.stderr.contains("invisible")
+      }
     }
   })
 }
