@@ -45,8 +45,10 @@ None.
   parts list on this date". One that loses its last link is an undeclared part again.
 - A part exists while it has a declaration or a link. Asking about any other name is an error.
 - Part names are compared exactly, including their case. No name can be empty, have a control character
-  such as a tab, or start or end with a space of any kind or another invisible character. If an older
-  store has a name with such an end, it can still be shown, totaled, unlinked and withdrawn.
+  such as a tab, or start or end with a space of any kind or another invisible character. Those are
+  U+2800, and Unicode's format and default ignorable characters, so an emoji or an ideograph can't end a
+  name with its variation selector. If an older store has a name with such an end, it can still be shown,
+  totaled, unlinked and withdrawn. That takes `unlink`, since a file with the name in any row is refused.
 - `lead` with a no-break space at an end is `lead`. Such a name can be typed in a query, and an older
   store may have one. A character with no width isn't white space, so it makes another substance.
 - Declaring a part again with only a spelling changed stores the new spelling.

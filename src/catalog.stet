@@ -19,10 +19,23 @@ fn is_name(text: Str) -> Bool {
 
 // A name that's to be stored, where it mustn't pass for another. An older store may have names that
 // break this rule, so any Name can still be looked up or removed.
-pub type NewName = Name
-  where it == unicode.trim_where(it, is_unseen), "can't start or end with an invisible character"
+//
+// Its own rule comes first, since Name's would call a mark of direction a control character.
+pub type NewName = Text
+  where not has_invisible_end(it), "can't start or end with an invisible character",
+    is_name(it), "can't be empty, have a control character, or start or end with a space"
 
-fn is_unseen(c: Char) -> Bool { c.is_space() or unicode.category(c) is :format }
+// A plain space doesn't count, as no Name starts or ends with one.
+pub fn has_invisible_end(text: Str) -> Bool { text.trim() != unicode.trim_where(text, is_unseen) }
+
+const blank_braille = '\u{2800}'
+
+fn is_unseen(c: Char) -> Bool {
+  c.is_space()
+    or unicode.category(c) is :format
+    or unicode.is_default_ignorable(c)
+    or c == blank_braille
+}
 
 // The parts at the other end of some links. No schedule is empty.
 pub type Links = Map<Text, Schedule>

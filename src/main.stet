@@ -121,6 +121,11 @@ fn kind_for(is_partial: Bool) -> Kind {
 
 fn parse_content(text: Str) -> (NewName, Milligrams)? {
   (substance, amount) = text.cut_last('=')
+  if catalog.has_invisible_end(substance) {
+    message = "a substance can't start or end with an invisible character: {text}"
+    fail BadArgument { message }
+  }
+
   (try NewName.of(substance), try Milligrams.of(try (try amount).to_int()))
 }
 

@@ -887,9 +887,30 @@ test "a name that only an older store can have may still be looked up or removed
   })
 }
 
+// This was written by a build that allowed more invisible endings. Its car has ten bolts with
+// lead=3, and a weight whose name ends with U+3164. That has 5,000 mg of lead followed by U+FE0F.
+const store_with_invisible_names = embed "golden/invisible_names/"
+
+test "stored names with invisible ends can be shown, totaled, withdrawn and unlinked"
+    with scenarios {
+  scenarios.run(main, autostart: false, () => {
+    for (name, contents) in store_with_invisible_names { write_file("db/{name}", contents) }
+    (weight, substance) = ("weight\u{3164}", "lead\u{fe0f}")
+    expect succeed("db show {weight}")
+      == "{weight}: declared\n  contains 5000 mg of {substance}\n  used by car x1 always\n"
+    expect succeed("db total {substance} car {weight} --paths 0 --plan {each("down", "up")}")
+      .ends_with("\ncar: 5000 mg, complete\n{weight}: 5000 mg, complete\n")
+
+    _ = succeed("db withdraw {weight}")
+    expect succeed("db total lead").ends_with("  undeclared: 1 x {weight}\n")
+    _ = succeed("db unlink car {weight}")
+    expect succeed("db total lead --paths 0").ends_with("\ncar: 30 mg, complete\n")
+  })
+}
+
 test "a name can be in any script, and have spaces and joiners inside it" with scenarios {
   with_car(() => {
-    for name in ["lead oxide", "M6\u{a0}bolt", "e\u{301}", "鉛", "葛\u{e0100}", "پیچ\u{200c}ها"] {
+    for name in ["lead oxide", "M6\u{a0}bolt", "e\u{301}", "鉛", "葛\u{e0100}城", "پیچ\u{200c}ها"] {
       expect store_each_way(name) == List.filled(8, 0)
     }
   })
