@@ -26,6 +26,7 @@ None.
 12. A limit changes nothing in the report above the verdict.
 13. A load that's refused stores nothing, from either file.
 14. Queries can't keep a change waiting without end, and commands on one store act as if they took turns.
+15. The order of a file's rows changes no total.
 
 ## Other rules
 - `declare` and `withdraw` change just their days, and `withdraw` removes both kinds of declaration. A

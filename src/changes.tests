@@ -1,6 +1,7 @@
 import random
 import system { FakeDisk }
-import ./model { Edit, Model, PartId, Spelling, all_parts, name_of }
+import ./csv_input
+import ./model { DayId, Edit, Model, PartId, Spelling, all_parts, name_of }
 import ./rollup
 import ./samples {
   change_for, declare, lead, likely_declaration, likely_withdrawal, link, store_with, withdraw,
@@ -177,4 +178,58 @@ test "loads that often make rings agree with the model" (seed: u64) {
   var rng = random.new(seed), loads = List<List<Edit>>()
   for _ in 0..15 { loads.push(likely_load(edit rng)) }
   compare_with_model(loads)
+}
+
+// The days are the model's, and a row that reaches the first or the last has an open end there.
+data PartialRow {
+  is_first_part: Bool,
+  spelling: Spelling,
+  amount: model.Amount,
+  a: DayId,
+  b: DayId,
+}
+
+fn PartialRow.part(self) -> PartId {
+  if @is_first_part { 0 } else { 1 }
+}
+
+fn PartialRow.line(self) -> Text {
+  (first, last) = (min(@a, @b), max(@a, @b))
+  from = if first == 0 { "" } else { dates.day_text(first) }
+  through = if last == model.day_count - 1 { "" } else { dates.day_text(last) }
+  "{name_of(@part())},{@spelling.written},{@amount},{from},{through}\n"
+}
+
+fn PartialRow.clashes_with(self, other: PartialRow) -> Bool {
+  @part() == other.part()
+    and @spelling.substance == other.spelling.substance
+    and min(@a, @b) <= max(other.a, other.b)
+    and min(other.a, other.b) <= max(@a, @b)
+}
+
+test "a partial file does what its rows would do one by one, in any order, and only once" (
+  drawn: List<PartialRow>,
+  seed: u64,
+) {
+  var rng = random.new(seed), db = store_with([]), expected = Model {}
+  for _ in 0..rng.below(5) {
+    part = rng.below(2)
+    load_both(edit db, edit expected, [likely_declaration(edit rng, part)])
+  }
+
+  var rows = List<PartialRow>()
+  for row in drawn {
+    if not rows.any(other => row.clashes_with(other)) { rows.push(row) }
+  }
+
+  edits =
+    rows.map(row => Edit.declare(row.part(), [(row.spelling, row.amount)], true, row.a, row.b))
+  :stored(next) = expected.after(edits) else panic("neither part is an assembly")
+  for is_different in [next != expected, false] {
+    rng.shuffle(edit rows)
+    text = "part,substance,milligrams,from,through\n" + rows.map(row => row.line()).join("")
+    expect apply(edit db, csv_input.declarations(text, :partial)) == is_different
+    for part in all_parts() { expect_same_part(edit db, next, part) }
+    expect_same_indexes(edit db, next)
+  }
 }
