@@ -4,6 +4,7 @@ import time
 import ./catalog { NewName }
 import ./changes { Change, LinkChange }
 import ./dates { Period }
+import ./partial_rows
 import ./rollup { Milligrams, Quantity }
 import ./substances { Substance }
 import ./declarations { Kind, NewDeclaration }
@@ -64,6 +65,7 @@ fn period_of(from: time.Date?, through: time.Date?, line: Int) -> Period {
 // A part's rows with the same dates are one declaration, wherever they are in the file.
 pub fn declarations(text: Str, kind: Kind = :whole) -> List<Change> {
   var groups = Map<(Text, Period), NewDeclaration>()
+  var by_part = Map<Text, List<partial_rows.Row>>()
   var part_days = Map<Text, List<Period>>(), substance_days = Map<(Text, Substance), List<Period>>()
   each_row<DeclarationRow>(text, ["from", "through"], (row, line) => {
     period = period_of(row.from, row.through, line)
@@ -85,13 +87,19 @@ pub fn declarations(text: Str, kind: Kind = :whole) -> List<Change> {
           message = "an earlier row has {row.substance} in {row.part} on some of the same days"
           fail BadRow { line, message }
         }
+
+        edit rows = by_part.get_or_insert(row.part, [])
+        rows.push(partial_rows.Row { period, spelling: row.substance, milligrams: row.milligrams })
       }
     }
   })
 
   var found = List<Change>()
-  for (part, period), declaration in take groups {
-    found.push(:declare(part, period, declaration.finish(kind)))
+  match kind {
+    :whole => for (part, period), declaration in take groups {
+      found.push(:declare(part, period, declaration.finish(kind)))
+    }
+    :partial => for part, rows in take by_part { found.push(:declare_partial_rows(part, rows)) }
   }
 
   found

@@ -246,7 +246,11 @@ test "a row is refused just when it clashes with an earlier one" (
 
     text.add(row.line())
     accepted.push(row)
-    expect declarations(text, kind).size
-      == Set.of(accepted.map(each => (each.is_bolt, each.days()))).size
+    found = declarations(text, kind)
+    match kind {
+      :whole => expect found.size == Set.of(accepted.map(each => (each.is_bolt, each.days()))).size
+      :partial => expect accepted.size
+        == found.sum(change => if change is :declare_partial_rows(_, kept) { kept.size } else { 0 })
+    }
   }
 }

@@ -28,6 +28,11 @@ pub fn Declaration.over(self, earlier: Declaration) -> Declaration {
 
   if @kind is :whole { return self }
 
+  // When a file is loaded again, nothing is kept, and no spelling has to be matched.
+  if earlier.amounts.all((spelling, _) => @amounts.has(spelling)) {
+    return Declaration { kind: earlier.kind, amounts: @amounts }
+  }
+
   named = Set.of(@amounts.keys().map(spelling => Substance(spelling)))
   var amounts = earlier.amounts
   amounts.retain((spelling, _) => not named.has(Substance(spelling)))

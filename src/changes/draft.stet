@@ -1,11 +1,33 @@
 // The parts that some changes touch, held in memory until they're stored together.
 part of changes
 
-// All that's known of a part.
-type Entry { part: Part, users: Links }
+// A change to a part's declarations.
+type Revision = period(Period, Declaration?) | partial_rows(List<partial_rows.Row>)
+
+// A part's links, and what's to be done to its stored history. A history can be hundreds of times
+// the size of the rows that it came from, so only one at a time is held in memory.
+type Entry { components: Links, users: Links, revisions: List<Revision> = [] }
 
 fn stored_entry(edit store: Store, name: Str) -> Entry {
-  Entry { part: catalog.part(edit store, name), users: catalog.users(edit store, name) }
+  components = if take catalog.part(edit store, name) is :assembly(links) { links } else { Links() }
+  Entry { components, users: catalog.users(edit store, name) }
+}
+
+// Returns the part as the changes leave it.
+fn Entry.part(self, stored: Part) -> Part {
+  if not @components.is_empty() { return :assembly(@components) }
+
+  var history = if stored is :declared(earlier) { earlier } else { History() }
+  for revision in @revisions {
+    match revision {
+      :period(period, declaration) => history.change(period, declaration)
+      :partial_rows(rows) => {
+        for span in partial_rows.combined(rows) { history.change(span.period, span.declaration) }
+      }
+    }
+  }
+
+  if history.spans.is_empty() { :undeclared } else { :declared(history) }
 }
 
 // `entries` has the parts as the changes leave them. `extended` has the assemblies that were given
@@ -80,38 +102,37 @@ fn Draft.make(edit self, edit store: Store, change: Change) {
     :link(link) => {
       @load(edit store, link.assembly)
       @load(edit store, link.component)
-      @entry(link.assembly).set_component(link)
+      if link.quantity is not none
+          and @entry(link.assembly).is_declared(edit store, link.assembly) {
+        fail Refusal.is_declared(link.assembly)
+      }
+
+      set_link(edit @entry(link.assembly).components, link.component, link)
       set_link(edit @entry(link.component).users, link.assembly, link)
       if link.quantity is not none { @extended.add(link.assembly) }
     }
     :declare(name, period, declaration) => {
       @load(edit store, name)
-      if @entry(name).part is :assembly(_) { fail Refusal.is_assembly(name) }
-      @entry(name).change_history(period, declaration)
+      @entry(name).declare(name, :period(period, declaration))
+    }
+    :declare_partial_rows(name, rows) => {
+      @load(edit store, name)
+      @entry(name).declare(name, :partial_rows(rows))
     }
     :withdraw(name, period) => {
       @load(edit store, name)
-      @entry(name).change_history(period, none)
+      @entry(name).revisions.push(:period(period, none))
     }
   }
 }
 
-fn Entry.change_history(edit self, period: Period, declaration: Declaration?) {
-  if @part is :undeclared { @part = :declared(History()) }
-  :declared(history) = edit @part else return
-  history.change(period, declaration)
-  if history.spans.is_empty() { @part = :undeclared }
+fn Entry.is_declared(self, edit store: Store, name: Str) -> Bool {
+  @components.is_empty() and @part(catalog.part(edit store, name)) is :declared(_)
 }
 
-fn Entry.set_component(edit self, link: LinkChange) {
-  if @part is :undeclared { @part = :assembly(Map()) }
-  :assembly(components) = edit @part else {
-    if link.quantity is not none { fail Refusal.is_declared(link.assembly) }
-    return
-  }
-
-  set_link(edit components, link.component, link)
-  if components.is_empty() { @part = :undeclared }
+fn Entry.declare(edit self, name: Str, take revision: Revision) {
+  if not @components.is_empty() { fail Refusal.is_assembly(name) }
+  @revisions.push(revision)
 }
 
 fn set_link(edit links: Links, other: Str, link: LinkChange) {
@@ -133,12 +154,14 @@ fn set_link(edit links: Links, other: Str, link: LinkChange) {
 fn Draft.batch(self, edit store: Store) -> Batch {
   var batch = Batch()
   for name, entry in @entries {
-    // Equal maps in another order would have different bytes.
-    stored = stored_entry(edit store, name)
-    if entry == stored { continue }
+    (stored_part, stored_users) = (catalog.part(edit store, name), catalog.users(edit store, name))
+    part = entry.part(stored_part)
 
-    stored_rows = catalog.rows_for(name, stored.part, stored.users)
-    rows = catalog.rows_for(name, entry.part, entry.users)
+    // Equal maps in another order would have different bytes.
+    if part == stored_part and entry.users == stored_users { continue }
+
+    stored_rows = catalog.rows_for(name, stored_part, stored_users)
+    rows = catalog.rows_for(name, part, entry.users)
     for key, _ in stored_rows {
       if not rows.has(key) { batch[key] = none }
     }
