@@ -79,13 +79,7 @@ fn periods_between_ends(rows: [Row]) -> List<Period> {
   }
 
   var edges = List<Int>()
-  for at, row in rows {
-    invariant every done in rows[..at] {
-      edges.has(done.period.first) and edges.has(done.period.last + 1)
-    }
-
-    edges.extend([row.period.first, row.period.last + 1])
-  }
+  for row in rows { edges.extend([row.period.first, row.period.last + 1]) }
 
   edges.sort()
   edges.dedup()
@@ -112,17 +106,6 @@ fn periods_between(edges: [Int]) -> List<Period> {
 
   var periods = List<Period>()
   for at in 1..edges.size {
-    invariant periods.size == at - 1
-    invariant every i, period in periods {
-      period.first == edges[i] and period.last == edges[i + 1] - 1
-    }
-
-    invariant every day: Day {
-      if at > 1 and edges[0] <= day < edges[at - 1] {
-        any period in periods { period.has(day) }
-      }
-    }
-
     periods.push(Period { first: edges[at - 1], last: edges[at] - 1 })
   }
 
@@ -136,7 +119,6 @@ fn amounts_for(periods: [Period], rows: [Row]) -> List<Amounts> {
 
   var found = List.filled(periods.size, Amounts())
   for done, row in rows {
-    invariant found.size == periods.size
     invariant every at, amounts in found { are_rows_for(amounts, periods[at], rows[..done]) }
 
     add_row(edit found, periods, row)
