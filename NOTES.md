@@ -98,8 +98,9 @@ None.
   its files. Only `show` and `total --no-save` run alongside each other. A command that's killed gives up
   its place, but one that's suspended keeps it. One that has waited for 10 s says so on standard error.
 - The order is kept with locks on the store's empty file `queue`. An older store gets it from its first
-  command that may write. A command that can't use that file, as when its user may not write to it,
-  warns and still works, but may then be served out of turn. So may an older build, or `flock`.
+  command that may write. A command that can't use that file warns and still works, but may be served
+  out of turn, as may an older build or `flock`. One that may only read the file still waits for earlier
+  changes, but later queries can pass it.
 - If a store's folder is moved or replaced, a command that has already started stays with the old
   folder. To copy the files of a store that's in use, hold its lock, as `flock STORE cp …` does.
 - `init` keeps the data of an existing store, and refuses a folder that has other files in it. A file

@@ -1,3 +1,4 @@
+import file_details
 import sim
 import system { FakeDisk }
 import tasks
@@ -203,6 +204,22 @@ test "everyone waits for just those who came earlier, and a reader only for writ
 
     expect turn <= own.entered < turn + 50ms
   }
+}
+
+// This is a total that would save its levels, run by a user who may only read the store.
+test "a writer who may only read the queue doesn't go ahead of one who's waiting" {
+  create("db")
+  start = Clock.monotonic()
+  visits = tasks.map_index(6, at => {
+    if at == 2 {
+      _ = tasks.sleep(150ms)
+      file_details.chmod("db/queue", 0x124)  // r--r--r--
+    }
+
+    visit(Visitor { access: :writing, gap: 1, stay: 6 }, start, 100ms * at)
+  })
+
+  expect visits[2..].all(later => later.entered >= visits[1].left)
 }
 
 fn commit_twice(first_failure: Int, second_failure: Int) -> List<Text> {

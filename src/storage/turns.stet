@@ -32,17 +32,25 @@ pub fn lock(folder: io.Folder, shared: Bool, may_make_queue: Bool) -> io.Lock {
 // A command still works without the queue, as it has to on a disk that's full or read-only.
 fn warn(e: io.Error) { Log.line("rollup: commands may be served out of turn: {e}") }
 
-// Those behind wait until the file is closed.
-fn reach_front(folder: io.Folder, shared: Bool, may_make_queue: Bool) -> io.File? {
-  file = if shared {
-    folder.open(queue_name)
-  } else {
-    folder.open_to_write(queue_name, create: may_make_queue, durable: false)
+// Returns the queue, and the kind of place to take in it.
+fn open_queue(folder: io.Folder, shared: Bool, may_make_queue: Bool) -> (io.File, system.Lock) {
+  if shared { return (folder.open(queue_name), :shared) }
+  file = folder.open_to_write(queue_name, create: may_make_queue, durable: false) catch e {
+    // A reader's place still keeps it behind the writers who came earlier.
+    readable = folder.open(queue_name)
+    warn(e)
+    return (readable, :shared)
   }
 
-  mode: system.Lock = if shared { :shared } else { :exclusive }
+  (file, :exclusive)
+}
 
-  // Nobody can get in front of a waiter who holds all the way from its place to the door.
+// Those behind wait until the file is closed.
+fn reach_front(folder: io.Folder, shared: Bool, may_make_queue: Bool) -> io.File? {
+  (file, mode) = open_queue(folder, shared, may_make_queue)
+
+  // The waiter moves up from the door as far as it can. It holds all that it has passed, so nobody
+  // can get in front of it.
   wait_to_lock(file, door, 1, mode)
   var place = door
   for bit in reverse 0..=door_bit {
@@ -50,6 +58,7 @@ fn reach_front(folder: io.Folder, shared: Bool, may_make_queue: Bool) -> io.File
     if step <= place and try_lock(file, place - step, step, mode) { place -= step }
   }
 
+  // It lets others in behind, and waits for those in front to leave.
   _ = try_lock(file, place + 1, door, :unlock)
   if place > 0 { wait_to_lock(file, 0, place, mode) }
   file
