@@ -139,7 +139,9 @@ With a million links among 300,000 parts, loading took 4 s and 830 MB of memory,
 89 MB. Totaling every vehicle took 0.02 s for a rare substance, with dated declarations or without. For
 one that's in nearly every part it took 2.3 s, and 0.4 s the second time. After a load that declares
 most of the parts in an existing store, a rare substance can take 0.25 s until the next `compact`. A
-load, and the parts that a query reaches, have to fit in memory.
+partial load of 240 substances for each of 1,000 parts, each substance from its own date, took 3 s and
+270 MB in any order of rows, and 8 s to load again. A load, and the parts that a query reaches, have to
+fit in memory.
 
 ## What's proved, and what isn't
 Proved, for every input, unless the program panics:
@@ -162,7 +164,8 @@ Proved, for every input, unless the program panics:
 - **Declarations.** Declaring or withdrawing for some dates changes a part's declaration on just those
   days. A whole declaration replaces what a day had. A partial one replaces every spelling of the
   substances that it names, keeps all other amounts, and leaves a whole day whole and a partial one
-  partial.
+  partial. A part's rows in a partial load are first combined into declarations that share no day. Each
+  row's substance is in those for all of the row's days, and each amount there is from a row for those days.
 - **Known amounts, when working down.** A basic part's amount is known just when the day's declaration
   is whole or names the substance. It's then the exact sum of what's declared under the substance's
   spellings. Otherwise it's unknown, and never 0 mg, and so is an assembly with no component on the day.
@@ -176,9 +179,11 @@ Proved, for every input, unless the program panics:
 
 Those proofs don't reach from end to end. These steps between them are only tested:
 - **Reading the input:** that the parts, substance, dates, quantities, amounts, limit and `--partial`
-  that are used are those that were typed or loaded, and which names mean one substance.
+  that are used are those that were typed or loaded, which headings, cells and names are refused, and
+  which names mean one substance.
 - **Storing it:** that each change is applied to the right parts, is synced and reads back, and that
   no data is lost to `compact`, to merging files, to a crash or to commands that run at the same time.
+  So is the order in which commands get their turns.
 - **Finding it:** that a report or a check with no names has every vehicle, and that the planner finds
   all of their parts and links, and the right saved levels.
 - **Printing it:** the numbers, the order of the lines and the rest of the text, including the verdict's
@@ -199,7 +204,11 @@ Only tested, and how:
   why. These tests also show that valid changes and queries get an answer, and not a panic.
 - On random changes: that no total alters on another day, nor another substance's after a partial
   declaration, that equal periods are joined, and that a day finds just its own rows in an index. On
-  random rows: which of them a file of declarations refuses.
+  random rows: which of them a file of declarations refuses, and that a partial load matches the model
+  in any order. On random headings and notes: that a file is refused if it would lose dates or hide rows
+  behind a ditto mark.
+- With random readers and writers: that each waits for just those who came earlier, and a reader only
+  for writers.
 - With random limits and parts: that a limit adds to the output just the verdict that a reader of the
   report would reach, and exits accordingly.
 - With random spellings among near misses: that each milligram counts once, whichever spelling is
@@ -211,5 +220,6 @@ Only tested, and how:
 - With examples: the command line, names, today's date, the CSV files, the printed text, the order of
   paths that tie, refusing two spellings for one part, a store that an older build wrote, and a store
   that's replaced while in use. test/large.sh runs the built program on a million links and on a chain
-  of 100,000 assemblies, test/fleet.sh on 50,000 vehicles that share their parts, and test/dated.sh on
-  200,000 parts with dated declarations.
+  of 100,000 assemblies, test/fleet.sh on 50,000 vehicles that share their parts, test/dated.sh on
+  200,000 parts with dated declarations, test/partial.sh on partial loads with many dates, and
+  test/turns.sh on changes beside loops of queries, a killed command and a copy under `flock`.
