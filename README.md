@@ -133,7 +133,10 @@ spellings for one part and day, in one `declare` or one file, are refused.
 - **The executor** evaluates each part once, from the lowest level up, with integers of any size. It
   saves finished levels, where later queries for that substance and date pick them up.
 - **Missing declarations** are counted for all vehicles together, down from the vehicles and up from
-  the undeclared parts by turns, so a large fleet doesn't repeat the work on what it shares.
+  the undeclared parts by turns. That's quick if many vehicles share an assembly, or if many undeclared
+  parts do, but not if a store has both on a large scale. One of 120,000 links took two minutes to total,
+  where 20,000 vehicles shared one large platform, and another vehicle's 20,000 assemblies shared a kit
+  of 20,000 undeclared parts. Naming each group's vehicles in a command of its own took under a second.
 
 With a million links among 300,000 parts, loading took 4 s and 830 MB of memory, and the store was
 89 MB. Totaling every vehicle took 0.02 s for a rare substance, with dated declarations or without. For
