@@ -5,18 +5,34 @@ import server/scenarios {
 }
 import ./model { Spelling }
 
-fn succeed(arguments: Str) -> Text {
+pub fn succeed(arguments: Str) -> Text {
   outcome = run_command(arguments)
   expect outcome.exit_code == 0 and outcome.stderr == ""
   outcome.stdout
 }
 
-fn failure(exit_code: Int, message: Str) -> CommandResult {
+pub fn failure(exit_code: Int, message: Str) -> CommandResult {
   CommandResult { exit_code, stderr: "rollup: {message}\n" }
 }
 
-fn with_car(scene: fn()) {
-  scenarios.run(main, autostart: false, () => {
+pub fn not_cleared(stdout: Str) -> CommandResult { CommandResult { exit_code: 4, stdout } }
+
+pub fn with_empty_disk(scene: fn()) { scenarios.run(main, autostart: false, scene) }
+
+// This was written by a build that compared spellings exactly. Its bolt has lead=3, and its seal
+// has Lead=500 and LEAD=20. It has saved levels for lead and for Lead on 2027-01-07.
+pub const old_store = embed "golden/old_store/"
+
+// The scene starts with these files in db, as an older build left them.
+pub fn with_copy_of(files: [(Str, [u8])], scene: fn()) {
+  with_empty_disk(() => {
+    for (name, contents) in files { write_file("db/{name}", contents) }
+    scene()
+  })
+}
+
+pub fn with_car(scene: fn()) {
+  with_empty_disk(() => {
     for command in [
       "init",
       "link car door 4",
@@ -169,7 +185,7 @@ test "each named vehicle is totaled, with all that's missing and why" with scena
 }
 
 test "five paths are listed by default, and a date with no vehicles says so" with scenarios {
-  scenarios.run(main, autostart: false, () => {
+  with_empty_disk(() => {
     _ = succeed("db init")
     for n in 1..=6 {
       _ = succeed("db link car part{n} {n} --from 2027-01-01")
@@ -269,7 +285,7 @@ test "ditto marks are refused, and don't drop rows from either kind of file" wit
 }
 
 test "one substance's answers are loaded over dated declarations" with scenarios {
-  scenarios.run(main, autostart: false, () => {
+  with_empty_disk(() => {
     write_file(
       "links",
       """
@@ -375,10 +391,8 @@ test "one substance's answers are loaded over dated declarations" with scenarios
   })
 }
 
-fn not_cleared(stdout: Str) -> CommandResult { CommandResult { exit_code: 4, stdout } }
-
 fn with_fleet(scene: fn()) {
-  scenarios.run(main, autostart: false, () => {
+  with_empty_disk(() => {
     write_file(
       "links",
       """
@@ -613,7 +627,7 @@ test "a mistyped substance doesn't pass unremarked for an absent one" with scena
 }
 
 test "a total counts a supplier's Lead with another's lead" with scenarios {
-  scenarios.run(main, autostart: false, () => {
+  with_empty_disk(() => {
     for command in [
       "init",
       "link car bolt 10",
@@ -631,7 +645,7 @@ test "a total counts a supplier's Lead with another's lead" with scenarios {
 
 test "spellings are totaled together and shown as declared, but parts keep their case"
     with scenarios {
-  scenarios.run(main, autostart: false, () => {
+  with_empty_disk(() => {
     write_file(
       "links",
       """
@@ -732,14 +746,9 @@ test "declaring a part again stores a new spelling, and show keeps its order" wi
   })
 }
 
-// This was written by a build that compared spellings exactly. Its bolt has lead=3, and its seal
-// has Lead=500 and LEAD=20. It has saved levels for lead and for Lead on 2027-01-07.
-const old_store = embed "golden/old_store/"
-
 test "an older store's spellings add up, and its saved levels for one of them aren't used"
     with scenarios {
-  scenarios.run(main, autostart: false, () => {
-    for (name, contents) in old_store { write_file("db/{name}", contents) }
+  with_copy_of(old_store, () => {
     (typed, plan) = (each("lead", "Lead", "lEAD"), each("down", "up"))
     for flag in ["--no-save", "", ""] {
       expect succeed("db total {typed} --on 2027-01-07 --plan {plan} {flag}") == """
@@ -754,8 +763,7 @@ test "an older store's spellings add up, and its saved levels for one of them ar
 }
 
 test "an older store's declarations are whole, and can be changed for some days" with scenarios {
-  scenarios.run(main, autostart: false, () => {
-    for (name, contents) in old_store { write_file("db/{name}", contents) }
+  with_copy_of(old_store, () => {
     expect succeed("db show bolt").starts_with("bolt: declared\n  contains 3 mg of lead\n  used by")
     _ = succeed("db declare seal lead=1 --partial --from 2027-01-01")
     _ = succeed("db declare bolt zinc=5 --partial")
@@ -893,8 +901,7 @@ const store_with_invisible_names = embed "golden/invisible_names/"
 
 test "stored names with invisible ends can be shown, totaled, withdrawn and unlinked"
     with scenarios {
-  scenarios.run(main, autostart: false, () => {
-    for (name, contents) in store_with_invisible_names { write_file("db/{name}", contents) }
+  with_copy_of(store_with_invisible_names, () => {
     (weight, substance) = ("weight\u{3164}", "lead\u{fe0f}")
     expect succeed("db show {weight}")
       == "{weight}: declared\n  contains 5000 mg of {substance}\n  used by car x1 always\n"
@@ -1107,7 +1114,7 @@ test "whatever fails, a command is done whole or not at all" with scenarios {
 }
 
 test "a store whose making was cut short can be made again" with scenarios {
-  scenarios.run(main, autostart: false, () => {
+  with_empty_disk(() => {
     check_all_or_nothing("db init", reads: ["db total lead --on 2027-01-07 --no-save"])
   })
 }
@@ -1125,8 +1132,7 @@ test "two links at once can't each make half of a cycle" with scenarios {
 
 test "an older store gets a queue from its first writer, and another folder never does"
     with scenarios {
-  scenarios.run(main, autostart: false, () => {
-    for (name, contents) in old_store { write_file("db/{name}", contents) }
+  with_copy_of(old_store, () => {
     _ = succeed("db total lead --no-save")
     expect read_file_bytes("db/queue") is none
     _ = succeed("db compact")
