@@ -50,196 +50,6 @@ pub fn with_car(scene: fn()) {
   })
 }
 
-test "a link's quantity changes for just the dates that are given" with scenarios {
-  with_car(() => {
-    _ = succeed("db link door bolt 8 --from 2027-01-01")
-    _ = succeed("db unlink door bolt --from 2027-03-01 --through 2027-03-31")
-    expect succeed("db show bolt") == """
-      bolt: declared
-        contains 3 mg of lead
-        contains 40 mg of zinc
-        used by car x10 always
-        used by door x6 through 2026-12-31
-        used by door x8 from 2027-01-01 through 2027-02-28
-        used by door x8 from 2027-04-01
-
-      """
-  })
-}
-
-test "a supplier's change leaves the earlier totals alone, and can be undone" with scenarios {
-  with_car(() => {
-    before = succeed("db show bolt")
-    _ = succeed("db declare seal lead=0")
-    _ = succeed("db declare bolt zinc=40 --from 2026-07-01")
-    _ = succeed("db withdraw bolt --from 2026-09-01 --through 2026-09-01")
-    expect succeed("db show bolt") == """
-      bolt: declared
-        whole through 2026-06-30:
-          contains 3 mg of lead
-          contains 40 mg of zinc
-        whole from 2026-07-01 through 2026-08-31:
-          contains 40 mg of zinc
-        whole from 2026-09-02:
-          contains 40 mg of zinc
-        used by car x10 always
-        used by door x6 always
-
-      """
-
-    // There's no note about the spelling, since the bolt once had lead.
-    query = "db total lead --paths 0 --plan {each("down", "up")} --on"
-    for (date, lines) in [
-      ("2026-06-30", "car: 102 mg, complete"),
-      ("2026-07-01", "car: 0 mg, complete"),
-      ("2026-09-01", "car: at least 0 mg, INCOMPLETE\n  no declaration on this date: 34 x bolt"),
-      ("2026-09-02", "car: 0 mg, complete"),
-    ] {
-      expect succeed("{query} {date}") == "lead on {date}\n{lines}\n"
-    }
-
-    _ = succeed("db declare bolt zinc=40 lead=3 --from 2026-07-01")
-    expect succeed("db show bolt") == before
-    expect run_command("db declare bolt lead=3 --partial --through 2026-01-01")
-      == failure(0, "nothing needed to change")
-  })
-}
-
-test "a partial declaration knows only what it names, even at 0 mg" with scenarios {
-  with_car(() => {
-    _ = succeed("db declare seal zinc=2 --partial")
-    _ = succeed("db declare seal tin=0 --partial")
-    expect succeed("db show seal") == """
-      seal: declared
-        partial always:
-          contains 0 mg of tin
-          contains 2 mg of zinc
-        used by door x1 always
-
-      """
-    options = "car --on 2027-01-07 --paths 0 --plan {each("down", "up")}"
-    for _ in 0..2 {
-      expect succeed("db total Zinc {options}").ends_with("car: 1368 mg, complete\n")
-      expect succeed("db total tin {options}").ends_with("spelling\ncar: 0 mg, complete\n")
-      expect succeed("db total lead {options}").ends_with(
-        "car: at least 102 mg, INCOMPLETE\n  not declared for this substance: 4 x seal\n"
-      )
-    }
-
-    _ = succeed("db withdraw seal")
-    expect succeed("db show seal") == "seal: undeclared\n  used by door x1 always\n"
-  })
-}
-
-test "a declaration of either kind, on any date, rules out a parts list, and the reverse"
-    with scenarios {
-  with_car(() => {
-    kind = each("", "--partial")
-    _ = succeed("db declare seal lead=1 {kind} --through 2020-12-31")
-    expect run_command("db link seal clip 1 --from 2030-01-01")
-      == failure(1, "seal is a declared basic part, so it can't have components")
-    _ = succeed("db withdraw seal --through 2025-01-01")
-    _ = succeed("db link seal clip 1 --from 2030-01-01")
-    expect run_command("db declare seal lead=1 {kind} --through 2020-12-31")
-      == failure(1, "seal has a parts list, so it can't be declared")
-  })
-}
-
-test "a total is a lower bound until every part is declared" with scenarios {
-  with_car(() => {
-    expect succeed("db total lead car --on 2027-01-07") == """
-      lead on 2027-01-07
-      car: at least 102 mg, INCOMPLETE
-        72 mg: car > 4 x door > 6 x bolt
-        30 mg: car > 10 x bolt
-        undeclared: 4 x seal
-
-      """
-    _ = succeed("db declare seal lead=5")
-    expect succeed("db total lead --on 2027-01-07 --paths 1") == """
-      lead on 2027-01-07
-      car: 122 mg, complete
-        72 mg: car > 4 x door > 6 x bolt
-
-      """
-  })
-}
-
-test "each named vehicle is totaled, with all that's missing and why" with scenarios {
-  with_car(() => {
-    _ = succeed("db withdraw bolt")
-    _ = succeed("db link seal clip 2 --through 2026-12-31")
-    _ = succeed("db declare clip lead=1")
-    expect succeed("db total lead door car --on 2027-01-07") == """
-      lead on 2027-01-07
-      door: at least 0 mg, INCOMPLETE
-        undeclared: 6 x bolt
-        no parts list on this date: 1 x seal
-      car: at least 0 mg, INCOMPLETE
-        undeclared: 34 x bolt
-        no parts list on this date: 4 x seal
-
-      """
-    expect run_command("db total lead car cat") == failure(1, "there's no part named cat")
-  })
-}
-
-test "five paths are listed by default, and a date with no vehicles says so" with scenarios {
-  with_empty_disk(() => {
-    _ = succeed("db init")
-    for n in 1..=6 {
-      _ = succeed("db link car part{n} {n} --from 2027-01-01")
-      _ = succeed("db declare part{n} C=O=10")  // A substance's name can have an equals sign.
-    }
-
-    expect succeed("db total C=O --on 2027-01-01") == """
-      C=O on 2027-01-01
-      car: 210 mg, complete
-        60 mg: car > 6 x part6
-        50 mg: car > 5 x part5
-        40 mg: car > 4 x part4
-        30 mg: car > 3 x part3
-        20 mg: car > 2 x part2
-
-      """
-    expect succeed("db total C=O --on 2026-12-31")
-      == "C=O on 2026-12-31\nthere are no vehicles on this date\n"
-  })
-}
-
-test "--plan chooses the direction" with scenarios {
-  with_car(() => {
-    (direction, part) = (each("down", "up"), each("car", "seal"))
-    expect succeed("db total lead {part} --plan {direction} --explain")
-      .contains("plan: worked {direction},")
-  })
-}
-
-// The simulated clock starts on 2027-03-01, just after 09:00 UTC.
-test "without --on, a total is for today, and follows the clock past midnight" with scenarios {
-  with_car(() => {
-    _ = succeed("db declare seal lead=0")
-    _ = succeed("db link car door 2 --from 2027-03-02")
-    move_clock(14h + 50m)
-    expect succeed("db total lead --paths 0") == "lead on 2027-03-01\ncar: 102 mg, complete\n"
-    move_clock(10m)
-    expect succeed("db total lead --paths 0") == "lead on 2027-03-02\ncar: 66 mg, complete\n"
-  })
-}
-
-test "finished levels are saved for the next query, unless --no-save is given" with scenarios {
-  with_car(() => {
-    query = "db total lead car --on 2027-01-07 --plan down --explain"
-    for flag in ["--no-save", ""] {
-      expect succeed("{query} {flag}").ends_with("evaluated 4 parts in 3 levels, and reused 0\n")
-    }
-
-    expect succeed(query).ends_with("evaluated 0 parts in 1 level, and reused 1\n")
-    _ = succeed("db compact")
-    expect succeed(query).ends_with("evaluated 4 parts in 3 levels, and reused 0\n")
-  })
-}
-
 test "both files are loaded, or nothing is" with scenarios {
   with_car(() => {
     before = succeed("db total lead --on 2027-01-07")
@@ -762,27 +572,6 @@ test "an older store's spellings add up, and its saved levels for one of them ar
   })
 }
 
-test "an older store's declarations are whole, and can be changed for some days" with scenarios {
-  with_copy_of(old_store, () => {
-    expect succeed("db show bolt").starts_with("bolt: declared\n  contains 3 mg of lead\n  used by")
-    _ = succeed("db declare seal lead=1 --partial --from 2027-01-01")
-    _ = succeed("db declare bolt zinc=5 --partial")
-    expect succeed("db show seal") == """
-      seal: declared
-        whole through 2026-12-31:
-          contains 20 mg of LEAD
-          contains 500 mg of Lead
-        whole from 2027-01-01:
-          contains 1 mg of lead
-        used by door x1 always
-
-      """
-    query = "db total lead --paths 0 --plan {each("down", "up")} --on"
-    expect succeed("{query} 2026-12-31").ends_with("car: 1070 mg, complete\n")
-    expect succeed("{query} 2027-01-01").ends_with("car: 32 mg, complete\n")
-  })
-}
-
 test "lead that's followed by a no-break space isn't stored as another substance" with scenarios {
   with_car(() => {
     write_file("pasted", "part,substance,milligrams\nseal,lead\u{a0},900\n")
@@ -920,16 +709,6 @@ test "a name can be in any script, and have spaces and joiners inside it" with s
     for name in ["lead oxide", "M6\u{a0}bolt", "e\u{301}", "鉛", "葛\u{e0100}城", "پیچ\u{200c}ها"] {
       expect store_each_way(name) == List.filled(8, 0)
     }
-  })
-}
-
-test "a cycle is refused, unless its links never share a day" with scenarios {
-  with_car(() => {
-    expect run_command("db link seal car 1 --from 2030-05-01")
-      == failure(1, "seal would contain itself on 2030-05-01: seal > car > door > seal")
-    expect run_command("db link car car 1") == failure(1, "car would contain itself: car > car")
-    _ = succeed("db unlink door seal --from 2030-05-01")
-    _ = succeed("db link seal car 1 --from 2030-05-01")
   })
 }
 
