@@ -1,13 +1,14 @@
 // Every change to parts lists and declarations goes through `apply`.
 part changes/draft, changes/links_above
 
-import ./catalog { Links, Name, Part }
+import ./catalog { Links, Part }
 import ./cycles { Cycle, Link, is_linked }
 import ./dates { Day, Period, Schedule }
 import ./rollup { Quantity }
 import ./storage/store { Batch, Store }
 import ./declarations { Declaration }
 import ./histories { History }
+import ./names { Name }
 import ./partial_rows
 
 // With no quantity, the assembly stops using the component for the period.

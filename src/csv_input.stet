@@ -1,9 +1,9 @@
 // Reads links and declarations from CSV.
 import csv
 import time
-import ./catalog { NewName }
 import ./changes { Change, LinkChange }
 import ./dates { Period }
+import ./names { NewName }
 import ./partial_rows
 import ./rollup { Milligrams, Quantity }
 import ./substances { Substance }

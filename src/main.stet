@@ -3,10 +3,11 @@ import cli
 import io
 import system
 import time
-import ./catalog { Name, NewName }
+import ./catalog
 import ./changes { Change, LinkChange }
 import ./csv_input
 import ./dates { Period }
+import ./names { Name, NewName }
 import ./planner
 import ./query
 import ./report
@@ -121,7 +122,7 @@ fn kind_for(is_partial: Bool) -> Kind {
 
 fn parse_content(text: Str) -> (NewName, Milligrams)? {
   (substance, amount) = text.cut_last('=')
-  if catalog.has_invisible_end(substance) {
+  if names.has_invisible_end(substance) {
     message = "a substance can't start or end with an invisible character: {text}"
     fail BadArgument { message }
   }
