@@ -121,13 +121,17 @@ fn kind_for(is_partial: Bool) -> Kind {
 }
 
 fn parse_content(text: Str) -> (NewName, Milligrams)? {
-  (substance, amount) = text.cut_last('=')
-  if names.has_invisible_end(substance) {
-    message = "a substance can't start or end with an invisible character: {text}"
-    fail BadArgument { message }
+  (spelling, amount) = text.cut_last('=')
+  substance = names.new_name(spelling) catch flaw {
+    match flaw {
+      :not_a_name => return none
+      :invisible_end => fail BadArgument {
+        message: "a substance can't start or end with an invisible character: {text}",
+      }
+    }
   }
 
-  (try NewName.of(substance), try Milligrams.of(try (try amount).to_int()))
+  (substance, try Milligrams.of(try (try amount).to_int()))
 }
 
 fn parse_declaration(contents: [Text], kind: Kind) -> Declaration {

@@ -69,6 +69,20 @@ test "however such a name is given, the error says that it's invisible" with sce
   })
 }
 
+test "a mark of direction is called invisible in a new name, and a control character in any other"
+    with scenarios {
+  with_car(() => {
+    malformed = "can't be empty, have a control character, or start or end with a space"
+    for (command, message) in [
+      ("link tin\u{200e} pin 1", "ASSEMBLY: can't start or end with an invisible character"),
+      ("link ' tin' pin 1", "ASSEMBLY: {malformed}"),
+      ("show tin\u{200e}", "PART: {malformed}"),
+    ] {
+      expect run_command("db {command}") == failure(2, "{message} (see --help)")
+    }
+  })
+}
+
 test "a name that only an older store can have may still be looked up or removed" with scenarios {
   with_car(() => {
     for command in ["show 'tin\u{a0}'", "total lead 'tin\u{a0}'"] {
