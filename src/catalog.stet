@@ -217,9 +217,9 @@ fn names_on(store: Store, prefix: Str, day: Day) -> List<Text> {
   names
 }
 
-pub data UnknownPart { name: Text }
+pub data NoSuchPart { name: Text }
 
 // A mistyped name shouldn't get an answer.
-pub fn check_known(edit store: Store, name: Str) {
-  if not has(edit store, name) { fail UnknownPart { name } }
+pub fn check_exists(edit store: Store, name: Str) {
+  if not has(edit store, name) { fail NoSuchPart { name } }
 }

@@ -42,7 +42,7 @@ pub fn execute(
       rollup.evaluate_next()
 
       // A clean basic part is as quick to read again as its summary would be.
-      is_clean = rollup.nodes[at] is :declared(milligrams) and milligrams.is_zero()
+      is_clean = rollup.nodes[at] is :known(milligrams) and milligrams.is_zero()
       if is_saving and not is_clean and rollup.nodes[at] is not :finished(_) {
         saved_levels.add(edit unsaved, scope, names[at], rollup.summaries[at])
       }

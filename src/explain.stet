@@ -1,5 +1,5 @@
 // Goes back down from a vehicle whose total is known, to say where the total comes from and which
-// declarations it lacks. The summaries show which components are worth entering.
+// of its parts are unknown. The summaries show which components are worth entering.
 import big { Nat }
 import ./catalog { Scope }
 import ./dates { Day }
@@ -16,10 +16,14 @@ pub data Step { part: Text, quantity: Quantity }
 pub data Contribution { steps: List<Step>, milligrams: Nat }
 
 // `pieces` is how many the whole vehicle has.
-pub data Missing { part: Text, pieces: Nat, reason: Reason }
+pub data UnknownPart { part: Text, pieces: Nat, reason: Reason }
 
-// An assembly counts as undeclared on a day when its parts list has nothing.
-pub type Reason = undeclared | no_parts_list | other_dates | other_substances
+// Why a part is unknown on a day.
+pub type Reason =
+  | undeclared        // It has neither a declaration nor a parts list, on any date.
+  | no_parts_list     // It's an assembly, but has no component on the day.
+  | other_dates       // It's declared, but not for the day.
+  | other_substances  // The day's declaration is partial, and doesn't name the substance.
 
 // Says why a part's amount is unknown on a day, supposing that it is.
 fn reason_for(part: catalog.Part, day: Day) -> Reason {
@@ -34,7 +38,7 @@ fn reason_for(part: catalog.Part, day: Day) -> Reason {
 data Branch { step: Step, heaviest: Nat, is_complete: Bool }
 
 // A part's components that aren't clean, heaviest first, and then in order of name.
-data Expansion { is_assembly: Bool, reason_if_missing: Reason, branches: List<Branch> }
+data Expansion { is_assembly: Bool, reason_if_unknown: Reason, branches: List<Branch> }
 
 // Vehicles share the `expansions`, so that a part is read once.
 pub type Explainer {
@@ -77,7 +81,7 @@ fn Explainer.expand(edit self, edit store: Store, name: Str) {
   branches.sort_with(is_heavier)
   @expansions[name] = Expansion {
     is_assembly: part is :assembly(_),
-    reason_if_missing: reason_for(part, @scope.day),
+    reason_if_unknown: reason_for(part, @scope.day),
     branches,
   }
 }
@@ -160,11 +164,11 @@ fn steps_of(prefixes: [Prefix], last: Size) -> List<Step> {
   steps.reversed()
 }
 
-// The undeclared parts of some vehicles. `counts` refers to them by their positions in `parts`.
-pub type Unknowns { parts: List<Text>, counts: Map<Text, List<(Size, Nat)>> }
+// The unknown parts of some vehicles. `counts` refers to them by their positions in `parts`.
+pub type UnknownCounts { parts: List<Text>, counts: Map<Text, List<(Size, Nat)>> }
 
 // The vehicles are taken together, so that what they share isn't gone through for each.
-pub fn Explainer.unknowns(edit self, edit store: Store, vehicles: [Text]) -> Unknowns {
+pub fn Explainer.count_unknowns(edit self, edit store: Store, vehicles: [Text]) -> UnknownCounts {
   incomplete = vehicles.filter(vehicle => not @summary(vehicle).is_complete())
   Levels { names, nodes, .. } = @incomplete_parts(edit store, incomplete).into_levels()
 
@@ -175,37 +179,37 @@ pub fn Explainer.unknowns(edit self, edit store: Store, vehicles: [Text]) -> Unk
   }
 
   var counts = Map<Text, List<(Size, Nat)>>()
-  for count in take piece_counts.of_undeclared(nodes, positions) {
+  for count in take piece_counts.of_unknown(nodes, positions) {
     counts.get_or_insert(names[count.vehicle], []).push((count.part, count.pieces))
   }
 
-  Unknowns { parts: names, counts }
+  UnknownCounts { parts: names, counts }
 }
 
-// Returns every undeclared part in one of the vehicles that `unknowns` is about, in order of name.
-pub fn Explainer.missing(self, unknowns: Unknowns, vehicle: Str) -> List<Missing> {
-  // The list accounts for each undeclared piece. That's checked on every call.
+// Returns every unknown part in one of the vehicles that `unknowns` is about, in order of name.
+pub fn Explainer.unknown_parts(self, unknowns: UnknownCounts, vehicle: Str) -> List<UnknownPart> {
+  // The list accounts for each unknown piece. That's checked on every call.
   claim if @summaries.get(vehicle) is some(summary) {
-    result.sum(each => each.pieces.value()) == summary.undeclared_pieces.value()
+    result.sum(each => each.pieces.value()) == summary.unknown_pieces.value()
       and result.is_empty() == summary.is_complete()
   }
 
   summary = @summary(vehicle)
   if summary.is_complete() { return [] }
 
-  counts = unknowns.counts.get(vehicle) else panic("an incomplete vehicle has an undeclared part")
-  var missing = List<Missing>(), all_pieces = Nat.zero()
+  counts = unknowns.counts.get(vehicle) else panic("an incomplete vehicle has an unknown part")
+  var found = List<UnknownPart>(), all_pieces = Nat.zero()
   for (at, pieces) in counts {
-    invariant all_pieces.value() == missing.sum(each => each.pieces.value())
+    invariant all_pieces.value() == found.sum(each => each.pieces.value())
 
     part = unknowns.parts[at]
-    missing.push(Missing { part, pieces, reason: @expansion(part).reason_if_missing })
+    found.push(UnknownPart { part, pieces, reason: @expansion(part).reason_if_unknown })
     all_pieces = all_pieces.add(pieces)
   }
 
-  if all_pieces != summary.undeclared_pieces { panic("the counts add up to the total's") }
-  missing.sort_by(each => each.part[..])
-  missing
+  if all_pieces != summary.unknown_pieces { panic("the counts add up to the total's") }
+  found.sort_by(each => each.part[..])
+  found
 }
 
 fn Explainer.incomplete_parts(edit self, edit store: Store, vehicles: [Text]) -> Subgraph {

@@ -173,7 +173,7 @@ fn change(folder: Path, wanted: [Change]) {
 
 fn show(folder: Path, name: Str) -> Text {
   var opened = store.open(folder, :reading)
-  catalog.check_known(edit opened, name)
+  catalog.check_exists(edit opened, name)
   report.of_part(name, catalog.part(edit opened, name), catalog.users(edit opened, name))
 }
 
@@ -295,7 +295,7 @@ fn main() -> u8 {
   output = run(options.folder.path(), options.command) catch failure {
     return match failure {
       changes.Refusal(refusal) => stop(:refused, refusal.describe())
-      catalog.UnknownPart(part) => stop(:refused, "there's no part named {part.name}")
+      catalog.NoSuchPart(part) => stop(:refused, "there's no part named {part.name}")
       BadArgument(bad) => stop(:bad_input, bad.message)
       store.FolderProblem(:no_store) =>
         stop(:storage_failed, "there's no store in {options.folder}")

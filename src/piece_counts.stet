@@ -1,4 +1,4 @@
-// Counts how many pieces of each undeclared part are in each vehicle, by multiplying quantities
+// Counts how many pieces of each unknown part are in each vehicle, by multiplying quantities
 // along the links between them.
 import big { Nat }
 import ./rollup { Node, Quantity, times }
@@ -11,10 +11,10 @@ pub data Count { vehicle: Size, part: Size, pieces: Nat }
 // Going down from each vehicle repeats the assemblies that vehicles share, and going up from each
 // part repeats those that parts share. So as in the planner, the search that has done less takes
 // the next turn, and the first to finish gives the answer.
-pub fn of_undeclared(nodes: [Node], vehicles: Set<Size>) -> List<Count> {
+pub fn of_unknown(nodes: [Node], vehicles: Set<Size>) -> List<Count> {
   var down = Search(nodes.size), up = Search(nodes.size), parts = Set<Size>()
   for at, node in nodes {
-    if node is :undeclared { parts.add(at) }
+    if node is :unknown { parts.add(at) }
     :assembly(uses) = node else continue
     for use in uses {
       down.edges[at].push(Edge { to: use.component, quantity: use.quantity })

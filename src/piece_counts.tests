@@ -12,7 +12,7 @@ fn pieces_in(nodes: [Node], assembly: Size, part: Size) -> Int {
 test "each count is the sum over every path" (seed: u64) {
   var rng = random.new(seed), nodes = List<Node>(), vehicles = Set<Size>()
   for _ in 0..=rng.below(8) {
-    nodes.push(if rng.below(4) == 0 { :declared(Nat.from_u64(1)) } else { :undeclared })
+    nodes.push(if rng.below(4) == 0 { :known(Nat.from_u64(1)) } else { :unknown })
   }
 
   for _ in 0..rng.below(12) {
@@ -30,11 +30,11 @@ test "each count is the sum over every path" (seed: u64) {
   for vehicle in vehicles {
     for part, node in nodes {
       pieces = pieces_in(nodes, vehicle, part)
-      if node is :undeclared and pieces > 0 { expected.push((vehicle, part, "{pieces}")) }
+      if node is :unknown and pieces > 0 { expected.push((vehicle, part, "{pieces}")) }
     }
   }
 
-  found = of_undeclared(nodes, vehicles)
+  found = of_unknown(nodes, vehicles)
   expect found.map(count => (count.vehicle, count.part, count.pieces.decimal())).sorted()
     == expected.sorted()
 }

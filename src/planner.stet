@@ -77,13 +77,13 @@ fn Walk.step_down(edit self, edit store: Store, scope: Scope) {
 fn node_for(part: catalog.Part, scope: Scope, uses: fn([(Text, Quantity)]) -> List<Use>) -> Node {
   // A part only has an amount of its own if the day's declaration is whole or names the substance.
   claim result is not :finished(_)
-  claim (result is :declared(_))
+  claim (result is :known(_))
     == (part is :declared(history)
       and history.on(scope.day) is some(declaration)
       and declaration.speaks_for(scope.substance))
   claim if part is :declared(history)
       and history.on(scope.day) is some(declaration)
-      and result is :declared(amount) {
+      and result is :known(amount) {
     amount.value() == declaration.declared_amount(scope.substance)
   }
 
@@ -92,32 +92,32 @@ fn node_for(part: catalog.Part, scope: Scope, uses: fn([(Text, Quantity)]) -> Li
     == (part is :assembly(links) and any _, schedule in links { schedule.covers(scope.day) })
 
   match part {
-    :undeclared => :undeclared
+    :undeclared => :unknown
     :declared(history) => {
-      declaration = history.on(scope.day) else return :undeclared
-      amount = declaration.amount_of(scope.substance) else return :undeclared
-      :declared(amount)
+      declaration = history.on(scope.day) else return :unknown
+      amount = declaration.amount_of(scope.substance) else return :unknown
+      :known(amount)
     }
     :assembly(links) => {
       // A parts list that has nothing for the day says nothing about what's in the part.
       components = in_effect(links, scope.day)
-      if components.is_empty() { :undeclared } else { :assembly(uses(components)) }
+      if components.is_empty() { :unknown } else { :assembly(uses(components)) }
     }
   }
 }
 
-// An undeclared part may hold any substance, so the walk up starts from those too. Whatever it
-// doesn't reach is then known to be clean.
+// An unknown part may hold any substance, so the walk up starts from those too. Whatever it
+// doesn't reach is then clean.
 fn Walk.start_up(edit self, edit store: Store, scope: Scope) {
   for name, milligrams in take catalog.parts_containing(edit store, scope) {
     number = @parts.reach(name)
-    @parts.nodes[number] = :declared(milligrams)
+    @parts.nodes[number] = :known(milligrams)
   }
 
   for name in catalog.undeclared_parts(store, scope.day) { _ = @parts.reach(name) }
   for name in catalog.parts_with_gaps(edit store, scope.day) {
     // It may have a partial declaration that names the substance.
-    if node_for(catalog.part(edit store, name), scope, _ => []) is :undeclared {
+    if node_for(catalog.part(edit store, name), scope, _ => []) is :unknown {
       _ = @parts.reach(name)
     }
   }
@@ -141,7 +141,7 @@ fn Walk.step_up(edit self, edit store: Store, scope: Scope) {
 }
 
 // Adds the vehicles that the walk up didn't reach. Their components are all clean, but a part that
-// was asked about by name may itself be undeclared on a day when nothing uses it.
+// was asked about by name may itself be unknown on a day when nothing uses it.
 fn Walk.add_unreached(edit self, edit store: Store, scope: Scope, vehicles: [Text]) {
   for vehicle in vehicles {
     if @parts.has(vehicle) { continue }

@@ -2,7 +2,7 @@
 import big { Nat }
 import ./catalog { Scope }
 import ./executor
-import ./explain { Contribution, Explainer, Missing }
+import ./explain { Contribution, Explainer, UnknownPart }
 import ./planner { Direction }
 import ./rollup { sum_over, unknowns_are_counted }
 import ./storage/store { Store }
@@ -17,33 +17,34 @@ pub data Question {
   path_count: Size = 0,
 }
 
-// If it has undeclared pieces, the total is only a lower bound, and `missing` says what they are.
+// If it has unknown pieces, the total is only a lower bound, and `unknown_parts` says what they
+// are.
 pub data VehicleTotal {
   vehicle: Text,
   milligrams: Nat,
-  undeclared_pieces: Nat,
+  unknown_pieces: Nat,
   paths: List<Contribution>,
-  missing: List<Missing>,
+  unknown_parts: List<UnknownPart>,
 }
 
 pub fn VehicleTotal.is_complete(self) -> Bool {
-  claim result == (@undeclared_pieces.value() == 0)
+  claim result == (@unknown_pieces.value() == 0)
 
-  @undeclared_pieces.is_zero()
+  @unknown_pieces.is_zero()
 }
 
 // How an answer was worked out. `reused` counts the parts that came from saved levels.
 pub data Work { direction: Direction, evaluated: Size, reused: Size, levels: Size }
 
 // A substance that no part is declared to contain may have been mistyped.
-pub data Answer { totals: List<VehicleTotal>, is_substance_known: Bool, work: Work }
+pub data Answer { totals: List<VehicleTotal>, is_substance_present: Bool, work: Work }
 
 // The plan has the vehicle, and its numbers are the sums over every path down from it there.
 spec fn VehicleTotal.is_right_for(self, parts: Subgraph) -> Bool {
   parts.names.has(@vehicle) and every number, name in parts.names {
     if name == @vehicle {
       @milligrams.value() == sum_over(parts.routes(number), :milligrams)
-        and @undeclared_pieces.value() == sum_over(parts.routes(number), :undeclared_pieces)
+        and @unknown_pieces.value() == sum_over(parts.routes(number), :unknown_pieces)
     }
   }
 }
@@ -64,16 +65,16 @@ pub fn answer(edit store: Store, question: Question) -> Answer {
     }
   }
 
-  // A vehicle is complete just when no path in the plan leads from it to an undeclared part.
+  // A vehicle is complete just when no path in the plan leads from it to an unknown part.
   claim if succeeds {
     any planner.plan(_, _, _, _) returned plan {
       every total in result.totals { total.shows_unknowns_of(plan.parts) }
     }
   }
 
-  // An incomplete total comes with a list of what's missing, and a complete one doesn't.
+  // An incomplete total comes with a list of its unknown parts, and a complete one doesn't.
   claim if succeeds {
-    every total in result.totals { total.missing.is_empty() == total.is_complete() }
+    every total in result.totals { total.unknown_parts.is_empty() == total.is_complete() }
   }
 
   // Each vehicle that was named gets its total.
@@ -81,7 +82,7 @@ pub fn answer(edit store: Store, question: Question) -> Answer {
     result.totals.map(total => total.vehicle) == question.vehicles
   }
 
-  for vehicle in question.vehicles { catalog.check_known(edit store, vehicle) }
+  for vehicle in question.vehicles { catalog.check_exists(edit store, vehicle) }
   vehicles = if question.vehicles.is_empty() {
     catalog.vehicles(store, question.scope.day)
   } else {
@@ -90,7 +91,7 @@ pub fn answer(edit store: Store, question: Question) -> Answer {
 
   plan = planner.plan(edit store, question.scope, vehicles, question.direction)
   prove every number in 0..plan.parts.names.size {
-    (sum_over(plan.parts.routes(number), :undeclared_pieces) > 0)
+    (sum_over(plan.parts.routes(number), :unknown_pieces) > 0)
       == plan.parts.routes(number).any(route => route.ends_in_unknown())
   } by {
     unknowns_are_counted(plan.parts.routes(number))
@@ -107,30 +108,30 @@ pub fn answer(edit store: Store, question: Question) -> Answer {
 
   var explainer = Explainer(question.scope, executor.execute(edit store, question.scope, levels))
   spec summaries = explainer.summaries
-  unknowns = explainer.unknowns(edit store, vehicles)
+  unknowns = explainer.count_unknowns(edit store, vehicles)
   var totals = List<VehicleTotal>()
   for at, vehicle in vehicles {
     invariant identical(explainer.summaries, summaries)
     invariant totals.size == at
-    invariant every total in totals { total.missing.is_empty() == total.is_complete() }
+    invariant every total in totals { total.unknown_parts.is_empty() == total.is_complete() }
     invariant every i, total in totals {
       total.vehicle == vehicles[i]
         and summaries.get(total.vehicle) is some(summary)
         and total.milligrams == summary.milligrams
-        and total.undeclared_pieces == summary.undeclared_pieces
+        and total.unknown_pieces == summary.unknown_pieces
     }
 
     summary = explainer.summary(vehicle)
     totals.push(VehicleTotal {
       vehicle,
       milligrams: summary.milligrams,
-      undeclared_pieces: summary.undeclared_pieces,
+      unknown_pieces: summary.unknown_pieces,
       paths: explainer.heaviest_paths(edit store, vehicle, question.path_count),
-      missing: explainer.missing(unknowns, vehicle),
+      unknown_parts: explainer.unknown_parts(unknowns, vehicle),
     })
   }
 
-  is_substance_known = totals.any(total => not total.milligrams.is_zero())
+  is_substance_present = totals.any(total => not total.milligrams.is_zero())
     or catalog.is_in_any_part(edit store, question.scope.substance)
-  Answer { totals, is_substance_known, work }
+  Answer { totals, is_substance_present, work }
 }

@@ -42,14 +42,14 @@ fn ask_both(edit db: Store, expected: Model, ask: Ask) {
   }
 
   if not ask.parts.all(part => expected.has(part)) {
-    expect answer(edit db, question) fails catalog.UnknownPart { .. }
+    expect answer(edit db, question) fails catalog.NoSuchPart { .. }
     return
   }
 
   vehicles = model.all_parts().filter(part => expected.is_vehicle(part, ask.day))
   parts = if ask.parts.is_empty() { vehicles } else { ask.parts }
-  Answer { totals, is_substance_known, .. } = answer(edit db, question)
-  expect is_substance_known == expected.is_in_any_part(ask.spelling.substance)
+  Answer { totals, is_substance_present, .. } = answer(edit db, question)
+  expect is_substance_present == expected.is_in_any_part(ask.spelling.substance)
   expect totals.map(total => total.vehicle) == parts.map(name_of)
   for at, part in parts {
     paths = expected.paths(part, ask.spelling.substance, ask.day)
@@ -63,18 +63,18 @@ fn check_total(total: VehicleTotal, paths: [model.Path], expected: Model, day: D
 
   unknown = paths.filter(path => path.milligrams is none)
   expect total.is_complete() == unknown.is_empty()
-  expect total.undeclared_pieces.decimal() == "{unknown.sum(path => path.pieces)}"
+  expect total.unknown_pieces.decimal() == "{unknown.sum(path => path.pieces)}"
 
-  var missing = List<Text>()
+  var listed = List<Text>()
   for part in 0..model.part_count {
     ending_here = unknown.filter(path => path.parts.last() == part)
     pieces = ending_here.sum(path => path.pieces)
     if pieces > 0 {
-      missing.push("{pieces} {name_of(part)} {expected.why_unknown(part, day)}")
+      listed.push("{pieces} {name_of(part)} {expected.why_unknown(part, day)}")
     }
   }
 
-  expect total.missing.map(each => "{each.pieces} {each.part} {each.reason.name}") == missing
+  expect total.unknown_parts.map(each => "{each.pieces} {each.part} {each.reason.name}") == listed
 }
 
 // The spec doesn't say which of several equal paths to list.
@@ -277,7 +277,7 @@ test "each milligram counts once, however it was spelled and however it's asked 
       scope = Scope { substance: Substance(respelled(edit rng, name)), day: 0 }
       found = answer(edit db, Question { scope, direction })
       expect found.totals.map(total => total.milligrams.decimal()) == ["{expected}"]
-      expect found.is_substance_known == (expected > 0)
+      expect found.is_substance_present == (expected > 0)
     }
   }
 }
@@ -309,8 +309,8 @@ test "an assembly whose parts list has run out isn't clean" {
   ])
   for name in ["car", "door"] {
     question = Question { scope: lead_today, vehicles: [name], direction: each(Direction.all) }
-    missing = answer(edit db, question).totals[0].missing
-    expect missing.map(each => (each.part, each.reason)) == [("door", :no_parts_list)]
+    unknown = answer(edit db, question).totals[0].unknown_parts
+    expect unknown.map(each => (each.part, each.reason)) == [("door", :no_parts_list)]
   }
 }
 
@@ -318,7 +318,7 @@ test "each of many undeclared parts is named, in both directions" {
   names = List.filled_by(300, n => "part{n.zero_pad(3)}")
   var db = store_with(names.map(name => link("car", name, 2)))
   question = Question { scope: lead_today, direction: each(Direction.all) }
-  expect answer(edit db, question).totals[0].missing.map(each => each.part) == names
+  expect answer(edit db, question).totals[0].unknown_parts.map(each => each.part) == names
 }
 
 // Returns the answers that are worked out afresh in each direction, and then from saved levels.
@@ -359,7 +359,7 @@ test "the largest quantities and amounts multiply exactly, even through saved le
     [car] = totals else panic("there is one vehicle")
     expect car.milligrams.decimal() == "784637716923335095224261902710254454442933591094742482943"
     expect car.paths.map(path => path.milligrams) == [car.milligrams]
-    expect car.missing.map(each => each.pieces.decimal())
+    expect car.unknown_parts.map(each => each.pieces.decimal())
       == ["85070591730234615847396907784232501249"]
   }
 }
@@ -414,7 +414,8 @@ test "2^80 paths that tie are listed at once, and the same way in both direction
   question = Question { scope: lead_today, path_count: 3, direction: :down }
   [total] = answer(edit db, question).totals else panic("there is one vehicle")
   expect total.milligrams.decimal() == "1208925819614629174706176"
-  expect total.missing.map(each => each.pieces) == [total.milligrams] and total.paths.size == 3
+  expect total.unknown_parts.map(each => each.pieces) == [total.milligrams]
+    and total.paths.size == 3
   db.compact()  // This discards the saved levels.
   expect answer(edit db, Question { ..question, direction: :up }).totals == [total]
 }

@@ -12,7 +12,7 @@ pub fn of_answer(spelling: Str, day: Day, answer: Answer) -> Text {
   claim every total in answer.totals { result.contains(headline(total)) }
 
   var text = "{spelling} on {dates.day_text(day)}\n"
-  if not answer.is_substance_known {
+  if not answer.is_substance_present {
     text.add("note: no part is declared to contain {spelling}, so check its spelling\n")
   }
 
@@ -22,9 +22,9 @@ pub fn of_answer(spelling: Str, day: Day, answer: Answer) -> Text {
 }
 
 fn headline(total: VehicleTotal) -> Text {
-  // Whatever a vehicle is named, it's called complete just when it has no undeclared piece.
-  claim result.ends_with(", complete\n") == (total.undeclared_pieces.value() == 0)
-  claim result.ends_with(", INCOMPLETE\n") == (total.undeclared_pieces.value() > 0)
+  // Whatever a vehicle is named, it's called complete just when it has no unknown piece.
+  claim result.ends_with(", complete\n") == (total.unknown_pieces.value() == 0)
+  claim result.ends_with(", INCOMPLETE\n") == (total.unknown_pieces.value() > 0)
 
   if total.is_complete() {
     "{total.vehicle}: {total.milligrams} mg, complete\n"
@@ -43,8 +43,8 @@ fn add_total(edit text: Text, total: VehicleTotal) {
     text.add("\n")
   }
 
-  for missing in total.missing {
-    text.add("  {wording(missing.reason)}: {missing.pieces} x {missing.part}\n")
+  for unknown in total.unknown_parts {
+    text.add("  {wording(unknown.reason)}: {unknown.pieces} x {unknown.part}\n")
   }
 }
 

@@ -8,22 +8,24 @@ pub type Milligrams = Int where it >= 0
 // What one piece of a part holds. Quantities multiply, so no fixed width would be enough.
 pub data Summary {
   milligrams: Nat = Nat.zero(),
-  undeclared_pieces: Nat = Nat.zero(),
+  unknown_pieces: Nat = Nat.zero(),
   heaviest_path: Nat = Nat.zero(),  // The most milligrams that any one path contributes.
 }
 
 pub fn Summary.is_complete(self) -> Bool {
-  claim result == (@undeclared_pieces.value() == 0)
+  claim result == (@unknown_pieces.value() == 0)
 
-  @undeclared_pieces.is_zero()
+  @unknown_pieces.is_zero()
 }
 
 // `component` is a position in the list of nodes.
 pub data Use { component: Size, quantity: Quantity }
 
+// A part is *unknown* if nothing says how much of the substance it holds on the day. Being
+// undeclared is only one of the four reasons, which explain.Reason lists.
 pub type Node =
-  | declared(Nat)  // Its milligrams, which may be the sum of several declared amounts.
-  | undeclared
+  | known(Nat)  // A basic part's milligrams, which may be the sum of several declared amounts.
+  | unknown
   | finished(Summary)  // An earlier query worked this part out.
   | assembly(List<Use>)
 
@@ -66,19 +68,19 @@ pub spec fn routes_through(nodes: [Node], at: Int, uses: [Use]) -> [Route] {
     + extended(routes_from(nodes, last.component), last.quantity)
 }
 
-pub type Measure = milligrams | undeclared_pieces
+pub type Measure = milligrams | unknown_pieces
 
 spec fn measured(summary: Summary, measure: Measure) -> Int {
   match measure {
     :milligrams => summary.milligrams.value()
-    :undeclared_pieces => summary.undeclared_pieces.value()
+    :unknown_pieces => summary.unknown_pieces.value()
   }
 }
 
 spec fn amount_at(end: Node, measure: Measure) -> Int {
   match end {
-    :declared(milligrams) => if measure is :milligrams { milligrams.value() } else { 0 }
-    :undeclared => if measure is :undeclared_pieces { 1 } else { 0 }
+    :known(milligrams) => if measure is :milligrams { milligrams.value() } else { 0 }
+    :unknown => if measure is :unknown_pieces { 1 } else { 0 }
     :finished(summary) => measured(summary, measure)
     :assembly(_) => 0
   }
@@ -90,23 +92,23 @@ pub spec fn sum_over(routes: [Route], measure: Measure) -> Int {
 
 pub spec fn is_sum_over(summary: Summary, routes: [Route]) -> Bool {
   summary.milligrams.value() == sum_over(routes, :milligrams)
-    and summary.undeclared_pieces.value() == sum_over(routes, :undeclared_pieces)
+    and summary.unknown_pieces.value() == sum_over(routes, :unknown_pieces)
 }
 
-// The path ends at an undeclared part, or at one that an earlier query found to have such a part.
+// The path ends at an unknown part, or at one that an earlier query found to have such a part.
 pub spec fn Route.ends_in_unknown(self) -> Bool {
-  @end is :undeclared or (@end is :finished(summary) and summary.undeclared_pieces.value() > 0)
+  @end is :unknown or (@end is :finished(summary) and summary.unknown_pieces.value() > 0)
 }
 
 pub spec fn has_pieces(routes: [Route]) -> Bool {
   every route in routes { product(route.quantities) >= 1 }
 }
 
-// Nothing cancels an undeclared part out, and nothing else counts as one.
+// Nothing cancels an unknown part out, and nothing else counts as one.
 pub proof fn unknowns_are_counted(routes: [Route]) {
   require has_pieces(routes)
-  claim sum_over(routes, :undeclared_pieces) >= 0
-  claim (sum_over(routes, :undeclared_pieces) > 0) == routes.any(route => route.ends_in_unknown())
+  claim sum_over(routes, :unknown_pieces) >= 0
+  claim (sum_over(routes, :unknown_pieces) > 0) == routes.any(route => route.ends_in_unknown())
 
   if routes.size > 0 { unknowns_are_counted(routes[..routes.size - 1]) }
 }
@@ -147,16 +149,16 @@ fn summarize(nodes: [Node], done: [Summary]) -> Summary {
   claim is_sum_over(result, routes_from(nodes, done.size))
 
   // Whatever the quantities, an assembly is complete only if all of its components are.
-  claim if nodes[done.size] is :undeclared { result.undeclared_pieces.value() > 0 }
+  claim if nodes[done.size] is :unknown { result.unknown_pieces.value() > 0 }
   claim if nodes[done.size] is :assembly(uses) {
     every use in uses {
-      result.undeclared_pieces.value() >= done[use.component].undeclared_pieces.value()
+      result.unknown_pieces.value() >= done[use.component].unknown_pieces.value()
     }
   }
 
   match nodes[done.size] {
-    :declared(milligrams) => Summary { milligrams, heaviest_path: milligrams }
-    :undeclared => Summary { undeclared_pieces: Nat.from_u64(1) }
+    :known(milligrams) => Summary { milligrams, heaviest_path: milligrams }
+    :unknown => Summary { unknown_pieces: Nat.from_u64(1) }
     :finished(summary) => summary
     :assembly(uses) => {
       var total = Summary {}
@@ -164,16 +166,12 @@ fn summarize(nodes: [Node], done: [Summary]) -> Summary {
         invariant is_sum_over(total, routes_through(nodes, done.size, uses[..at]))
         invariant every earlier in uses[..at] {
           earlier.component < done.size
-            and total.undeclared_pieces.value() >= done[earlier.component].undeclared_pieces.value()
+            and total.unknown_pieces.value() >= done[earlier.component].unknown_pieces.value()
         }
 
         total.add(done[use.component], use.quantity)
         proof extending_multiplies(routes_from(nodes, use.component), use.quantity, :milligrams)
-        proof extending_multiplies(
-          routes_from(nodes, use.component),
-          use.quantity,
-          :undeclared_pieces,
-        )
+        proof extending_multiplies(routes_from(nodes, use.component), use.quantity, :unknown_pieces)
       }
 
       total
@@ -183,11 +181,11 @@ fn summarize(nodes: [Node], done: [Summary]) -> Summary {
 
 fn Summary.add(edit self, component: Summary, quantity: Quantity) {
   claim @milligrams.value() == (old @milligrams).value() + quantity * component.milligrams.value()
-  claim @undeclared_pieces.value()
-    == (old @undeclared_pieces).value() + quantity * component.undeclared_pieces.value()
+  claim @unknown_pieces.value()
+    == (old @unknown_pieces).value() + quantity * component.unknown_pieces.value()
 
   @milligrams = @milligrams.add(times(component.milligrams, quantity))
-  @undeclared_pieces = @undeclared_pieces.add(times(component.undeclared_pieces, quantity))
+  @unknown_pieces = @unknown_pieces.add(times(component.unknown_pieces, quantity))
   path = times(component.heaviest_path, quantity)
   if path.compare(@heaviest_path) > 0 { @heaviest_path = path }
 }

@@ -9,8 +9,12 @@ import ./rollup { Summary }
 import ./storage/store { Batch, DerivedFault, Store }
 
 // The numbers are in binary, which unlike decimal is quick to write however long they are.
-data SavedSummary { milligrams: List<u8>, undeclared_pieces: List<u8>, heaviest_path: List<u8> }
-SavedSummary is Bytes { is_saved = true }
+data SavedSummary { milligrams: List<u8>, unknown_pieces: List<u8>, heaviest_path: List<u8> }
+
+SavedSummary is Bytes {
+  is_saved = true
+  unknown_pieces as "undeclared_pieces"
+}
 
 // An older store's levels each count just one spelling. None of their keys starts with a tab, so
 // they're never read, and are discarded with the rest.
@@ -39,7 +43,7 @@ pub proof fn reads_back(summary: Summary) {
   claim if encoded(summary) returns row {
     if decoded(row) returns back {
       back.milligrams.value() == summary.milligrams.value()
-        and back.undeclared_pieces.value() == summary.undeclared_pieces.value()
+        and back.unknown_pieces.value() == summary.unknown_pieces.value()
         and back.heaviest_path.value() == summary.heaviest_path.value()
     }
   }
@@ -48,7 +52,7 @@ pub proof fn reads_back(summary: Summary) {
 fn encoded(summary: Summary) -> List<u8> {
   bytes.encode(SavedSummary {
     milligrams: summary.milligrams.bytes(),
-    undeclared_pieces: summary.undeclared_pieces.bytes(),
+    unknown_pieces: summary.unknown_pieces.bytes(),
     heaviest_path: summary.heaviest_path.bytes(),
   })
 }
@@ -58,7 +62,7 @@ fn decoded(row: [u8]) -> Summary {
     else panic("a row that passed its checksum is one that add made")
   Summary {
     milligrams: Nat.from_bytes(saved.milligrams),
-    undeclared_pieces: Nat.from_bytes(saved.undeclared_pieces),
+    unknown_pieces: Nat.from_bytes(saved.unknown_pieces),
     heaviest_path: Nat.from_bytes(saved.heaviest_path),
   }
 }

@@ -13,7 +13,7 @@ test "a summary is saved whole, and only for its own substance, day and part" {
   ]
   huge = Nat.from_u64(3).pow(200)
   summaries = List.filled_by(places.size, n => {
-    Summary { milligrams: huge.shl(n + 2), undeclared_pieces: huge.shl(n + 1), heaviest_path: huge }
+    Summary { milligrams: huge.shl(n + 2), unknown_pieces: huge.shl(n + 1), heaviest_path: huge }
   })
 
   var db = store_with([]), batch = Batch()

@@ -17,14 +17,14 @@ pub fn Subgraph.new() -> Subgraph { Subgraph { numbers: Map(), names: [], nodes:
 
 pub fn Subgraph.has(self, name: Str) -> Bool { @numbers.has(name) }
 
-// Returns a part's number. A new part is undeclared until more is known, so that it can't be taken
+// Returns a part's number. A new part is unknown until it has been read, so that it can't be taken
 // for a clean one.
 pub fn Subgraph.reach(edit self, name: Str) -> Size {
   if @numbers.get(name) is some(known) { return known }
   number = @names.size
   @numbers[name] = number
   @names.push(name)
-  @nodes.push(:undeclared)
+  @nodes.push(:unknown)
   number
 }
 

@@ -7,7 +7,7 @@ import ./rollup { Milligrams }
 pub data Verdict { limit: Milligrams, cleared_count: Size, not_cleared: List<Text> }
 
 spec fn is_known_to_be_within(total: VehicleTotal, limit: Int) -> Bool {
-  total.undeclared_pieces.value() == 0 and total.milligrams.value() <= limit
+  total.unknown_pieces.value() == 0 and total.milligrams.value() <= limit
 }
 
 pub spec fn all_are_within(totals: [VehicleTotal], limit: Int) -> Bool {
@@ -31,7 +31,7 @@ pub fn judge(totals: [VehicleTotal], limit: Milligrams) -> Verdict {
   claim every total in totals {
     every each_unknown: Milligrams {
       if result.passes() {
-        total.milligrams.value() + total.undeclared_pieces.value() * each_unknown <= limit
+        total.milligrams.value() + total.unknown_pieces.value() * each_unknown <= limit
       }
     }
   }

@@ -1,10 +1,10 @@
-fn total_of(vehicle: Str, milligrams: Nat, undeclared_pieces: u64 = 0) -> VehicleTotal {
+fn total_of(vehicle: Str, milligrams: Nat, unknown_pieces: u64 = 0) -> VehicleTotal {
   VehicleTotal {
     vehicle,
     milligrams,
-    undeclared_pieces: Nat.from_u64(undeclared_pieces),
+    unknown_pieces: Nat.from_u64(unknown_pieces),
     paths: [],
-    missing: [],
+    unknown_parts: [],
   }
 }
 
@@ -19,7 +19,7 @@ test "a total beyond 64 bits isn't taken for its low bits" {
 }
 
 test "no limit clears an incomplete total" (limit: Milligrams) {
-  verdict = judge([total_of("car", Nat.zero(), undeclared_pieces: 1)], limit)
+  verdict = judge([total_of("car", Nat.zero(), unknown_pieces: 1)], limit)
   expect verdict == Verdict { limit, cleared_count: 0, not_cleared: ["car"] }
   expect not verdict.passes()
 }
