@@ -11,7 +11,8 @@ import ./histories { History }
 // The parts at the other end of some links. No schedule is empty.
 pub type Links = Map<Text, Schedule>
 
-// A declared part has a declaration on at least one day.
+// A declared part has a declaration on at least one day, and an assembly has a component on one.
+// An undeclared part has neither, on any day.
 pub type Part = undeclared | declared(History) | assembly(Links)
 Part is Bytes { is_saved = true }
 
@@ -30,14 +31,15 @@ Days is Bytes { is_saved = true }
 // A key is one of these prefixes, and then a part's name.
 const part_prefix = "part\t"  // Part
 const users_prefix = "users\t"  // Users
-const missing_prefix = "missing\t"  // Days on which it's used, but nothing says what's in it
+const blank_prefix = "missing\t"  // Days on which it's blank
 const vehicle_prefix = "vehicle\t"  // Days on which it has components, and isn't used
 fn content_prefix(spelling: Str) -> Text { "{content_index}{spelling}\t" }  // Content, if over 0 mg
 const content_index = "content\t"
 
 // Unless a declared part has one whole declaration for all dates, as in an older store, its rows in
 // the indexes are filed by period, under these prefixes.
-const gap_prefix = "gap\t"  // Nothing, while a declared part is used without a whole declaration
+// Nothing, while a declared part is used without a whole declaration
+const not_whole_prefix = "gap\t"
 fn dated_prefix(spelling: Str) -> Text { "{content_index}{spelling}\n" }  // Content, if over 0 mg
 
 // Returns all the rows for a part. The indexes come from here alone, so they can't drift from it.
@@ -79,9 +81,9 @@ pub fn rows_for(name: Str, part: Part, users: Links) -> Map<Text, List<u8>> {
 
   used = periods_of(users)
   listed = if part is :assembly(components) { periods_of(components) } else { [] }
-  missing = Days { periods: dates.subtract(used, listed) }
+  blank = Days { periods: dates.subtract(used, listed) }
   on_top = Days { periods: dates.subtract(listed, used) }
-  if not missing.periods.is_empty() { rows[missing_prefix + name] = bytes.encode(missing) }
+  if not blank.periods.is_empty() { rows[blank_prefix + name] = bytes.encode(blank) }
   if not on_top.periods.is_empty() { rows[vehicle_prefix + name] = bytes.encode(on_top) }
   rows
 }
@@ -98,7 +100,7 @@ fn add_dated_rows(edit rows: Map<Text, List<u8>>, name: Str, history: History, u
   }
 
   for period in dates.subtract(periods_of(users), history.whole_periods()) {
-    put_all(edit rows, day_index.keys(gap_prefix, period, name), [])
+    put_all(edit rows, day_index.keys(not_whole_prefix, period, name), [])
   }
 
   for spelling, schedule in history.contents() { add_amounts(edit rows, name, spelling, schedule) }
@@ -181,22 +183,22 @@ fn has_rows(store: Store, prefix: Str) -> Bool {
   false
 }
 
-// Returns the parts that are used on a day and have no component on it, and that aren't declared.
-pub fn undeclared_parts(store: Store, day: Day) -> List<Text> {
-  names_on(store, missing_prefix, day)
-}
+// A part is *blank* on a day when it's used, has no component, and isn't a declared part. So it's
+// undeclared, or is an assembly with no parts list on the day. It's unknown for every substance.
+pub fn blank_parts(store: Store, day: Day) -> List<Text> { names_on(store, blank_prefix, day) }
 
-// Returns the declared parts that are used on a day, and have no whole declaration on it.
-pub fn parts_with_gaps(edit store: Store, day: Day) -> List<Text> {
+// Returns the declared parts that are used on a day, and have no whole declaration on it. Each is
+// unknown, except for the substances that a partial declaration names.
+pub fn parts_not_wholly_declared(edit store: Store, day: Day) -> List<Text> {
   var names = List<Text>()
-  day_index.scan(edit store, gap_prefix, day, (name, _) => names.push(name))
+  day_index.scan(edit store, not_whole_prefix, day, (name, _) => names.push(name))
   names
 }
 
-// Roughly how many rows `parts_containing`, `undeclared_parts` and `parts_with_gaps` would read.
+// Roughly how many rows the walk up would read to find the parts that it starts from.
 pub fn estimate_sources(edit store: Store, scope: Scope) -> Int {
-  var rows = store.estimate_rows(missing_prefix)
-  rows += day_index.estimate_rows(edit store, gap_prefix, scope.day)
+  var rows = store.estimate_rows(blank_prefix)
+  rows += day_index.estimate_rows(edit store, not_whole_prefix, scope.day)
   for spelling in spellings(edit store, scope.substance) {
     rows += store.estimate_rows(content_prefix(spelling))
     rows += day_index.estimate_rows(edit store, dated_prefix(spelling), scope.day)

@@ -41,11 +41,10 @@ test "a part is declared or has components, but not both" {
   expect apply(edit db, [withdraw("bolt"), link("bolt", "head", 1)])
 }
 
-test "an assembly is undeclared on the days when it's used and has no components" {
+test "an assembly is blank on the days when it's used and has no components" {
   var db = store_with([link("car", "door", 4), link("door", "bolt", 1, Period { last: 9 })])
-  expect catalog.undeclared_parts(db, 9) == ["bolt"]
-    and catalog.undeclared_parts(db, 10) == ["door"]
-  expect apply(edit db, [lead("bolt", 2)]) and catalog.undeclared_parts(db, 9).is_empty()
+  expect catalog.blank_parts(db, 9) == ["bolt"] and catalog.blank_parts(db, 10) == ["door"]
+  expect apply(edit db, [lead("bolt", 2)]) and catalog.blank_parts(db, 9).is_empty()
 }
 
 fn indexed(edit db: Store, spelling: Str, day: Day = 0) -> List<(Text, Text)> {
@@ -127,11 +126,11 @@ fn expect_same_part(edit db: Store, expected: Model, part: PartId) {
 fn expect_same_indexes(edit db: Store, expected: Model) {
   for day in 0..model.day_count {
     vehicles = all_parts().filter(part => expected.is_vehicle(part, day))
-    missing = all_parts().filter(part => expected.is_missing(part, day))
+    blank = all_parts().filter(part => expected.is_blank(part, day))
     expect catalog.vehicles(db, day) == vehicles.map(name_of)
-    expect catalog.undeclared_parts(db, day) == missing.map(name_of)
-    expect catalog.parts_with_gaps(edit db, day).sorted()
-      == all_parts().filter(part => expected.has_gap(part, day)).map(name_of)
+    expect catalog.blank_parts(db, day) == blank.map(name_of)
+    expect catalog.parts_not_wholly_declared(edit db, day).sorted()
+      == all_parts().filter(part => expected.is_not_wholly_declared(part, day)).map(name_of)
   }
 
   for spelling in Spelling.all {

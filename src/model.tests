@@ -110,8 +110,8 @@ pub fn Model.is_vehicle(self, part: PartId, day: DayId) -> Bool {
   links.any(link => link.0 == part) and not links.any(link => link.1 == part)
 }
 
-// Whether the part is used on the day, with nothing to say what's in it.
-pub fn Model.is_missing(self, part: PartId, day: DayId) -> Bool {
+// Whether the part is used on the day, has no component on it, and is declared on no day.
+pub fn Model.is_blank(self, part: PartId, day: DayId) -> Bool {
   links = @quantities.keys().filter(link => link.2 == day)
   links.any(link => link.1 == part)
     and not links.any(link => link.0 == part)
@@ -119,7 +119,7 @@ pub fn Model.is_missing(self, part: PartId, day: DayId) -> Bool {
 }
 
 // Whether the part is declared, and is used on a day when it has no whole declaration.
-pub fn Model.has_gap(self, part: PartId, day: DayId) -> Bool {
+pub fn Model.is_not_wholly_declared(self, part: PartId, day: DayId) -> Bool {
   @is_declared(part)
     and @quantities.keys().any(link => link.1 == part and link.2 == day)
     and @declarations.get((part, day))?.is_whole != true

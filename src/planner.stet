@@ -114,8 +114,8 @@ fn Walk.start_up(edit self, edit store: Store, scope: Scope) {
     @parts.nodes[number] = :known(milligrams)
   }
 
-  for name in catalog.undeclared_parts(store, scope.day) { _ = @parts.reach(name) }
-  for name in catalog.parts_with_gaps(edit store, scope.day) {
+  for name in catalog.blank_parts(store, scope.day) { _ = @parts.reach(name) }
+  for name in catalog.parts_not_wholly_declared(edit store, scope.day) {
     // It may have a partial declaration that names the substance.
     if node_for(catalog.part(edit store, name), scope, _ => []) is :unknown {
       _ = @parts.reach(name)
