@@ -6,20 +6,14 @@ import ./cycles { Cycle, Link, is_linked }
 import ./dates { Day, Period, Schedule }
 import ./rollup { Quantity }
 import ./storage/store { Batch, Store }
-import ./declarations { Declaration }
 import ./histories { History }
 import ./names { Name }
-import ./partial_rows
+import ./revisions { Revision }
 
 // With no quantity, the assembly stops using the component for the period.
 pub data LinkChange { assembly: Name, component: Name, period: Period, quantity: Quantity? }
 
-// No two of a part's partial rows may have one substance on the same day.
-pub type Change =
-  | link(LinkChange)
-  | declare(Name, Period, Declaration)
-  | declare_partial_rows(Name, List<partial_rows.Row>)
-  | withdraw(Name, Period)
+pub type Change = link(LinkChange) | revise(Name, Revision)
 
 pub type Refusal = cycle(Cycle) | is_declared(Text) | is_assembly(Text)
 

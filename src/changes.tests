@@ -7,6 +7,7 @@ import ./samples {
   change_for, declare, lead, likely_declaration, likely_withdrawal, link, store_with, withdraw,
 }
 import ./substances { Substance }
+import ./declarations { Declaration }
 
 with Fs, Disk, FileInfo, FileControl = FakeDisk.new()
 

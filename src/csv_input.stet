@@ -97,9 +97,9 @@ pub fn declarations(text: Str, kind: Kind = :whole) -> List<Change> {
   var found = List<Change>()
   match kind {
     :whole => for (part, period), declaration in take groups {
-      found.push(:declare(part, period, declaration.finish(kind)))
+      found.push(:revise(part, :whole(period, declaration.finish())))
     }
-    :partial => for part, rows in take by_part { found.push(:declare_partial_rows(part, rows)) }
+    :partial => for part, rows in take by_part { found.push(:revise(part, :partial(rows))) }
   }
 
   found

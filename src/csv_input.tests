@@ -250,7 +250,7 @@ test "a row is refused just when it clashes with an earlier one" (
     match kind {
       :whole => expect found.size == Set.of(accepted.map(each => (each.is_bolt, each.days()))).size
       :partial => expect accepted.size
-        == found.sum(change => if change is :declare_partial_rows(_, kept) { kept.size } else { 0 })
+        == found.sum(change => if change is :revise(_, :partial(kept)) { kept.size } else { 0 })
     }
   }
 }

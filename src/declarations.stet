@@ -98,6 +98,4 @@ pub fn NewDeclaration.add(edit self, spelling: Str, milligrams: Milligrams) {
   @entries[substance] = (spelling, milligrams)
 }
 
-pub fn NewDeclaration.finish(take self, kind: Kind) -> Declaration {
-  Declaration { kind, amounts: Map.of_pairs(@entries.values()) }
-}
+pub fn NewDeclaration.finish(take self) -> Amounts { Map.of_pairs(@entries.values()) }

@@ -11,13 +11,14 @@ import ./names { Name, NewName }
 import ./planner
 import ./query
 import ./report
+import ./revisions { Revision }
 import ./rollup { Milligrams, Quantity }
 import ./saved_levels
 import ./storage/runs
 import ./storage/store
 import ./substances { Substance }
 import ./verdicts
-import ./declarations { Declaration, Kind, NewDeclaration }
+import ./declarations { Amounts, Kind, NewDeclaration }
 
 // No command can store a link without the search for cycles.
 claim never uses store.Store.commit except [changes.apply]
@@ -134,7 +135,7 @@ fn parse_content(text: Str) -> (NewName, Milligrams)? {
   (substance, try Milligrams.of(try (try amount).to_int()))
 }
 
-fn parse_declaration(contents: [Text], kind: Kind) -> Declaration {
+fn parse_amounts(contents: [Text]) -> Amounts {
   var declaration = NewDeclaration()
   for text in contents {
     (substance, milligrams) = parse_content(text)
@@ -144,7 +145,7 @@ fn parse_declaration(contents: [Text], kind: Kind) -> Declaration {
     }
   }
 
-  declaration.finish(kind)
+  declaration.finish()
 }
 
 fn read_changes(file: Path, parse: fn(Str) -> List<Change> fails csv_input.BadRow) -> List<Change> {
@@ -243,9 +244,10 @@ fn run(folder: Path, command: Command) -> Output {
     }
     :declare(part, contents, terms) => {
       period = Dates { from: terms.from, through: terms.through }.period()
-      change(folder, [:declare(part, period, parse_declaration(contents, kind_for(terms.partial)))])
+      revision = Revision.declaring(kind_for(terms.partial), period, parse_amounts(contents))
+      change(folder, [:revise(part, revision)])
     }
-    :withdraw(part, days) => change(folder, [:withdraw(part, days.period())])
+    :withdraw(part, days) => change(folder, [:revise(part, :withdrawal(days.period()))])
     :load(files) => change(folder, files.read())
     :show(part) => return Output { text: show(folder, part) }
     :total(substance, vehicles, options) => return total(folder, substance, vehicles, options)

@@ -61,6 +61,9 @@ pub fn Model.after(self, load: [Edit]) -> Outcome {
       }
       :declare(part, contents, is_partial, first, last) => {
         if next.quantities.keys().any(link => link.0 == part) { return :is_assembly(part) }
+
+        // A partial declaration sets only what it names. No command or file can name nothing.
+        if is_partial and contents.is_empty() { continue }
         for day in min(first, last)..=max(first, last) {
           var declared = Declared { is_whole: not is_partial, amounts: Map.of_pairs(contents) }
           if is_partial and next.declarations.get((part, day)) is some(earlier) {

@@ -3,9 +3,10 @@ import random
 import ./changes { Change, LinkChange }
 import ./dates { Period }
 import ./model { DayId, Edit, PartId, Spelling, name_of }
+import ./revisions { Revision }
 import ./rollup { Milligrams, Quantity }
 import ./storage/store { Store }
-import ./declarations { Amounts, Declaration, Kind }
+import ./declarations { Amounts, Kind }
 
 pub fn link(
   assembly: Str,
@@ -22,14 +23,16 @@ pub fn declare(
   period: Period = Period {},
   kind: Kind = :whole,
 ) -> Change {
-  :declare(part, period, Declaration { kind, amounts })
+  :revise(part, Revision.declaring(kind, period, amounts))
 }
 
 pub fn lead(part: Str, milligrams: Milligrams, period: Period = Period {}) -> Change {
   declare(part, Map.of_pairs([("lead", milligrams)]), period)
 }
 
-pub fn withdraw(part: Str, period: Period = Period {}) -> Change { :withdraw(part, period) }
+pub fn withdraw(part: Str, period: Period = Period {}) -> Change {
+  :revise(part, :withdrawal(period))
+}
 
 // The model's days are the calendar's day 0 and those after it. A link stays within them, but a
 // declaration that reaches the first or the last has an open end there, as most real ones do.

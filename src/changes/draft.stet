@@ -1,9 +1,6 @@
 // The parts that some changes touch, held in memory until they're stored together.
 part of changes
 
-// A change to a part's declarations.
-type Revision = period(Period, Declaration?) | partial_rows(List<partial_rows.Row>)
-
 // A part's links, and what's to be done to its stored history. A history can be hundreds of times
 // the size of the rows that it came from, so only one at a time is held in memory.
 type Entry { components: Links, users: Links, revisions: List<Revision> = [] }
@@ -18,20 +15,12 @@ fn Entry.part(self, stored: Part) -> Part {
   if not @components.is_empty() { return :assembly(@components) }
 
   var history = if stored is :declared(earlier) { earlier } else { History() }
-  for revision in @revisions {
-    match revision {
-      :period(period, declaration) => history.change(period, declaration)
-      :partial_rows(rows) => {
-        for span in partial_rows.combined(rows) { history.change(span.period, span.declaration) }
-      }
-    }
-  }
-
+  for revision in @revisions { revision.apply_to(edit history) }
   if history.spans.is_empty() { :undeclared } else { :declared(history) }
 }
 
-// `entries` has the parts as the changes leave them. `extended` has the assemblies that were given
-// a link.
+// `entries` has each part that's touched, with its links as the changes leave them, and its
+// revisions still to be made. `extended` has the assemblies that were given a link.
 type Draft { entries: Map<Text, Entry> = Map(), extended: Set<Text> = Set() }
 
 // Whether the draft has a link. It takes what it hasn't loaded from the store.
@@ -111,17 +100,9 @@ fn Draft.make(edit self, edit store: Store, change: Change) {
       set_link(edit @entry(link.component).users, link.assembly, link)
       if link.quantity is not none { @extended.add(link.assembly) }
     }
-    :declare(name, period, declaration) => {
+    :revise(name, revision) => {
       @load(edit store, name)
-      @entry(name).declare(name, :period(period, declaration))
-    }
-    :declare_partial_rows(name, rows) => {
-      @load(edit store, name)
-      @entry(name).declare(name, :partial_rows(rows))
-    }
-    :withdraw(name, period) => {
-      @load(edit store, name)
-      @entry(name).revisions.push(:period(period, none))
+      @entry(name).revise(name, revision)
     }
   }
 }
@@ -130,8 +111,11 @@ fn Entry.is_declared(self, edit store: Store, name: Str) -> Bool {
   @components.is_empty() and @part(catalog.part(edit store, name)) is :declared(_)
 }
 
-fn Entry.declare(edit self, name: Str, take revision: Revision) {
-  if not @components.is_empty() { fail Refusal.is_assembly(name) }
+fn Entry.revise(edit self, name: Str, take revision: Revision) {
+  if revision is not :withdrawal(_) and not @components.is_empty() {
+    fail Refusal.is_assembly(name)
+  }
+
   @revisions.push(revision)
 }
 
