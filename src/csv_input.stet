@@ -4,7 +4,7 @@ import time
 import ./changes { Change, LinkChange }
 import ./dates { Period }
 import ./names { NewName }
-import ./partial_rows
+import ./partial_rows { Row }
 import ./rollup { Milligrams, Quantity }
 import ./substances { Substance }
 import ./declarations { Kind, NewDeclaration }
@@ -41,12 +41,11 @@ pub fn links(text: Str) -> List<Change> {
     // Such rows might be meant to add up, and letting the later one win would then count too
     // little.
     edit earlier = periods.get_or_insert((row.assembly, row.component), [])
-    if earlier.any(other => other.overlaps(period)) {
+    if not add_apart(edit earlier, period) {
       message = "an earlier row has {row.component} in {row.assembly} on some of the same days"
       fail BadRow { line, message }
     }
 
-    earlier.push(period)
     found.push(:link(LinkChange {
       assembly: row.assembly,
       component: row.component,
@@ -62,47 +61,73 @@ fn period_of(from: time.Date?, through: time.Date?, line: Int) -> Period {
   Period.between(from, through) else fail BadRow { line, message: "through is before from" }
 }
 
-// A part's rows with the same dates are one declaration, wherever they are in the file.
 pub fn declarations(text: Str, kind: Kind = :whole) -> List<Change> {
-  var groups = Map<(Text, Period), NewDeclaration>()
-  var by_part = Map<Text, List<partial_rows.Row>>()
-  var part_days = Map<Text, List<Period>>(), substance_days = Map<(Text, Substance), List<Period>>()
-  each_row<DeclarationRow>(text, ["from", "through"], (row, line) => {
+  match kind {
+    :whole => whole_declarations(text)
+    :partial => partial_declarations(text)
+  }
+}
+
+const date_columns: [Str] = ["from", "through"]
+
+// A part's rows with the same dates are one declaration, wherever they are in the file.
+fn whole_declarations(text: Str) -> List<Change> {
+  var groups = Map<(Text, Period), NewDeclaration>(), periods = Map<Text, List<Period>>()
+  each_row<DeclarationRow>(text, date_columns, (row, line) => {
     period = period_of(row.from, row.through, line)
+
+    // On the days that they share, one whole declaration would wipe out the other.
     is_new = not groups.has((row.part, period))
-    edit declaration = groups.get_or_insert((row.part, period), NewDeclaration())
-    declaration.add(row.substance, row.milligrams) catch twice {
-      fail BadRow { line, message: "an earlier row has {twice.first_spelling} in {row.part}" }
+    if is_new and not add_apart(edit periods.get_or_insert(row.part, []), period) {
+      message = "an earlier row has {row.part} on some of the same days, but with other dates"
+      fail BadRow { line, message }
     }
 
-    match kind {
-      // On the days that they share, one whole declaration would wipe out the other.
-      :whole => if is_new and not add_apart(edit part_days.get_or_insert(row.part, []), period) {
-        message = "an earlier row has {row.part} on some of the same days, but with other dates"
-        fail BadRow { line, message }
-      }
-      :partial => {
-        edit earlier = substance_days.get_or_insert((row.part, Substance(row.substance)), [])
-        if not add_apart(edit earlier, period) {
-          message = "an earlier row has {row.substance} in {row.part} on some of the same days"
-          fail BadRow { line, message }
-        }
-
-        edit rows = by_part.get_or_insert(row.part, [])
-        rows.push(partial_rows.Row { period, spelling: row.substance, milligrams: row.milligrams })
-      }
+    edit declaration = groups.get_or_insert((row.part, period), NewDeclaration())
+    declaration.add(row.substance, row.milligrams) catch twice {
+      fail given_twice(twice.first_spelling, row.part, line)
     }
   })
 
   var found = List<Change>()
-  match kind {
-    :whole => for (part, period), declaration in take groups {
-      found.push(:revise(part, :whole(period, declaration.finish())))
-    }
-    :partial => for part, rows in take by_part { found.push(:revise(part, :partial(rows))) }
+  for (part, period), declaration in take groups {
+    found.push(:revise(part, :whole(period, declaration.finish())))
   }
 
   found
+}
+
+// All of a part's rows are one revision, whatever their dates.
+fn partial_declarations(text: Str) -> List<Change> {
+  var by_part = Map<Text, List<Row>>(), periods = Map<(Text, Substance), List<Period>>()
+  each_row<DeclarationRow>(text, date_columns, (row, line) => {
+    period = period_of(row.from, row.through, line)
+    edit rows = by_part.get_or_insert(row.part, [])
+    if not add_apart(edit periods.get_or_insert((row.part, Substance(row.substance)), []), period) {
+      fail clash(row, period, rows, line)
+    }
+
+    rows.push(Row { period, spelling: row.substance, milligrams: row.milligrams })
+  })
+
+  var found = List<Change>()
+  for part, rows in take by_part { found.push(:revise(part, :partial(rows))) }
+  found
+}
+
+// The error for a partial row that shares a day and a substance with one of its part's `earlier`.
+fn clash(row: DeclarationRow, period: Period, earlier: [Row], line: Int) -> BadRow {
+  substance = Substance(row.substance)
+  twin =
+    earlier.first_where(other => other.period == period and substance.has_spelling(other.spelling))
+  if twin is some(first) { return given_twice(first.spelling, row.part, line) }
+
+  message = "an earlier row has {row.substance} in {row.part} on some of the same days"
+  BadRow { line, message }
+}
+
+fn given_twice(first_spelling: Str, part: Str, line: Int) -> BadRow {
+  BadRow { line, message: "an earlier row has {first_spelling} in {part}" }
 }
 
 // Adds a period to some that are in order. Returns false if it shares a day with one of them.

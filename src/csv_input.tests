@@ -211,6 +211,20 @@ test "a declaration's bad dates are refused with their line" {
   expect declarations(dated_header + "bolt,lead,3,{dates}\n") fails BadRow { line: 2, .. }
 }
 
+test "a partial row's error says whether it has the dates of an earlier one, or only some days" {
+  earlier = "bolt,zinc,1,,1970-01-05\nbolt,Lead,3,,1970-01-05\nbolt,lead,4,1970-01-06,\n"
+  text = dated_header + earlier + "bolt,LEAD,5,,"
+  expect declarations(text + "1970-01-05", :partial) fails BadRow {
+    line: 5,
+    message: "an earlier row has Lead in bolt",
+  }
+
+  expect declarations(text + "1970-01-04", :partial) fails BadRow {
+    line: 5,
+    message: "an earlier row has LEAD in bolt on some of the same days",
+  }
+}
+
 type Digit = Int where 0 <= it <= 9
 
 // The first and the last digit stand for open ends.
