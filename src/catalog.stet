@@ -1,8 +1,10 @@
 // What the store holds about parts: the rows for each one, and the lookups that they serve.
 import big { Nat }
 import bytes { Bytes }
-import ./dates { Day, Period, Schedule, Span }
+import ./dates { Day, Period }
 import ./rollup { Milligrams }
+import ./schedules { Schedule }
+import ./spans { Span }
 import ./storage/store { Store }
 import ./substances { Substance }
 import ./day_index
@@ -54,9 +56,7 @@ pub fn rows_for(name: Str, part: Part, users: Links) -> Map<Text, List<u8>> {
   }
 
   claim if part is :declared(history) and history.undated() is none {
-    every spelling, schedule in history.contents() {
-      is_filed(result, name, spelling, schedule.spans)
-    }
+    every spelling, spans in history.contents() { is_filed(result, name, spelling, spans) }
   }
 
   var rows = Map<Text, List<u8>>()
@@ -88,31 +88,39 @@ pub fn rows_for(name: Str, part: Part, users: Links) -> Map<Text, List<u8>> {
   rows
 }
 
-spec fn is_filed(rows: Map<Text, List<u8>>, name: Str, spelling: Str, spans: [Span]) -> Bool {
+spec fn is_filed(
+  rows: Map<Text, List<u8>>,
+  name: Str,
+  spelling: Str,
+  spans: [Span<Milligrams>],
+) -> Bool {
   every span in spans {
     every key in day_index.keys(dated_prefix(spelling), span.period, name) { rows.has(key) }
   }
 }
 
 fn add_dated_rows(edit rows: Map<Text, List<u8>>, name: Str, history: History, users: Links) {
-  claim every spelling, schedule in history.contents() {
-    is_filed(rows, name, spelling, schedule.spans)
-  }
+  claim every spelling, spans in history.contents() { is_filed(rows, name, spelling, spans) }
 
   for period in dates.subtract(periods_of(users), history.whole_periods()) {
     put_all(edit rows, day_index.keys(not_whole_prefix, period, name), [])
   }
 
-  for spelling, schedule in history.contents() { add_amounts(edit rows, name, spelling, schedule) }
+  for spelling, spans in history.contents() { add_amounts(edit rows, name, spelling, spans) }
 }
 
-fn add_amounts(edit rows: Map<Text, List<u8>>, name: Str, spelling: Str, schedule: Schedule) {
-  claim is_filed(rows, name, spelling, schedule.spans)
+fn add_amounts(
+  edit rows: Map<Text, List<u8>>,
+  name: Str,
+  spelling: Str,
+  spans: [Span<Milligrams>],
+) {
+  claim is_filed(rows, name, spelling, spans)
   claim every key, _ in old rows { rows.has(key) }
 
-  for span in schedule.spans {
+  for span in spans {
     keys = day_index.keys(dated_prefix(spelling), span.period, name)
-    put_all(edit rows, keys, bytes.encode(Content { milligrams: span.quantity }))
+    put_all(edit rows, keys, bytes.encode(Content { milligrams: span.value }))
   }
 }
 

@@ -3,8 +3,9 @@ part changes/draft, changes/links_above
 
 import ./catalog { Links, Part }
 import ./cycles { Cycle, Link, is_linked }
-import ./dates { Day, Period, Schedule }
+import ./dates { Day, Period }
 import ./rollup { Quantity }
+import ./schedules { Schedule }
 import ./storage/store { Batch, Store }
 import ./histories { History }
 import ./names { Name }

@@ -1,6 +1,5 @@
-// Periods of days, and how a link's quantity varies over them.
+// Days, and periods of them.
 import time
-import ./rollup { Quantity }
 
 pub type Day = time.DayNumber
 
@@ -65,87 +64,4 @@ pub fn subtract(periods: [Period], holes: [Period]) -> List<Period> {
   }
 
   rest
-}
-
-pub data Span { period: Period, quantity: Quantity }
-
-// How many of one component an assembly uses on each day. The spans are in order, and don't
-// overlap. `set` joins those that touch and have one quantity, so the same days give equal spans.
-pub data Schedule { spans: List<Span> = [] }
-
-pub fn Schedule.quantity_on(self, day: Day) -> Quantity? {
-  claim if result is some(quantity) { gives(@spans, day, quantity) }
-  claim (result is not none) == @covers(day)
-
-  @spans.first_where(span => span.period.has(day))?.quantity
-}
-
-pub fn Schedule.periods(self) -> List<Period> { @spans.map(span => span.period) }
-
-pub spec fn Schedule.covers(self, day: Day) -> Bool {
-  any quantity: Quantity { gives(@spans, day, quantity) }
-}
-
-spec fn gives(spans: [Span], day: Day, quantity: Quantity) -> Bool {
-  any span in spans { span.period.has(day) and span.quantity == quantity }
-}
-
-// Sets the quantity for each day of `period`, and leaves the other days alone. With none, the
-// component isn't used on those days.
-pub fn Schedule.set(edit self, period: Period, quantity: Quantity?) {
-  claim every day: Day, used: Quantity {
-    gives(@spans, day, used)
-      == if period.has(day) { quantity == used } else { gives(old @spans, day, used) }
-  }
-
-  var spans = @spans.filter_map(span => span.before(period.first))
-  if quantity is some(used) { push_joined(edit spans, Span { period, quantity: used }) }
-
-  later = @spans.filter_map(span => span.after(period.last))
-  spec earlier = spans
-  for at, span in later {
-    invariant every day: Day, used: Quantity {
-      gives(spans, day, used) == (gives(earlier, day, used) or gives(later[..at], day, used))
-    }
-
-    push_joined(edit spans, span)
-  }
-
-  @spans = spans
-}
-
-// Adds a span that's later than all the others.
-pub fn Schedule.push(edit self, span: Span) {
-  claim every day: Day {
-    @covers(day) == ((old self).covers(day) or span.period.has(day))
-  }
-
-  push_joined(edit @spans, span)
-}
-
-// Adds a span, or lengthens the last one if this carries on from it.
-fn push_joined(edit spans: List<Span>, span: Span) {
-  claim every day: Day, used: Quantity {
-    gives(spans, day, used)
-      == (gives(old spans, day, used) or (span.period.has(day) and span.quantity == used))
-  }
-
-  if spans.last() is some(last)
-      and last.quantity == span.quantity
-      and last.period.last + 1 == span.period.first {
-    period = Period { first: last.period.first, last: span.period.last }
-    spans[spans.size - 1] = Span { ..span, period }
-  } else {
-    spans.push(span)
-  }
-}
-
-fn Span.before(self, day: Day) -> Span? {
-  if @period.first >= day { return none }
-  Span { ..self, period: Period { first: @period.first, last: min(@period.last, day - 1) } }
-}
-
-fn Span.after(self, day: Day) -> Span? {
-  if @period.last <= day { return none }
-  Span { ..self, period: Period { first: max(@period.first, day + 1), last: @period.last } }
 }

@@ -1,9 +1,9 @@
 // A few days, so that periods often touch and overlap, and both ends of the calendar.
-const days: List<Day> = [first_day, first_day + 1, 0, 1, 2, 3, 4, last_day - 1, last_day]
+pub const days: List<Day> = [first_day, first_day + 1, 0, 1, 2, 3, 4, last_day - 1, last_day]
 
-type Choice = Int where 0 <= it < 9
+pub type Choice = Int where 0 <= it < 9
 
-fn period_of(ends: (Choice, Choice)) -> Period {
+pub fn period_of(ends: (Choice, Choice)) -> Period {
   Period { first: days[min(ends.0, ends.1)], last: days[max(ends.0, ends.1)] }
 }
 
@@ -16,21 +16,6 @@ test "a period can be one day long, but no shorter" {
   expect Period.between(day, day)?.describe() == "from 2027-03-01 through 2027-03-01"
   expect Period.between(day, time.Date.parse("2027-02-28")) is none
   expect Period.between(none, none)?.describe() == "always"
-}
-
-test "each day has the last quantity that was set for it" (
-  changes: List<((Choice, Choice), Quantity?)>,
-) {
-  var schedule = Schedule {}
-  for (ends, quantity) in changes { schedule.set(period_of(ends), quantity) }
-
-  for day in days {
-    latest = changes.last_where(change => period_of(change.0).has(day))
-    expect schedule.quantity_on(day) == if latest is some(change) { change.1 } else { none }
-  }
-
-  periods = schedule.periods()
-  for at in 1..periods.size { expect periods[at - 1].last < periods[at].first }
 }
 
 test "subtracting leaves the days that no hole covers" (

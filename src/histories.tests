@@ -1,11 +1,7 @@
+import ./dates { Choice, days, period_of }
 import ./declarations { Kind }
 import ./model { Spelling }
 import ./rollup { Milligrams }
-
-// A few days, so that periods often touch and overlap, and both ends of the calendar.
-const days: List<Day> = [first_day, first_day + 1, 0, 1, 2, 3, 4, last_day - 1, last_day]
-
-type Choice = Int where 0 <= it < 9
 
 // Few amounts, so that neighbors are often equal.
 type Contents = List<(Spelling, Bool)>
@@ -20,8 +16,10 @@ test "each day has what the changes for that day leave, in as few spans as can b
 ) {
   var history = History(), by_day = Map<Day, (Kind, Contents)>()
   for (a, b, given) in changes {
-    period = Period { first: days[min(a, b)], last: days[max(a, b)] }
-    history.change(period, given.map(((kind, contents)) => declaration_of(kind, contents)))
+    history.change(
+      period_of((a, b)),
+      given.map(((kind, contents)) => declaration_of(kind, contents)),
+    )
     for day in days[min(a, b)..=max(a, b)] {
       had = by_day.swap_remove(day)
       (kind, contents) = given else continue
@@ -41,7 +39,7 @@ test "each day has what the changes for that day leave, in as few spans as can b
     for at in 1..history.spans.size {
       (first, second) = (history.spans[at - 1], history.spans[at])
       expect first.period.last < second.period.first
-      expect first.period.last + 1 < second.period.first or first.declaration != second.declaration
+      expect first.period.last + 1 < second.period.first or first.value != second.value
     }
   }
 }

@@ -1,8 +1,8 @@
 // A part's rows in a partial load, each of which may have its own dates.
 import ./dates { Day, Period }
 import ./declarations { Amounts, Declaration }
-import ./histories { Span }
 import ./rollup { Milligrams }
+import ./spans { Span }
 
 pub data Row { period: Period, spelling: Text, milligrams: Milligrams }
 
@@ -30,11 +30,11 @@ spec fn are_rows_for(amounts: Amounts, period: Period, rows: [Row]) -> Bool {
 
 // Returns partial declarations that share no day, and give each day the rows that it has. The work
 // goes by the size of the result, whatever order the rows are in.
-pub fn combined(rows: [Row]) -> List<Span> {
+pub fn combined(rows: [Row]) -> List<Span<Declaration>> {
   claim every span in result {
-    span.declaration.kind is :partial
-      and not span.declaration.amounts.is_empty()
-      and are_rows_for(span.declaration.amounts, span.period, rows)
+    span.value.kind is :partial
+      and not span.value.amounts.is_empty()
+      and are_rows_for(span.value.amounts, span.period, rows)
   }
 
   claim every at in 0..result.size {
@@ -52,7 +52,7 @@ pub fn combined(rows: [Row]) -> List<Span> {
 
   periods = periods_between_ends(rows)
   amounts = amounts_for(periods, rows)
-  var spans = List<Span>()
+  var spans = List<Span<Declaration>>()
   spec all_amounts = amounts
   for at, own in take amounts {
     invariant every done in 0..at {
@@ -61,7 +61,7 @@ pub fn combined(rows: [Row]) -> List<Span> {
 
     if own.is_empty() { continue }
     declaration = Declaration { kind: :partial, amounts: own }
-    spans.push(Span { period: periods[at], declaration })
+    spans.push(Span { period: periods[at], value: declaration })
   }
 
   spans

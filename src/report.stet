@@ -94,8 +94,8 @@ fn add_history(edit text: Text, history: History) {
   }
 
   for span in history.spans {
-    text.add("  {span.declaration.kind.name} {span.period.describe()}:\n")
-    add_amounts(edit text, "    ", span.declaration.amounts)
+    text.add("  {span.value.kind.name} {span.period.describe()}:\n")
+    add_amounts(edit text, "    ", span.value.amounts)
   }
 }
 
@@ -108,7 +108,7 @@ fn add_amounts(edit text: Text, indent: Str, amounts: Amounts) {
 fn add_links(edit text: Text, label: Str, links: Links) {
   for entry in links.entry_list().sorted_by(each => each.key[..]) {
     for span in entry.value.spans {
-      text.add("  {label} {entry.key} x{span.quantity} {span.period.describe()}\n")
+      text.add("  {label} {entry.key} x{span.value} {span.period.describe()}\n")
     }
   }
 }

@@ -22,7 +22,7 @@ pub fn Revision.apply_to(self, edit history: History) {
   match self {
     :whole(period, amounts) => history.change(period, Declaration { kind: :whole, amounts })
     :partial(rows) => {
-      for span in partial_rows.combined(rows) { history.change(span.period, span.declaration) }
+      for span in partial_rows.combined(rows) { history.change(span.period, span.value) }
     }
     :withdrawal(period) => history.change(period, none)
   }
