@@ -2,18 +2,12 @@
 import ./dates { Day, Period }
 import ./declarations { Amounts, Declaration }
 import ./rollup { Milligrams }
-import ./spans { Span }
+import ./spans { Span, is_in_order }
 
 pub data Row { period: Period, spelling: Text, milligrams: Milligrams }
 
 spec fn Row.covers(self, period: Period) -> Bool {
   @period.first <= period.first and period.last <= @period.last
-}
-
-spec fn are_in_order(periods: [Period]) -> Bool {
-  every at in 0..periods.size {
-    every earlier in 0..at { periods[earlier].last < periods[at].first }
-  }
 }
 
 // The amounts have each row that's in effect for all of the period, and nothing else.
@@ -37,9 +31,7 @@ pub fn combined(rows: [Row]) -> List<Span<Declaration>> {
       and are_rows_for(span.value.amounts, span.period, rows)
   }
 
-  claim every at in 0..result.size {
-    every earlier in 0..at { result[earlier].period.last < result[at].period.first }
-  }
+  claim is_in_order(result)
 
   // No row is lost on any of its days.
   claim every row in rows {
@@ -50,30 +42,35 @@ pub fn combined(rows: [Row]) -> List<Span<Declaration>> {
     }
   }
 
-  periods = periods_between_ends(rows)
-  amounts = amounts_for(periods, rows)
-  var spans = List<Span<Declaration>>()
-  spec all_amounts = amounts
-  for at, own in take amounts {
-    invariant every done in 0..at {
-      all_amounts[done].is_empty() or any span in spans { span.period == periods[done] }
+  var spans = empty_spans_for(rows)
+  spec empty = spans
+  for done, row in rows {
+    invariant spans.size == empty.size and every at, span in spans {
+      span.period == empty[at].period
+        and span.value.kind is :partial
+        and are_rows_for(span.value.amounts, span.period, rows[..done])
     }
 
-    if own.is_empty() { continue }
-    declaration = Declaration { kind: :partial, amounts: own }
-    spans.push(Span { period: periods[at], value: declaration })
+    add_row(edit spans, row)
   }
 
+  spans.retain(span => not span.value.amounts.is_empty())
   spans
 }
 
+spec fn are_empty(spans: [Span<Declaration>]) -> Bool {
+  every span in spans {
+    span.value.kind is :partial and span.value.amounts.is_empty()
+  }
+}
+
 // Cuts the days wherever a row starts or ends.
-fn periods_between_ends(rows: [Row]) -> List<Period> {
-  claim are_in_order(result)
+fn empty_spans_for(rows: [Row]) -> List<Span<Declaration>> {
+  claim is_in_order(result) and are_empty(result)
   claim every row in rows {
     every day: Day {
       if row.period.has(day) {
-        any period in result { period.has(day) and row.covers(period) }
+        any span in result { span.period.has(day) and row.covers(span.period) }
       }
     }
   }
@@ -87,58 +84,48 @@ fn periods_between_ends(rows: [Row]) -> List<Period> {
     edges.has(row.period.first) and edges.has(row.period.last + 1)
   }
 
-  periods_between(edges)
+  empty_spans_between(edges)
 }
 
-fn periods_between(edges: [Int]) -> List<Period> {
+fn empty_spans_between(edges: [Int]) -> List<Span<Declaration>> {
   proved require every at in 0..edges.size {
     every earlier in 0..at { edges[earlier] < edges[at] }
   }
 
-  claim are_in_order(result)
+  claim is_in_order(result) and are_empty(result)
   claim every first in edges, end in edges, day: Day {
     if first <= day < end {
-      any period in result {
-        period.has(day) and first <= period.first and period.last < end
+      any span in result {
+        span.period.has(day) and first <= span.period.first and span.period.last < end
       }
     }
   }
 
-  var periods = List<Period>()
+  var spans = List<Span<Declaration>>()
   for at in 1..edges.size {
-    periods.push(Period { first: edges[at - 1], last: edges[at] - 1 })
+    period = Period { first: edges[at - 1], last: edges[at] - 1 }
+    spans.push(Span { period, value: Declaration { kind: :partial, amounts: Amounts() } })
   }
 
-  periods
+  spans
 }
 
-fn amounts_for(periods: [Period], rows: [Row]) -> List<Amounts> {
-  proved require are_in_order(periods)
-  claim result.size == periods.size
-  claim every at, amounts in result { are_rows_for(amounts, periods[at], rows) }
-
-  var found = List.filled(periods.size, Amounts())
-  for done, row in rows {
-    invariant every at, amounts in found { are_rows_for(amounts, periods[at], rows[..done]) }
-
-    add_row(edit found, periods, row)
+fn add_row(edit spans: [Span<Declaration>], row: Row) {
+  proved require is_in_order(spans)
+  claim every at, span in spans {
+    span.period == (old spans)[at].period and span.value.kind == (old spans)[at].value.kind
   }
 
-  found
-}
-
-fn add_row(edit found: [Amounts], periods: [Period], row: Row) {
-  proved require are_in_order(periods), found.size == periods.size
-  claim every at in 0..found.size, spelling: Text {
-    found[at].get(spelling)
-      == if row.covers(periods[at]) and spelling == row.spelling {
+  claim every at in 0..spans.size, spelling: Text {
+    spans[at].value.amounts.get(spelling)
+      == if row.covers(spans[at].period) and spelling == row.spelling {
         row.milligrams
       } else {
-        (old found)[at].get(spelling)
+        (old spans)[at].value.amounts.get(spelling)
       }
   }
 
-  start = periods.partition_point(period => period.first < row.period.first)
-  end = periods.partition_point(period => period.last <= row.period.last)
-  for at in start..end { found[at][row.spelling] = row.milligrams }
+  start = spans.partition_point(span => span.period.first < row.period.first)
+  end = spans.partition_point(span => span.period.last <= row.period.last)
+  for at in start..end { spans[at].value.amounts[row.spelling] = row.milligrams }
 }
