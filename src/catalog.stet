@@ -2,6 +2,7 @@
 import big { Nat }
 import bytes { Bytes }
 import ./dates { Day, Period }
+import ./declarations { Amounts }
 import ./rollup { Milligrams }
 import ./schedules { Schedule }
 import ./spans { Span }
@@ -30,27 +31,35 @@ Content is Bytes { is_saved = true }
 data Days { periods: List<Period> }
 Days is Bytes { is_saved = true }
 
-// A key is one of these prefixes, and then a part's name.
-const part_prefix = "part\t"  // Part
-const users_prefix = "users\t"  // Users
-const blank_prefix = "missing\t"  // Days on which it's blank
+// A key is one of these prefixes, and then a part's name. Existing stores depend on their text.
+const part_prefix = "part\t"        // Part
+const users_prefix = "users\t"      // Users
+const blank_prefix = "missing\t"    // Days on which it's blank
 const vehicle_prefix = "vehicle\t"  // Days on which it has components, and isn't used
-fn content_prefix(spelling: Str) -> Text { "{content_index}{spelling}\t" }  // Content, if over 0 mg
-const content_index = "content\t"
+
+// Content, if over 0 mg
+fn undated_prefix(spelling: Str) -> Text { content_start(spelling) + "\t" }
 
 // Unless a declared part has one whole declaration for all dates, as in an older store, its rows in
 // the indexes are filed by period, under these prefixes.
-// Nothing, while a declared part is used without a whole declaration
-const not_whole_prefix = "gap\t"
-fn dated_prefix(spelling: Str) -> Text { "{content_index}{spelling}\n" }  // Content, if over 0 mg
+const not_whole_prefix = "gap\t"  // Nothing, while it's used without a whole declaration
+fn dated_prefix(spelling: Str) -> Text { content_start(spelling) + "\n" }  // Content, if over 0 mg
+
+// Undated and dated contents have to share this start, since `spellings` finds both by asking
+// whether any key begins with it. No name has a tab or a newline, so those end the spelling and
+// keep the two kinds of key apart.
+fn content_start(spelling: Str) -> Text { "content\t{spelling}" }
+
+// Values by key.
+pub type Rows = Map<Text, List<u8>>
 
 // Returns all the rows for a part. The indexes come from here alone, so they can't drift from it.
-pub fn rows_for(name: Str, part: Part, users: Links) -> Map<Text, List<u8>> {
+pub fn rows_for(name: Str, part: Part, users: Links) -> Rows {
   // The walk up can start from every substance that the part is declared to contain.
   claim if part is :declared(history) and history.undated() is some(amounts) {
     every substance, milligrams in amounts {
       if milligrams > 0 {
-        result.get(content_prefix(substance) + name) == bytes.encode(Content { milligrams })
+        result.get(undated_prefix(substance) + name) == bytes.encode(Content { milligrams })
       }
     }
   }
@@ -59,47 +68,48 @@ pub fn rows_for(name: Str, part: Part, users: Links) -> Map<Text, List<u8>> {
     every spelling, spans in history.contents() { is_filed(result, name, spelling, spans) }
   }
 
-  var rows = Map<Text, List<u8>>()
+  var rows = Rows()
   if part is not :undeclared { rows[part_prefix + name] = bytes.encode(part) }
   if not users.is_empty() {
     rows[users_prefix + name] = bytes.encode(Users { assemblies: users })
   }
 
-  if part is :declared(history) {
-    amounts = history.undated() else {
+  match part {
+    :undeclared => add_use_rows(edit rows, name, Links(), users)
+    :assembly(components) => add_use_rows(edit rows, name, components, users)
+    :declared(history) => if history.undated() is some(amounts) {
+      add_undated_rows(edit rows, name, amounts)
+    } else {
       add_dated_rows(edit rows, name, history, users)
-      return rows
     }
-
-    for substance, milligrams in amounts {
-      if milligrams == 0 { continue }
-      rows[content_prefix(substance) + name] = bytes.encode(Content { milligrams })
-    }
-
-    return rows
   }
 
-  used = periods_of(users)
-  listed = if part is :assembly(components) { periods_of(components) } else { [] }
+  rows
+}
+
+// Adds the days on which a part that isn't declared is blank, and those on which it's a vehicle.
+fn add_use_rows(edit rows: Rows, name: Str, components: Links, users: Links) {
+  (used, listed) = (periods_of(users), periods_of(components))
   blank = Days { periods: dates.subtract(used, listed) }
   on_top = Days { periods: dates.subtract(listed, used) }
   if not blank.periods.is_empty() { rows[blank_prefix + name] = bytes.encode(blank) }
   if not on_top.periods.is_empty() { rows[vehicle_prefix + name] = bytes.encode(on_top) }
-  rows
 }
 
-spec fn is_filed(
-  rows: Map<Text, List<u8>>,
-  name: Str,
-  spelling: Str,
-  spans: [Span<Milligrams>],
-) -> Bool {
+fn add_undated_rows(edit rows: Rows, name: Str, amounts: Amounts) {
+  for spelling, milligrams in amounts {
+    if milligrams == 0 { continue }
+    rows[undated_prefix(spelling) + name] = bytes.encode(Content { milligrams })
+  }
+}
+
+spec fn is_filed(rows: Rows, name: Str, spelling: Str, spans: [Span<Milligrams>]) -> Bool {
   every span in spans {
     every key in day_index.keys(dated_prefix(spelling), span.period, name) { rows.has(key) }
   }
 }
 
-fn add_dated_rows(edit rows: Map<Text, List<u8>>, name: Str, history: History, users: Links) {
+fn add_dated_rows(edit rows: Rows, name: Str, history: History, users: Links) {
   claim every spelling, spans in history.contents() { is_filed(rows, name, spelling, spans) }
 
   for period in dates.subtract(periods_of(users), history.whole_periods()) {
@@ -109,12 +119,7 @@ fn add_dated_rows(edit rows: Map<Text, List<u8>>, name: Str, history: History, u
   for spelling, spans in history.contents() { add_amounts(edit rows, name, spelling, spans) }
 }
 
-fn add_amounts(
-  edit rows: Map<Text, List<u8>>,
-  name: Str,
-  spelling: Str,
-  spans: [Span<Milligrams>],
-) {
+fn add_amounts(edit rows: Rows, name: Str, spelling: Str, spans: [Span<Milligrams>]) {
   claim is_filed(rows, name, spelling, spans)
   claim every key, _ in old rows { rows.has(key) }
 
@@ -124,7 +129,7 @@ fn add_amounts(
   }
 }
 
-fn put_all(edit rows: Map<Text, List<u8>>, keys: [Text], row: [u8]) {
+fn put_all(edit rows: Rows, keys: [Text], row: [u8]) {
   claim every key: Text { rows.has(key) == (keys.has(key) or (old rows).has(key)) }
 
   for key in keys { rows[key] = row }
@@ -156,14 +161,14 @@ pub fn has(edit store: Store, name: Str) -> Bool {
 
 // The index has each substance as it was declared, so its rows may be under several prefixes.
 fn spellings(edit store: Store, substance: Substance) -> List<Text> {
-  substance.spellings(start => store.may_have_prefix(content_index + start))
+  substance.spellings(start => store.may_have_prefix(content_start(start)))
 }
 
 // Returns the basic parts that are declared to contain a substance on a day, and how much of it.
 pub fn parts_containing(edit store: Store, scope: Scope) -> Map<Text, Nat> {
   var found = Map<Text, Nat>()
   for spelling in spellings(edit store, scope.substance) {
-    store.scan(content_prefix(spelling), (name, row) => add_content(edit found, name, row))
+    store.scan(undated_prefix(spelling), (name, row) => add_content(edit found, name, row))
     day_index.scan(edit store, dated_prefix(spelling), scope.day, (name, row) => {
       add_content(edit found, name, row)
     })
@@ -180,7 +185,7 @@ fn add_content(edit amounts: Map<Text, Nat>, name: Str, row: [u8]) {
 // Whether any part has more than 0 mg of a substance on any day.
 pub fn is_in_any_part(edit store: Store, substance: Substance) -> Bool {
   spellings(edit store, substance).any(spelling => {
-    has_rows(store, content_prefix(spelling)) or has_rows(store, dated_prefix(spelling))
+    has_rows(store, undated_prefix(spelling)) or has_rows(store, dated_prefix(spelling))
   })
 }
 
@@ -208,7 +213,7 @@ pub fn estimate_sources(edit store: Store, scope: Scope) -> Int {
   var rows = store.estimate_rows(blank_prefix)
   rows += day_index.estimate_rows(edit store, not_whole_prefix, scope.day)
   for spelling in spellings(edit store, scope.substance) {
-    rows += store.estimate_rows(content_prefix(spelling))
+    rows += store.estimate_rows(undated_prefix(spelling))
     rows += day_index.estimate_rows(edit store, dated_prefix(spelling), scope.day)
   }
 
