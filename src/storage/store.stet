@@ -9,7 +9,7 @@ import file_trees
 import io
 import ./merge
 import ./runs { Damaged, Row, Run }
-import ./turns
+import ./turns { Access }
 
 const manifest_name = "manifest"
 const run_prefix = "run-"
@@ -45,9 +45,6 @@ pub type FolderProblem = no_store | has_other_files
 // The trouble is with a file that holds only derived rows, which `compact` discards unread.
 pub type DerivedFault = damaged(Damaged) | unreadable(io.Error)
 
-// Readers share the store, and a writer has it alone, from when it's opened until it's dropped.
-pub type Access = reading | writing
-
 // `derived` is opened when it's first needed, so that damage to it can't stand in the way of a
 // commit, which discards it.
 pub type Store {
@@ -73,7 +70,7 @@ pub fn create(path: Path) {
   }
 
   save_manifest(folder, manifest)
-  turns.make_queue(folder)
+  turns.make_queue(folder) catch e { turns.warn(e) }
 }
 
 pub fn open(path: Path, access: Access) -> Store {
@@ -96,11 +93,12 @@ fn open_folder(path: Path, access: Access) -> io.Folder {
 
 // An older store has no queue until its first writer comes. A folder with no store never gets one.
 fn wait_for_turn(folder: io.Folder, access: Access) -> io.Lock {
-  turns.lock(
-    folder,
-    access is :reading,
-    may_make_queue: access is :writing and folder.exists(manifest_name),
-  )
+  if access is :writing and folder.exists(manifest_name) {
+    // A read-only store does without one. If it's there but can't be used, `lock` says so.
+    turns.make_queue(folder) catch _ {}
+  }
+
+  turns.lock(folder, access)
 }
 
 fn run_name(number: Size) -> Text { "{run_prefix}{number}" }
