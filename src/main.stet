@@ -62,7 +62,8 @@ type Command =
   | init  // make an empty store
   | link(assembly: NewName, component: NewName, quantity: Quantity, Dates)  // set a quantity
   | unlink(assembly: Name, component: Name, Dates)  // stop using a component
-  | declare(part: NewName, contents: Contents, Terms)  // give a part's contents, as SUBSTANCE=MG
+  // give a part's contents, as SUBSTANCE=MG
+  | declare(part: NewName, contents: Contents, Dates, DeclareOptions)
   | withdraw(part: Name, Dates)  // remove a declaration
   | load(Files)  // read links and declarations from CSV files, as one change
   | show(part: Name)  // print what's stored about a part
@@ -76,13 +77,11 @@ data Dates {
 
 Dates is cli.Cli { from as "--from DATE", through as "--through DATE" }
 
-data Terms {
-  from: time.Date?,     // the first day
-  through: time.Date?,  // the last day
-  partial: Bool,        // set only the substances named, and don't count the others as 0 mg
+data DeclareOptions {
+  partial: Bool,  // set only the substances named, and don't count the others as 0 mg
 }
 
-Terms is cli.Cli { from as "--from DATE", through as "--through DATE" }
+DeclareOptions is cli.Cli
 
 data Files {
   links: cli.File?,  // with the columns assembly, component, quantity, from and through
@@ -242,9 +241,9 @@ fn run(folder: Path, command: Command) -> Output {
       link = LinkChange { assembly, component, period: days.period(), quantity: none }
       change(folder, [:link(link)])
     }
-    :declare(part, contents, terms) => {
-      period = Dates { from: terms.from, through: terms.through }.period()
-      revision = Revision.declaring(kind_for(terms.partial), period, parse_amounts(contents))
+    :declare(part, contents, days, options) => {
+      period = days.period()
+      revision = Revision.declaring(kind_for(options.partial), period, parse_amounts(contents))
       change(folder, [:revise(part, revision)])
     }
     :withdraw(part, days) => change(folder, [:revise(part, :withdrawal(days.period()))])
