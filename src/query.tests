@@ -1,8 +1,9 @@
 import random
 import system { FakeDisk }
 import ./changes { Change }
+import ./comparison { Ask, Step, compare_with_model }
 import ./dates { Period }
-import ./model { DayId, Edit, Model, PartId, Spelling, name_of }
+import ./model { DayId, Edit, PartId, Spelling, name_of }
 import ./samples {
   change_for, declare, lead, likely_declaration, likely_withdrawal, link, store_with,
 }
@@ -13,98 +14,6 @@ import ./declarations { Amounts }
 with Fs, Disk, FileInfo, FileControl = FakeDisk.new()
 
 const lead_today = Scope { substance: Substance("lead"), day: 0 }
-
-// changes.tests compares the reasons for a refusal, and the rows that are stored.
-fn load_both(edit db: Store, edit expected: Model, load: [Edit]) {
-  if expected.after(load) is :stored(next) {
-    _ = changes.apply(edit db, load.map(change_for))
-    expected = next
-  } else {
-    expect changes.apply(edit db, load.map(change_for)) fails changes.Refusal(_)
-  }
-}
-
-// Asks about some parts, or with none about all the vehicles.
-data Ask {
-  parts: List<PartId>,
-  spelling: Spelling,
-  day: DayId,
-  direction: Direction?,
-  path_count: u8,
-}
-
-fn ask_both(edit db: Store, expected: Model, ask: Ask) {
-  question = Question {
-    scope: Scope { substance: Substance(ask.spelling.written), day: ask.day },
-    vehicles: ask.parts.map(name_of),
-    direction: ask.direction,
-    path_count: ask.path_count,
-  }
-
-  if not ask.parts.all(part => expected.has(part)) {
-    expect answer(edit db, question) fails catalog.NoSuchPart { .. }
-    return
-  }
-
-  vehicles = model.all_parts().filter(part => expected.is_vehicle(part, ask.day))
-  parts = if ask.parts.is_empty() { vehicles } else { ask.parts }
-  Answer { totals, is_substance_present, .. } = answer(edit db, question)
-  expect is_substance_present == expected.is_in_any_part(ask.spelling.substance)
-  expect totals.map(total => total.vehicle) == parts.map(name_of)
-  for at, part in parts {
-    paths = expected.paths(part, ask.spelling.substance, ask.day)
-    check_total(totals[at], paths, expected, ask.day)
-    check_paths(totals[at], paths, ask.path_count)
-  }
-}
-
-fn check_total(total: VehicleTotal, paths: [model.Path], expected: Model, day: DayId) {
-  expect total.milligrams.decimal() == "{paths.sum(path => path.milligrams else 0)}"
-
-  unknown = paths.filter(path => path.milligrams is none)
-  expect total.is_complete() == unknown.is_empty()
-  expect total.unknown_pieces.decimal() == "{unknown.sum(path => path.pieces)}"
-
-  var listed = List<Text>()
-  for part in 0..model.part_count {
-    ending_here = unknown.filter(path => path.parts.last() == part)
-    pieces = ending_here.sum(path => path.pieces)
-    if pieces > 0 {
-      listed.push("{pieces} {name_of(part)} {expected.why_unknown(part, day)}")
-    }
-  }
-
-  expect total.unknown_parts.map(each => "{each.pieces} {each.part} {each.reason.name}") == listed
-}
-
-// The spec doesn't say which of several equal paths to list.
-fn check_paths(total: VehicleTotal, paths: [model.Path], count: Size) {
-  weights = paths.filter_map(path => path.milligrams).filter(weight => weight > 0)
-  heaviest = weights.sorted().reversed().first_items(count).map(weight => "{weight}")
-  expect total.paths.map(path => "{path.milligrams}") == heaviest
-
-  for listed in total.paths {
-    expect total.paths.count(other => other == listed) == 1
-    names = [total.vehicle] + listed.steps.map(step => step.part)
-    real = paths.first_where(path => path.parts.map(name_of) == names) else panic("no such path")
-    var pieces = 1
-    for step in listed.steps { pieces *= step.quantity }
-    expect pieces == real.pieces and listed.milligrams.decimal().to_int() == real.milligrams
-  }
-}
-
-type Step = load(List<Edit>) | ask(Ask) | compact
-
-fn compare_with_model(steps: [Step]) {
-  var db = store_with([]), expected = Model {}
-  for step in steps {
-    match step {
-      :load(load) => load_both(edit db, edit expected, load)
-      :ask(ask) => ask_both(edit db, expected, ask)
-      :compact => db.compact()
-    }
-  }
-}
 
 test "any edits and questions agree with the model" (steps: List<Step>) {
   compare_with_model(steps)
