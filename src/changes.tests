@@ -2,9 +2,9 @@ import random
 import system { FakeDisk }
 import ./comparison { Step, compare_with_model, expect_same_rows, indexed, load_both }
 import ./csv_input
-import ./model { DayId, Edit, Model, PartId, Spelling, name_of }
+import ./model { Edit, Model }
 import ./samples {
-  declare, lead, likely_declaration, likely_withdrawal, link, store_with, withdraw,
+  SampleRow, declare, lead, likely_declaration, likely_withdrawal, link, store_with, withdraw,
 }
 
 with Fs, Disk, FileInfo, FileControl = FakeDisk.new()
@@ -89,35 +89,8 @@ test "loads that often make rings agree with the model" (seed: u64) {
   compare_with_model(loads.map(load => Step.load(load)))
 }
 
-// The days are the model's, and a row that reaches the first or the last has an open end there.
-data PartialRow {
-  is_first_part: Bool,
-  spelling: Spelling,
-  amount: model.Amount,
-  a: DayId,
-  b: DayId,
-}
-
-fn PartialRow.part(self) -> PartId {
-  if @is_first_part { 0 } else { 1 }
-}
-
-fn PartialRow.line(self) -> Text {
-  (first, last) = (min(@a, @b), max(@a, @b))
-  from = if first == 0 { "" } else { dates.day_text(first) }
-  through = if last == model.day_count - 1 { "" } else { dates.day_text(last) }
-  "{name_of(@part())},{@spelling.written},{@amount},{from},{through}\n"
-}
-
-fn PartialRow.clashes_with(self, other: PartialRow) -> Bool {
-  @part() == other.part()
-    and @spelling.substance == other.spelling.substance
-    and min(@a, @b) <= max(other.a, other.b)
-    and min(other.a, other.b) <= max(@a, @b)
-}
-
 test "a partial file does what its rows would do one by one, in any order, and only once" (
-  drawn: List<PartialRow>,
+  drawn: List<SampleRow>,
   seed: u64,
 ) {
   var rng = random.new(seed), db = store_with([]), expected = Model {}
@@ -126,9 +99,10 @@ test "a partial file does what its rows would do one by one, in any order, and o
     load_both(edit db, edit expected, [likely_declaration(edit rng, part)])
   }
 
-  var rows = List<PartialRow>()
-  for row in drawn {
-    if not rows.any(other => row.clashes_with(other)) { rows.push(row) }
+  var rows = List<SampleRow>()
+  for wide in drawn {
+    row = SampleRow { ..wide, a: wide.a % model.day_count, b: wide.b % model.day_count }
+    if not rows.any(other => row.clashes_with(other, :partial)) { rows.push(row) }
   }
 
   edits =
@@ -136,7 +110,8 @@ test "a partial file does what its rows would do one by one, in any order, and o
   :stored(next) = expected.after(edits) else panic("neither part is an assembly")
   for is_different in [next != expected, false] {
     rng.shuffle(edit rows)
-    text = "part,substance,milligrams,from,through\n" + rows.map(row => row.line()).join("")
+    text = "part,substance,milligrams,from,through\n"
+      + rows.map(row => row.line(last_day: model.day_count - 1)).join("")
     expect apply(edit db, csv_input.declarations(text, :partial)) == is_different
     expect_same_rows(edit db, next)
   }

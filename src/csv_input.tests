@@ -1,5 +1,4 @@
-import ./model { Spelling }
-import ./samples { declare, lead, link }
+import ./samples { Digit, SampleRow, declare, lead, link }
 
 const link_header = "assembly,component,quantity,from,through\n"
 const declaration_header = "part,substance,milligrams\n"
@@ -225,28 +224,6 @@ test "a partial row's error says whether it has the dates of an earlier one, or 
   }
 }
 
-type Digit = Int where 0 <= it <= 9
-
-// The first and the last digit stand for open ends.
-data SampleRow { is_bolt: Bool, spelling: Spelling, a: Digit, b: Digit }
-
-fn SampleRow.days(self) -> (Int, Int) { (min(@a, @b), max(@a, @b)) }
-
-fn SampleRow.line(self) -> Text {
-  (first, last) = @days()
-  from = if first == 0 { "" } else { "2026-01-1{first}" }
-  through = if last == 9 { "" } else { "2026-01-1{last}" }
-  "{if @is_bolt { "bolt" } else { "pin" }},{@spelling.written},1,{from},{through}\n"
-}
-
-fn SampleRow.clashes_with(self, other: SampleRow, kind: Kind) -> Bool {
-  shares_a_day = @days().0 <= other.days().1 and other.days().0 <= @days().1
-  is_same_substance = @spelling.substance == other.spelling.substance
-  @is_bolt == other.is_bolt
-    and shares_a_day
-    and (is_same_substance or (kind is :whole and @days() != other.days()))
-}
-
 test "a row is refused just when it clashes with an earlier one" (
   rows: List<SampleRow>,
   kind: Kind,
@@ -262,7 +239,7 @@ test "a row is refused just when it clashes with an earlier one" (
     accepted.push(row)
     found = declarations(text, kind)
     match kind {
-      :whole => expect found.size == Set.of(accepted.map(each => (each.is_bolt, each.days()))).size
+      :whole => expect found.size == Set.of(accepted.map(each => (each.part(), each.days()))).size
       :partial => expect accepted.size
         == found.sum(change => if change is :revise(_, :partial(kept)) { kept.size } else { 0 })
     }

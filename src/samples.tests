@@ -89,3 +89,36 @@ pub fn store_with(initial: [Change]) -> Store {
   _ = changes.apply(edit opened, initial)
   opened
 }
+
+pub type Digit = Int where 0 <= it <= 9
+
+// A row in a file of declarations, for one of two parts, on the days between `a` and `b`.
+pub data SampleRow {
+  is_first_part: Bool,
+  spelling: Spelling,
+  amount: model.Amount,
+  a: Digit,
+  b: Digit,
+}
+
+pub fn SampleRow.part(self) -> PartId {
+  if @is_first_part { 0 } else { 1 }
+}
+
+pub fn SampleRow.days(self) -> (Digit, Digit) { (min(@a, @b), max(@a, @b)) }
+
+// A row that reaches day 0 or `last_day` has an open end there.
+pub fn SampleRow.line(self, last_day: Digit = 9) -> Text {
+  (first, last) = @days()
+  from = if first == 0 { "" } else { dates.day_text(first) }
+  through = if last == last_day { "" } else { dates.day_text(last) }
+  "{name_of(@part())},{@spelling.written},{@amount},{from},{through}\n"
+}
+
+pub fn SampleRow.clashes_with(self, other: SampleRow, kind: Kind) -> Bool {
+  shares_a_day = @days().0 <= other.days().1 and other.days().0 <= @days().1
+  is_same_substance = @spelling.substance == other.spelling.substance
+  @part() == other.part()
+    and shares_a_day
+    and (is_same_substance or (kind is :whole and @days() != other.days()))
+}
