@@ -2,10 +2,7 @@
 # Runs the built program, $PROGRAM, on 200,000 parts whose declarations all have dates of their own,
 # and on one part with 50,000 periods.
 set -eu
-
-expect_line() {
-  grep -qxF -- "$1" out || { echo "expected '$1', but got: $(head -5 out)"; exit 1; }
-}
+. "$(dirname "$0")/helpers.sh"
 
 # Each part is used always, but is only declared from some day before 2020 through one after 2030.
 # All but four of them went lead-free in between, and only those four ever had mercury.

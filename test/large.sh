@@ -1,10 +1,7 @@
 #!/bin/sh
 # Runs the built program, $PROGRAM, on a million links and on a chain of 100,000 assemblies.
 set -eu
-
-expect_line() {
-  grep -qxF -- "$1" out || { echo "expected '$1', but got: $(head -5 out)"; exit 1; }
-}
+. "$(dirname "$0")/helpers.sh"
 
 # There are six levels, and each assembly has ten components. awk works out the first vehicle's
 # totals too, which are small enough for its floats to hold exactly.

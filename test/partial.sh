@@ -1,6 +1,7 @@
 #!/bin/sh
 # Runs the built program, $PROGRAM, on partial loads in which each substance has its own dates.
 set -eu
+. "$(dirname "$0")/helpers.sh"
 
 # Prints rows for $1 parts and $2 substances, whose amounts count up from $3. The first substance
 # starts on 2026-12-31, and each next one a week earlier. They have no last day, unless $4 says how
@@ -24,7 +25,7 @@ load() {
 
 expect_total() {
   "$PROGRAM" db total "$1" "$2" --on "$3" --no-save --plan down > out
-  grep -qxF -- "$2: $4" out || { echo "expected '$4', but got: $(cat out)"; exit 1; }
+  expect_line "$2: $4"
 }
 
 # One part with 1,500 substances takes under a second, and would take over half a minute if each row

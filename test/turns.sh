@@ -1,6 +1,7 @@
 #!/bin/sh
 # Runs several of the built program, $PROGRAM, at once on a car with 100,000 parts.
 set -eu
+. "$(dirname "$0")/helpers.sh"
 trap 'touch stop; wait' EXIT
 
 awk 'BEGIN {
@@ -51,6 +52,6 @@ kill -9 $killed
 touch stop
 wait
 cmp before after
-grep -qx 'car: 5000 mg, complete' out || { echo "the check went out of turn: $(cat out)"; exit 1; }
+expect_line 'car: 5000 mg, complete'
 "$PROGRAM" copy total lead --limit 1 > out
-grep -qx 'car: 1 mg, complete' out
+expect_line 'car: 1 mg, complete'
