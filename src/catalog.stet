@@ -97,6 +97,12 @@ fn add_use_rows(edit rows: Rows, name: Str, components: Links, users: Links) {
 }
 
 fn add_undated_rows(edit rows: Rows, name: Str, amounts: Amounts) {
+  claim every spelling, milligrams in amounts {
+    if milligrams > 0 {
+      rows.get(undated_prefix(spelling) + name) == bytes.encode(Content { milligrams })
+    }
+  }
+
   for spelling, milligrams in amounts {
     if milligrams == 0 { continue }
     rows[undated_prefix(spelling) + name] = bytes.encode(Content { milligrams })
