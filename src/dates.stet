@@ -26,8 +26,8 @@ pub fn Period.overlaps(self, other: Period) -> Bool {
 
 // Returns those of the period's days that are from `first` through `last`, if there are any.
 pub fn Period.within(self, first: Int, last: Int) -> Period? {
-  (from, through) = (max(@first, first), min(@last, last))
-  if from <= through { Period { first: from, last: through } } else { none }
+  if @first > last or @last < first or first > last { return none }
+  Period { first: max(@first, first), last: min(@last, last) }
 }
 
 pub fn Period.describe(self) -> Text {

@@ -31,14 +31,16 @@ pub fn Schedule.set(edit self, period: Period, quantity: Quantity?) {
   var spans = cut_to(@spans, first_day, period.first - 1)
   if quantity is some(used) { push_joined(edit spans, Span { period, value: used }) }
 
-  later = cut_to(@spans, period.last + 1, last_day)
+  // The later spans are cut as they're added, since a list of them would slow a long schedule down.
   spec earlier = spans
-  for at, span in later {
+  for at, span in @spans {
     invariant every day: Day, used: Quantity {
-      gives(spans, day, used) == (gives(earlier, day, used) or gives(later[..at], day, used))
+      gives(spans, day, used)
+        == (gives(earlier, day, used) or (day > period.last and gives(@spans[..at], day, used)))
     }
 
-    push_joined(edit spans, span)
+    later = span.period.within(period.last + 1, last_day) else continue
+    push_joined(edit spans, Span { ..span, period: later })
   }
 
   @spans = spans

@@ -64,8 +64,8 @@ pub fn push_joined<T: Copy + Equal>(edit spans: List<Span<T>>, take span: Span<T
   }
 
   if spans.last() is some(last)
-      and last.period.last + 1 == span.period.first
-      and last.value == span.value {
+      and last.value == span.value
+      and last.period.last + 1 == span.period.first {
     spans[spans.size - 1].period = Period { first: last.period.first, last: span.period.last }
   } else {
     spans.push(span)
