@@ -38,17 +38,17 @@ const blank_prefix = "missing\t"    // Days on which it's blank
 const vehicle_prefix = "vehicle\t"  // Days on which it has components, and isn't used
 
 // Content, if over 0 mg
-fn undated_prefix(spelling: Str) -> Text { content_start(spelling) + "\t" }
+fn undated_prefix(spelling: Str) -> Text { "{content_index}{spelling}\t" }
 
 // Unless a declared part has one whole declaration for all dates, as in an older store, its rows in
 // the indexes are filed by period, under these prefixes.
 const not_whole_prefix = "gap\t"  // Nothing, while it's used without a whole declaration
-fn dated_prefix(spelling: Str) -> Text { content_start(spelling) + "\n" }  // Content, if over 0 mg
+fn dated_prefix(spelling: Str) -> Text { "{content_index}{spelling}\n" }  // Content, if over 0 mg
 
 // Undated and dated contents have to share this start, since `spellings` finds both by asking
 // whether any key begins with it. No name has a tab or a newline, so those end the spelling and
 // keep the two kinds of key apart.
-fn content_start(spelling: Str) -> Text { "content\t{spelling}" }
+const content_index = "content\t"
 
 // Values by key.
 pub type Rows = Map<Text, List<u8>>
@@ -167,7 +167,7 @@ pub fn has(edit store: Store, name: Str) -> Bool {
 
 // The index has each substance as it was declared, so its rows may be under several prefixes.
 fn spellings(edit store: Store, substance: Substance) -> List<Text> {
-  substance.spellings(start => store.may_have_prefix(content_start(start)))
+  substance.spellings(start => store.may_have_prefix(content_index + start))
 }
 
 // Returns the basic parts that are declared to contain a substance on a day, and how much of it.

@@ -75,15 +75,14 @@ fn whole_declarations(text: Str) -> List<Change> {
   var groups = Map<(Text, Period), NewDeclaration>(), periods = Map<Text, List<Period>>()
   each_row<DeclarationRow>(text, date_columns, (row, line) => {
     period = period_of(row.from, row.through, line)
+    edit declaration = groups.get_or_insert((row.part, period), NewDeclaration())
 
     // On the days that they share, one whole declaration would wipe out the other.
-    is_new = not groups.has((row.part, period))
-    if is_new and not add_apart(edit periods.get_or_insert(row.part, []), period) {
+    if declaration.is_empty() and not add_apart(edit periods.get_or_insert(row.part, []), period) {
       message = "an earlier row has {row.part} on some of the same days, but with other dates"
       fail BadRow { line, message }
     }
 
-    edit declaration = groups.get_or_insert((row.part, period), NewDeclaration())
     declaration.add(row.substance, row.milligrams) catch twice {
       fail given_twice(twice.first_spelling, row.part, line)
     }

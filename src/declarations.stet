@@ -92,6 +92,8 @@ pub data GivenTwice { first_spelling: Text }
 
 pub fn NewDeclaration.new() -> NewDeclaration { NewDeclaration { entries: Map() } }
 
+pub fn NewDeclaration.is_empty(self) -> Bool { @entries.is_empty() }
+
 pub fn NewDeclaration.add(edit self, spelling: Str, milligrams: Milligrams) {
   substance = Substance(spelling)
   if @entries.get(substance) is some((first_spelling, _)) { fail GivenTwice { first_spelling } }
