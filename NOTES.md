@@ -61,13 +61,9 @@ None.
 - `load --partial` needs `--declarations`, and makes no difference to a file of links beside it.
 
 **Reports**
-- A vehicle is an assembly that has components on the date, and that no other uses on it.
 - Paths that contribute 0 mg aren't listed. Paths that tie come in an order that depends only on the
   data.
-- A vehicle's unknown parts are all listed, in one list by name, with their number of pieces in it. A
-  basic part's reason is "undeclared" if it has no declaration on any date, "no declaration on this
-  date" if it has one only on others, and else "not declared for this substance". An assembly with no
-  components on the date has "no parts list on this date".
+- A vehicle's unknown parts are all listed, in one list by name, whatever their reasons.
 - The note about spelling comes when no part has more than 0 mg of the substance, on any date and under
   any spelling.
 - The verdict counts and lists vehicles as the report does, so one that's named twice counts twice.

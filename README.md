@@ -1,32 +1,82 @@
 # rollup
 
-Keeps parts lists and suppliers' declarations, both with dates, in a folder, and says how much of a
-substance each vehicle contains: the total, the paths that contribute most, and the missing declarations.
+rollup tells an automaker's compliance team how much of a substance, such as lead, each vehicle
+contains, and whether that's within a limit.
 
-## Running it
-Build it with `stet build`, which writes tmp/main. Here that's called `rollup`.
+It works from two kinds of data, which it keeps in a folder called a *store*. A *link* says how many of a
+component an assembly uses. A *declaration* is a supplier's statement of what one basic part contains.
+Either can apply to just some dates. rollup multiplies the quantities down from each vehicle and adds up
+the milligrams. If nothing says how much of the substance a part holds, it names that part, and never
+counts it as clean.
 
-    $ rollup fleet init
-    $ rollup fleet link car door 4
-    $ rollup fleet link car bolt 10
-    $ rollup fleet link door bolt 6 --from 2026-01-01
-    $ rollup fleet link door seal 1
-    $ rollup fleet declare bolt lead=3 zinc=40
-    $ rollup fleet total lead --on 2027-01-07
-    lead on 2027-01-07
-    car: at least 102 mg, INCOMPLETE
-      72 mg: car > 4 x door > 6 x bolt
-      30 mg: car > 10 x bolt
-      undeclared: 4 x seal
-    $ rollup fleet link seal car 1
-    rollup: seal would contain itself: seal > car > door > seal
-    $ rollup fleet declare seal lead=0
-    $ rollup fleet total lead car --on 2025-06-01 --explain
-    lead on 2025-06-01
-    car: 30 mg, complete
-      30 mg: car > 10 x bolt
-    plan: worked up, evaluated 2 parts in 2 levels, and reused 0
+The arithmetic and the check against a limit are proved. Reading your files, storing them and finding a
+vehicle's parts are mostly only tested. [The last section](#whats-proved-and-whats-only-tested) says
+exactly which is which.
 
+## Checking a fleet against a limit
+Build the program in this folder, and move to an empty one to try it.
+
+```sh
+stet build
+alias rollup="$PWD/tmp/main"
+cd "$(mktemp -d)"
+```
+
+Make a file of links and a file of declarations. The dates `from` and `through` are both included, and
+an empty one leaves that end open.
+
+```sh
+cat > links.csv <<'END'
+assembly,component,quantity,from,through
+car,door,4,,
+car,bolt,10,,
+door,bolt,6,2026-01-01,
+door,seal,1,,
+van,bolt,8,,
+END
+cat > declarations.csv <<'END'
+part,substance,milligrams
+bolt,lead,3
+bolt,zinc,40
+END
+```
+
+Make a store named `fleet`, load both files, and total the lead. The report has every *vehicle*, which
+is an assembly that has components on that date, and that no other uses on it.
+
+```console
+$ rollup fleet init
+$ rollup fleet load --links links.csv --declarations declarations.csv
+$ rollup fleet total lead --on 2027-01-07
+lead on 2027-01-07
+car: at least 102 mg, INCOMPLETE
+  72 mg: car > 4 x door > 6 x bolt
+  30 mg: car > 10 x bolt
+  undeclared: 4 x seal
+van: 24 mg, complete
+  24 mg: van > 8 x bolt
+```
+
+Under each total are the paths that contribute most, and then any *unknown* parts, whose amounts nothing
+gives. Here nobody has declared the seal, so the car's total is only a lower bound. When the supplier
+says that the seal has no lead, record that, and check the vehicles against a limit of 100 mg.
+
+```console
+$ rollup fleet declare seal lead=0
+$ rollup fleet total lead --on 2027-01-07 --paths 0 --limit 100
+lead on 2027-01-07
+car: 102 mg, complete
+van: 24 mg, complete
+limit 100 mg: 1 of 2 cleared
+  not cleared: car
+$ echo $?
+4
+```
+
+A vehicle is *cleared* if its total is complete and no more than the limit. The command exits with 0 if
+there's at least one vehicle and all are cleared, and otherwise with 4.
+
+## The commands
 | `rollup STORE …` | What it does |
 |-|-|
 | `init` | Makes an empty store |
@@ -39,28 +89,36 @@ Build it with `stet build`, which writes tmp/main. Here that's called `rollup`.
 | `show PART` | Prints a part's declarations or components, and where it's used |
 | `compact` | Merges the store's files, checks every row, and discards the saved levels |
 
-It exits with 1 if a change is refused or a part is unknown, 2 for bad arguments or input, 3 if the
-store or the output fails, and 4 if a check against `--limit` says no. Without `--limit`, an incomplete
-total is still an answer, and exits with 0. If a file of saved levels is damaged, missing or unreadable,
-the error says so, and `compact` puts it right.
+A command exits with 1 if a change is refused or there's no part of that name, 2 for bad arguments or
+input, 3 if the store or the output fails, and 4 if a check against `--limit` says no, which puts no error
+on standard error. Without `--limit`, an incomplete total is still an answer, and exits with 0.
 
-**To check the vehicles against a limit,** give `--limit` in whole milligrams, from 0 to 2^63 - 1. The
-verdict follows the report. The command exits with 0 if there's at least one vehicle and all are
-cleared, and otherwise with 4, which puts no error on standard error.
+A total saves its working in the store, as *saved levels*, so that the next one is quicker. If a file of
+those is damaged, missing or unreadable, the error says so, and `compact` puts it right.
 
-    $ rollup fleet total lead car door --on 2027-01-07 --paths 0 --limit 35
-    lead on 2027-01-07
-    car: 102 mg, complete
-    door: 18 mg, complete
-    limit 35 mg: 1 of 2 cleared
-      not cleared: car
-    $ echo $?
-    4
+## Fine points
+The examples here carry on from the one above.
 
-A vehicle, or a part that's named, is *cleared* if its total is complete and no more than the limit.
+**A part can be unknown for four reasons,** and the report says which, with the number of its pieces.
+
+| The report says | What it means |
+|-|-|
+| undeclared | The part has no declaration and no parts list, on any date. |
+| no parts list on this date | The part is an assembly, but has components only on other dates. |
+| no declaration on this date | The part is declared only for other dates. |
+| not declared for this substance | The day's declaration is partial, and doesn't name the substance. |
+
 **An INCOMPLETE vehicle is never cleared,** however low its total, since its unknown parts could hold
-any amount. With no names, only the date's vehicles are checked, which leaves out one whose parts list
-has run out. Name a vehicle to be sure that it's checked.
+any amount. A limit is in whole milligrams, from 0 to 2^63 - 1, and any part can be checked by name.
+With no names, only the date's vehicles are checked, which leaves out one whose parts list has run out.
+Name a vehicle to be sure that it's checked.
+
+**No assembly may contain itself,** so a change that would make one do so is refused.
+
+```console
+$ rollup fleet link van van 1
+rollup: van would contain itself: van > van
+```
 
 **A mistyped substance can be cleared.** No part contains `laed`, so `total laed --limit 0` clears every
 vehicle whose parts all have whole declarations, and can exit with 0. The report has a note about the
@@ -70,36 +128,43 @@ spelling, but that changes no verdict, since a banned substance should be in no 
 for earlier days stay as they were. A declaration is *whole* by default: on its days it replaces
 everything, and what it leaves out counts as 0 mg.
 
-    $ rollup fleet declare bolt lead=0 zinc=40 --from 2026-07-01
-    $ rollup fleet show bolt
-    bolt: declared
-      whole through 2026-06-30:
-        contains 3 mg of lead
-        contains 40 mg of zinc
-      whole from 2026-07-01:
-        contains 0 mg of lead
-        contains 40 mg of zinc
-      used by car x10 always
-      used by door x6 from 2026-01-01
+```console
+$ rollup fleet declare bolt lead=0 zinc=40 --from 2026-07-01
+$ rollup fleet show bolt
+bolt: declared
+  whole through 2026-06-30:
+    contains 3 mg of lead
+    contains 40 mg of zinc
+  whole from 2026-07-01:
+    contains 0 mg of lead
+    contains 40 mg of zinc
+  used by car x10 always
+  used by door x6 from 2026-01-01
+  used by van x8 always
+```
 
 **To load one substance's answers safely, give `--partial`.** Without it, a file of zinc wipes those
 parts' lead, and makes a part that nobody asked about lead look clean. With it, other substances keep
 their amounts. On a day when a part has no whole declaration, only the substances named so far are known.
 
-    $ cat zinc.csv
-    part,substance,milligrams,from,through
-    bolt,zinc,45,2026-10-01,
-    clip,zinc,7,,
-    $ rollup fleet link car clip 2
-    $ rollup fleet load --declarations zinc.csv --partial
-    $ rollup fleet total lead --on 2026-06-30 --paths 0
-    lead on 2026-06-30
-    car: at least 102 mg, INCOMPLETE
-      not declared for this substance: 2 x clip
+```sh
+cat > zinc.csv <<'END'
+part,substance,milligrams,from,through
+bolt,zinc,45,2026-10-01,
+clip,zinc,7,,
+END
+```
+```console
+$ rollup fleet link car clip 2
+$ rollup fleet load --declarations zinc.csv --partial
+$ rollup fleet total lead car --on 2026-06-30 --paths 0
+lead on 2026-06-30
+car: at least 102 mg, INCOMPLETE
+  not declared for this substance: 2 x clip
+```
 
-A part that's declared only for other dates is listed with "no declaration on this date". A file can't
-have two rows for one part and substance that share a day. Without `--partial`, a part's rows with the
-same dates are one whole declaration, and its rows with different dates can't share a day.
+A file can't have two rows for one part and substance that share a day. Without `--partial`, a part's
+rows with the same dates are one whole declaration, and its rows with different dates can't share a day.
 
 **Dates have to be headed exactly `from` and `through`.** A file of declarations that has neither is for
 all dates, and may have only its three columns. Any other column might hold dates, as `From` or
@@ -129,11 +194,11 @@ spellings for one part and day, in one `declare` or one file, are refused.
   `show` and `total --no-save` run side by side. The order is kept with locks on the store's empty file
   `queue`, so everyone who changes the store should be allowed to write to that.
 - **The planner** walks down from the vehicles and up from the substance by turns, and keeps the walk
-  that finishes first. The walk up starts from the parts whose amounts are unknown too.
+  that finishes first. The walk up starts from the unknown parts too.
 - **The executor** evaluates each part once, from the lowest level up, with integers of any size. It
   saves finished levels, where later queries for that substance and date pick them up.
-- **Missing declarations** are counted for all vehicles together, down from the vehicles and up from
-  the undeclared parts by turns. That's quick if many vehicles share an assembly, or if many undeclared
+- **Unknown parts** are counted for all vehicles together, down from the vehicles and up from
+  the unknown parts by turns. That's quick if many vehicles share an assembly, or if many unknown
   parts do, but not if a store has both on a large scale. One of 120,000 links took two minutes to total,
   where 20,000 vehicles shared one large platform, and another vehicle's 20,000 assemblies shared a kit
   of 20,000 undeclared parts. Naming each group's vehicles in a command of its own took under a second.
@@ -146,8 +211,9 @@ partial load of 240 substances for each of 1,000 parts, each substance from its 
 270 MB in any order of rows, and 8 s to load again. A load, and the parts that a query reaches, have to
 fit in memory.
 
-## What's proved, and what isn't
-Proved, for every input, unless the program panics:
+## What's proved, and what's only tested
+### Proved
+These statements are proved for every input, unless the program panics.
 - **Totals.** Each vehicle's total is the sum over every path through the parts and links that the
   planner found, with the quantities multiplied along each. A part that an earlier query saved is taken
   at its saved value, and encoding that value loses nothing.
@@ -167,8 +233,8 @@ Proved, for every input, unless the program panics:
 - **Declarations.** Declaring or withdrawing for some dates changes a part's declaration on just those
   days. A whole declaration replaces what a day had. A partial one replaces every spelling of the
   substances that it names, keeps all other amounts, and leaves a whole day whole and a partial one
-  partial. A part's rows in a partial load are first combined into declarations that share no day. Each
-  row's substance is in those for all of the row's days, and each amount there is from a row for those days.
+  partial. A part's partial amounts, typed or loaded, are first combined into declarations that share
+  no day. Each substance is in those for all of its days, and each amount there was given for those days.
 - **Known amounts, when working down.** A basic part's amount is known just when the day's declaration
   is whole or names the substance. It's then the exact sum of what's declared under the substance's
   spellings. Otherwise it's unknown, and never 0 mg, and so is an assembly with no component on the day.
@@ -180,49 +246,49 @@ Proved, for every input, unless the program panics:
   block that it can't read. The store's files are only reached through the folder that was opened, even
   if it has since been moved.
 
-Those proofs don't reach from end to end. These steps between them are only tested:
-- **Reading the input:** that the parts, substance, dates, quantities, amounts, limit and `--partial`
-  that are used are those that were typed or loaded, which headings, cells and names are refused, and
-  which names mean one substance.
-- **Storing it:** that each change is applied to the right parts, is synced and reads back, and that
-  no data is lost to `compact`, to merging files, to a crash or to commands that run at the same time.
-  So is the order in which commands get their turns.
-- **Finding it:** that a report or a check with no names has every vehicle, and that the planner finds
-  all of their parts and links, and the right saved levels.
-- **Printing it:** the numbers, the order of the lines and the rest of the text, including the verdict's
-  counts and its list of vehicles.
-
-Checked on every call, with a panic if the check fails:
+### Checked on every call
+The program panics if one of these checks fails.
 - The search for cycles uses a library to rank the parts and to pick out a ring. It checks that no
   component ranks above its assembly, and that each link of the ring is in effect on the day.
-- The pieces in a list of missing declarations add up to the proved count, so the list is empty just
-  when the total is complete.
+- The pieces in a vehicle's list of unknown parts have to add up to the proved count, so the list is
+  empty just when the total is complete.
 
 The checksums of the manifest and of each block are checked as they're read, and a bad one is an error.
 
-Only tested, and how:
-- Against a model that follows every path, on single changes and whole loads: the stored rows and
-  indexes, each refusal and its reason, whether anything changed, finding the right parts and links in
-  both directions, reusing saved levels, the heaviest paths, and which declarations are missing and
-  why. These tests also show that valid changes and queries get an answer, and not a panic.
-- On random changes: that no total alters on another day, nor another substance's after a partial
-  declaration, that equal periods are joined, and that a day finds just its own rows in an index. On
-  random rows: which of them a file of declarations refuses, and that a partial load matches the model
-  in any order. On random headings and notes: that a file is refused if it would lose dates or hide rows
-  behind a ditto mark.
-- With random readers and writers: that each waits for just those who came earlier, and a reader only
-  for writers.
-- With random limits and parts: that a limit adds to the output just the verdict that a reader of the
-  report would reach, and exits accordingly.
-- With random spellings among near misses: that each milligram counts once, whichever spelling is
-  typed, in both directions and from saved levels.
-- In simulation: that a change is whole or absent after a kill, a power cut or a failing disk, that
-  commands at the same time act as if they took turns, that an interrupted query carries on from its
-  saved levels, and that a damaged, missing or unreadable file gives an error or the right answer.
-  The error names `compact` just when that's the cure.
-- With examples: the command line, names, today's date, the CSV files, the printed text, the order of
-  paths that tie, refusing two spellings for one part, a store that an older build wrote, and a store
-  that's replaced while in use. test/large.sh runs the built program on a million links and on a chain
-  of 100,000 assemblies, test/fleet.sh on 50,000 vehicles that share their parts, test/dated.sh on
-  200,000 parts with dated declarations, test/partial.sh on partial loads with many dates, and
-  test/turns.sh on changes beside loops of queries, a killed command and a copy under `flock`.
+### Only tested
+The proofs don't reach from end to end. The steps between them are only tested.
+- **Reading the input.** Tests show that the parts, substance, dates, quantities, amounts, limit and
+  `--partial` that are used are those that were typed or loaded. They also show which headings, cells
+  and names are refused, and which names mean one substance.
+- **Storing it.** Tests show that each change is applied to the right parts, is synced and reads back,
+  and that commands get their turns in order. They also show that no data is lost to `compact`, to
+  merging files, to a crash or to commands that run at the same time.
+- **Finding it.** Tests show that a report or a check with no names has every vehicle, and that the
+  planner finds all of their parts and links, and the right saved levels.
+- **Printing it.** Tests check the numbers, the order of the lines and the rest of the text, including
+  the verdict's counts and its list of vehicles.
+
+`stet prove` checks the proofs, and `stet test --scripts` runs the tests, which are of five kinds.
+- **Random changes and queries are compared with a model** that follows every path. The comparison
+  (src/comparison.tests) covers the stored rows and indexes, each refusal and its reason, whether anything
+  changed, both plans, saved levels, the heaviest paths, and which parts are unknown and why. It also
+  shows that valid changes and queries get an answer, and not a panic.
+- **Other random tests each check one rule.** A change alters no total on another day, and a partial
+  declaration alters no other substance's. Equal periods are joined, and a day finds just its own rows
+  in an index. A row of declarations is refused just when it clashes with an earlier one, and a file is
+  refused if it would lose dates or hide rows behind a ditto mark. A partial load matches the model in
+  any order. A command waits for just those that came earlier, and a reader only for writers. A limit
+  adds just the verdict and exit code that a reader of the report would reach. Each milligram counts
+  once, whichever spelling is typed.
+- **Simulations add faults.** A change is whole or absent after a kill, a power cut or a failing disk.
+  Commands at the same time act as if they took turns, and an interrupted query carries on from its saved
+  levels. A damaged, missing or unreadable file gives an error or the right answer, and the error names
+  `compact` just when that's the cure.
+- **Examples check the rest.** Those in src/commands run the whole command, with a file for each subject.
+  They cover the command line, names, today's date, the CSV files, the printed text, two spellings for one
+  part, and stores that older builds wrote. Others cover the order of paths that tie, and a store that's
+  replaced while in use.
+- **The scripts in test/ run the built program at full size.** They try a million links, a chain of
+  100,000 assemblies, 50,000 vehicles that share their parts, 200,000 parts with dated declarations, and
+  partial loads with many dates. They also try changes beside loops of queries, a killed command and a
+  copy under `flock`.
