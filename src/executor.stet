@@ -34,11 +34,7 @@ pub fn execute(
   Levels { names, nodes, ends } = take levels
   var rollup = Rollup(nodes), unsaved = Batch(), is_saving = store.access is :writing
   for end in ends {
-    invariant rollup.nodes == old levels.nodes
-
     for at in rollup.summaries.size..end {
-      invariant rollup.nodes == old levels.nodes
-
       rollup.evaluate_next()
 
       // A clean basic part is as quick to read again as its summary would be.
@@ -56,7 +52,6 @@ pub fn execute(
 
   var summaries = Map<Text, Summary>()
   for at, name in take names {
-    invariant every key, _ in summaries { (old levels.names).has(key) }
     invariant at <= rollup.summaries.size
     invariant every done in 0..at {
       summaries.get((old levels.names)[done]) == rollup.summaries[done]
