@@ -16,8 +16,7 @@ const queue_name = "queue"
 // Everyone enters here, behind all of the places. A newcomer stands just behind the last waiter, so
 // the places creep up toward the door until the queue next empties. The door is far enough that
 // they never reach it: 2^40 is over 30 years of 1,000 commands a second. It's no further because
-// each bit costs a waiter one more try at a lock. Builds that share a store have to agree on
-// it.
+// each bit costs a waiter one more try at a lock. All builds have to agree on the door.
 const door_bit = 40
 const door = 1 << door_bit
 
